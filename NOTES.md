@@ -1,0 +1,20 @@
+# Notes
+
+## Open questions about the spec
+SPEC.md is a short brief. These are the choices made where it's silent.
+- **What is a reading?** A signed 32-bit whole number, in a unit that the recordist picks, such as
+  tenths of a decibel. With at most 2^32 seconds (136 years), every total fits in 64 bits.
+- **How is time named?** By seconds since the series began, from 0. There's no calendar.
+- **What about an outage?** A series has no gaps and no mark for "missing". Record zeros, which take
+  no space, and bear in mind that they count in a mean.
+- **Is a total acoustic?** No. It's the plain sum of the readings, so the mean of decibels isn't Leq.
+
+## Rules that must always hold
+1. Every reading and every range total comes back exactly, as a whole number.
+2. A query reads no detail finer than its answer needs.
+3. A correction changes only the coefficients above and within its stretch.
+4. A page is released only when all its coefficients are zero, and a page of zeros takes no space.
+5. No kill or power cut leaves two zoom levels disagreeing. A change is there whole or not at all,
+   and it's there for good once the command has succeeded.
+6. Commands that run at the same time act as if one ran after the other.
+7. A damaged file is reported, and never gives a wrong number.

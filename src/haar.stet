@@ -24,8 +24,15 @@ const all_time = Span { start: 0, end: max_length }
 // No two spans that are halved have the same middle, so it identifies a span's difference.
 pub fn Span.middle(self) -> Second { @start + (@end - @start) / 2 }
 
-fn Span.left(self) -> Span { Span { start: @start, end: @middle() } }
+fn Span.left(self) -> Span {
+  proved require @end - @start > 1
+
+  Span { start: @start, end: @middle() }
+}
+
 fn Span.right(self) -> Span { Span { start: @middle(), end: @end } }
+
+fn Span.overlaps(self, other: Span) -> Bool { @start < other.end and other.start < @end }
 
 fn Span.can_total(self, total: Int) -> Bool {
   seconds = @end - @start
@@ -35,6 +42,7 @@ fn Span.can_total(self, total: Int) -> Bool {
 // Where the differences are kept. One that was never set is zero.
 pub port Differences {
   get(span: Span) -> Int fails io.Error | Damage
+  set(span: Span, difference: Int) fails io.Error | Damage
 }
 
 // The true total of some seconds of a series. The claims are stated in these terms.
@@ -64,6 +72,7 @@ spec fn was_read_from(series: [Reading]) -> Bool {
 
 // Returns the totals of a span's halves, or none if no readings have this total and difference.
 fn halves(span: Span, total: Int, difference: Int) -> (Int, Int)? {
+  proved require span.end - span.start > 1
   claim if result is some((left, right)) { left + right == total and left - right == difference }
 
   twice_left = try total.checked_add(difference)
@@ -75,6 +84,8 @@ fn halves(span: Span, total: Int, difference: Int) -> (Int, Int)? {
 }
 
 fn read_halves(span: Span, total: Int) -> (Int, Int) {
+  proved require span.end - span.start > 1
+
   halves(span, total, Differences.get(span)) else fail Damage.levels_disagree(span.middle())
 }
 
@@ -136,6 +147,119 @@ pub fn totals_between(summary: Summary, edges: [Second]) -> List<Int> {
   }
 
   List.filled_by(edges.size - 1, i => running[i + 1] - running[i])
+}
+
+// Puts `readings` in the seconds of `stretch` that fall in the span, and returns its new total.
+fn rewrite(span: Span, total: Int, stretch: Span, readings: [Reading]) -> Int {
+  proved require stretch.end == stretch.start + readings.size
+  claim before Differences.set(changed, _) { changed.overlaps(stretch) }
+  claim every Differences.set(changed, _) returned _ { changed.end <= span.end }
+  claim before Differences.get(opened) {
+    span.start <= opened.start
+      and every Differences.set(changed, _) returned _ { changed.end <= opened.start }
+  }
+
+  claim every was: List<Reading>, now: List<Reading> {
+    if is_corrected(was, now, stretch.start, readings)
+        and total == total_of(was, span.start, span.end)
+        and was_read_from(was)
+        and Differences.set never failed {
+      succeeds and result == total_of(now, span.start, span.end) and was_written_from(now)
+    }
+  }
+
+  claim every part: Span {
+    if succeeds and is_halved_within(part, span) and part.overlaps(stretch) {
+      Differences.set(span: part) returned _
+    }
+  }
+
+  if not span.overlaps(stretch) { return total }
+  if span.end - span.start == 1 { return readings[span.start - stretch.start] }
+
+  (old_left, old_right) = read_halves(span, total)
+  left = rewrite(span.left(), old_left, stretch, readings)
+  right = rewrite(span.right(), old_right, stretch, readings)
+  Differences.set(span, left - right)
+  left + right
+}
+
+// Puts `readings` in the series from `start` on, which may lengthen it, and returns its new
+// summary.
+pub fn write(summary: Summary, start: Second, readings: [Reading]) -> Summary {
+  require start <= summary.length, start + readings.size <= max_length
+
+  // Only the differences above and within the stretch are written.
+  claim before Differences.set(span, _) { span.start < start + readings.size and start < span.end }
+
+  // Nothing is read back once it's written, so all that's read is the old series'.
+  claim before Differences.get(span) {
+    every Differences.set(changed, _) returned _ { changed != span }
+  }
+
+  // What's written is the corrected series' transform, and every difference that changes is
+  // written.
+  claim every was: List<Reading>, now: List<Reading> {
+    if is_corrected(was, now, start, readings)
+        and summarizes(summary, was)
+        and was_read_from(was)
+        and Differences.set never failed {
+      succeeds and summarizes(result, now) and was_written_from(now)
+    }
+  }
+
+  claim every was: List<Reading>, now: List<Reading>, span: Span {
+    if succeeds and is_corrected(was, now, start, readings) and is_halved_within(span, all_time) {
+      difference_of(now, span) == difference_of(was, span) or Differences.set(span: span) returned _
+    }
+  }
+
+  if readings.is_empty() { return summary }
+  stretch = Span { start, end: start + readings.size }
+  Summary {
+    length: max(summary.length, stretch.end),
+    total: rewrite(all_time, summary.total, stretch, readings),
+  }
+}
+
+spec fn was_written_from(series: [Reading]) -> Bool {
+  every Differences.set(span, difference) returned _ { difference == difference_of(series, span) }
+}
+
+// `now` has `readings` from `start` on, and is the same as `was` everywhere else.
+spec fn is_corrected(was: [Reading], now: [Reading], start: Int, readings: [Reading]) -> Bool {
+  now.size == max(was.size, start + readings.size) and every second in 0..now.size {
+    now[second]
+      == if start <= second < start + readings.size {
+        reading_at(readings, second - start)
+      } else {
+        reading_at(was, second)
+      }
+  }
+}
+
+// Halving `whole` again and again reaches `span`, which is long enough to have a difference.
+spec fn is_halved_within(span: Span, whole: Span) -> Bool {
+  claim if result { whole.start <= span.start and span.end <= whole.end }
+  decreases whole.end - whole.start
+
+  if whole.end - whole.start == 1 { return false }
+  span == whole or is_halved_within(span, whole.left()) or is_halved_within(span, whole.right())
+}
+
+proof fn other_totals_stay(
+  was: [Reading],
+  now: [Reading],
+  start: Int,
+  readings: [Reading],
+  from: Int,
+  to: Int,
+) {
+  about is_corrected(was, now, start, readings), total_of(now, from, to)
+  claim if is_corrected(was, now, start, readings)
+      and (to <= start or start + readings.size <= from or readings.is_empty()) {
+    total_of(now, from, to) == total_of(was, from, to)
+  }
 }
 
 spec fn summarizes(summary: Summary, series: [Reading]) -> Bool {

@@ -14,6 +14,8 @@ PlainSeries is Differences {
     middle = (span.start + span.end) / 2
     plain_total(@readings, span.start, middle) - plain_total(@readings, middle, span.end)
   }
+
+  fn set(self, _span: Span, _difference: Int) { panic("a query wrote a difference") }
 }
 
 test "totals between any edges are the plain sums" (readings: List<Reading>, picks: List<u8>) {
@@ -51,4 +53,37 @@ test "the longest series of the most extreme readings still splits" {
   expect halves(all_time, 2 * highest, 0) == (highest, highest)
   expect halves(all_time, highest + lowest, highest - lowest) == (highest, lowest)
   expect halves(all_time, highest + lowest, lowest - highest) == (lowest, highest)
+}
+
+// Keeps just the transform.
+type Transform { by_middle: Map<Int, Int> = Map() }
+
+Transform is Differences {
+  fn get(self, span: Span) -> Int { @by_middle.get(span.middle()) else 0 }
+  fn set(edit self, span: Span, difference: Int) { @by_middle[span.middle()] = difference }
+}
+
+test "readings come back after any writes" (writes: List<(u8, List<Reading>)>)
+    with Differences = Transform {} {
+  var summary = Summary {}, model = List<Reading>()
+  for (pick, readings) in writes {
+    start = Int(pick) % (model.size + 1)
+    summary = write(summary, start, readings)
+    model = model[..start] + readings + model[min(start + readings.size, model.size)..]
+    expect summary == plain_summary(model)
+  }
+
+  edges = List.filled_by(model.size + 1, second => Second(second))
+  expect totals_between(summary, edges) == model.map(reading => Int(reading))
+}
+
+test "correcting one reading writes one difference at each level" with Differences = Transform {} {
+  _ = write(Summary { length: 1000 }, 700, [5])
+  expect Differences.set.calls.size == 32
+}
+
+test "the last second can be written" with Differences = Transform {} {
+  summary = write(Summary { length: max_length - 1 }, max_length - 1, [-7])
+  expect summary == Summary { length: max_length, total: -7 }
+  expect totals_between(summary, [0, max_length - 1, max_length]) == [0, -7]
 }

@@ -1,0 +1,53 @@
+// How differences are tiled into pages.
+//
+// The tree's 32 levels are cut into four tiers of eight. A page is one subtree of a tier, so it has
+// 255 differences, and the way from the top to any second crosses just four pages.
+import ./haar { Second }
+
+pub const page_size = 256
+
+// A page's differences are in time order, from position 1. Position 0 stays zero.
+pub type Page = [Int; page_size]
+pub type Position = Int where 0 <= it < page_size
+pub type Key = u32
+
+pub const zero_page: Page = [0; page_size]
+
+// A tier's finest spans have halves of 2^shift seconds, and it's named for roughly how long that
+// is. A key is a path through the directory, a byte at each step, which starts with a byte for the
+// tier.
+pub table Tier | shift: Int | first_key: Int | page_count: Int {
+  months       | 24         | 0x01           | 1
+  days         | 16         | 0x02_00        | 1 << 8
+  minutes      | 8          | 0x03_00_00     | 1 << 16
+  seconds      | 0          | 0x04_00_00_00  | 1 << 24
+}
+
+pub data Place { tier: Tier, key: Key, position: Position }
+
+// Says where to keep the difference of the span that has this middle.
+pub fn place_of(middle: Second) -> Place {
+  require middle < haar.max_length
+  claim is_coefficient_key(result.key)
+
+  tier = tier_of(middle)
+  steps = middle >> tier.shift
+  Place { tier, key: Key(tier.first_key + steps / page_size), position: steps % page_size }
+}
+
+fn tier_of(middle: Second) -> Tier {
+  if middle % (1 << 8) != 0 { return :seconds }
+  if middle % (1 << 16) != 0 { return :minutes }
+  if middle % (1 << 24) != 0 { return :days }
+  :months
+}
+
+// The other keys are left for the directory's own pages.
+pub fn is_coefficient_key(key: Key) -> Bool {
+  Tier.all.any(tier => tier.first_key <= key < tier.first_key + tier.page_count)
+}
+
+pub proof fn differences_never_share_a_place(a: Second, b: Second) {
+  require a < b < haar.max_length
+  claim place_of(a).key != place_of(b).key or place_of(a).position != place_of(b).position
+}

@@ -1,0 +1,111 @@
+// A page as it's stored: its key, its 256 numbers and a CRC-32C of both, all little-endian.
+//
+// Most differences are small, so a page is stored with the narrowest numbers that hold it. Each
+// width has a file of its own, a shelf, in which all the slots are the same size.
+import crc
+import ./pages { Key, Page, Position, page_size }
+
+pub table Shelf | width: Int | file_name: Str {
+  bits8         | 1          | "pages-8"
+  bits16        | 2          | "pages-16"
+  bits32        | 4          | "pages-32"
+  bits64        | 8          | "pages-64"
+}
+
+const key_size = 4
+const checksum_size = 4
+
+pub fn Shelf.slot_size(self) -> Int { key_size + page_size * @width + checksum_size }
+
+pub fn Shelf.holds(self, page: Page) -> Bool { page.all(number => @holds_number(number)) }
+
+fn Shelf.holds_number(self, number: Int) -> Bool {
+  match self {
+    :bits8 => -0x80 <= number < 0x80
+    :bits16 => -0x8000 <= number < 0x8000
+    :bits32 => -0x8000_0000 <= number < 0x8000_0000
+    :bits64 => true
+  }
+}
+
+pub fn narrowest_shelf(page: Page) -> Shelf {
+  claim result.holds(page)
+
+  if Shelf.bits8.holds(page) { return :bits8 }
+  if Shelf.bits16.holds(page) { return :bits16 }
+  if Shelf.bits32.holds(page) { return :bits32 }
+  :bits64
+}
+
+pub data Slot { key: Key, page: Page }
+
+pub fn encode(slot: Slot, shelf: Shelf) -> List<u8> {
+  require shelf.holds(slot.page)
+  claim decode(result, shelf) == slot
+
+  var bytes = List.filled(key_size + page_size * shelf.width, u8(0))
+  bytes.store_le32(0, slot.key)
+  for position, number in slot.page {
+    invariant bytes.size == key_size + page_size * shelf.width and bytes.load_le32(0) == slot.key
+    invariant every done in 0..position { number_at(bytes, shelf, done) == slot.page[done] }
+
+    put_number(edit bytes, shelf, position, number)
+  }
+
+  with_checksum(bytes)
+}
+
+// Returns none if the bytes are damaged.
+pub fn decode(stored: [u8], shelf: Shelf) -> Slot? {
+  if stored.size != shelf.slot_size() { return none }
+  bytes = try without_checksum(stored)
+  var page = pages.zero_page
+  for position in 0..page_size { page[position] = number_at(bytes, shelf, position) }
+  Slot { key: bytes.load_le32(0), page }
+}
+
+inline fn put_number(edit bytes: [u8], shelf: Shelf, position: Position, number: Int) {
+  proved require bytes.size == key_size + page_size * shelf.width and shelf.holds_number(number)
+  claim number_at(bytes, shelf, position) == number by { cases shelf }
+  claim every earlier in 0..position {
+    number_at(bytes, shelf, earlier) == number_at(old bytes, shelf, earlier)
+  } by {
+    cases shelf
+  }
+
+  claim bytes.load_le32(0) == (old bytes).load_le32(0)
+
+  at = key_size + position * shelf.width
+  match shelf {
+    :bits8 => bytes[at] = u8.wrap(number)
+    :bits16 => bytes.store_le16(at, u16.wrap(number))
+    :bits32 => bytes.store_le32(at, u32.wrap(number))
+    :bits64 => bytes.store_le64(at, u64.wrap(number))
+  }
+}
+
+fn number_at(bytes: [u8], shelf: Shelf, position: Position) -> Int {
+  proved require bytes.size == key_size + page_size * shelf.width
+
+  at = key_size + position * shelf.width
+  match shelf {
+    :bits8 => Int(i8.wrap(bytes[at]))
+    :bits16 => Int(i16.wrap(bytes.load_le16(at)))
+    :bits32 => Int(i32.wrap(bytes.load_le32(at)))
+    :bits64 => Int.wrap(bytes.load_le64(at))
+  }
+}
+
+pub fn with_checksum(take bytes: List<u8>) -> List<u8> {
+  claim without_checksum(result) == old bytes
+
+  bytes.put_le32(crc.crc32c(0, bytes))
+  bytes
+}
+
+// Returns none if the checksum is wrong.
+pub fn without_checksum(stored: [u8]) -> [u8]? {
+  end = stored.size - checksum_size
+  checksum = try stored.le32(end)
+  if checksum == crc.crc32c(0, stored[..end]) { stored[..end] } else { none }
+}

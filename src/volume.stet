@@ -1,0 +1,156 @@
+// A store's folder: four shelves of slots, and a head file that makes each change all or nothing.
+//
+// The head is also the journal. Changes gather in memory, and a commit has three steps:
+// 1. Save the head with every changed slot in it. The save is atomic, and is the commit itself.
+// 2. Write those slots to their shelves, and sync the shelves.
+// 3. Save the head again without them.
+//
+// A slot in the head's journal always takes the place of the one on its shelf, so it doesn't matter
+// where step 2 was stopped. Recovery has no code of its own: a reader sees the journal's slots, and
+// a writer starts with them among its own changes, and so finishes the work when it commits.
+import bytes { Bytes }
+import io
+import ./damage { Damage }
+import ./haar { Summary }
+import ./slots { Shelf }
+
+pub data Location { shelf: Shelf, slot: u32 }
+
+// What the layers above need in order to find and understand the pages.
+pub data Header { summary: Summary = Summary {}, top_directory: Location? = none }
+
+data Head {
+  header: Header = Header {},
+  slot_counts: [u32; 4] = [0; 4],  // These are in the order of `Shelf.all`.
+  journal: Map<Location, List<u8>> = Map(),
+}
+
+Head is Bytes { is_saved = true }
+
+pub type Access = to_read | to_write
+pub type FolderProblem = no_series | has_series
+
+// Once the head is saved a change has been made, even if the shelves can't be brought up to date.
+pub type Committed = on_shelves | in_journal(io.Error)
+
+pub type Volume { folder: Path, lock: io.Lock, files: List<io.File>, head: Head }
+
+fn head_path(folder: Path) -> Path { "{folder}/head" }
+fn shelf_path(folder: Path, shelf: Shelf) -> Path { "{folder}/{shelf.file_name}" }
+
+// Makes an empty volume. The head comes last, so that this can be run again if it's cut short.
+pub fn create(folder: Path) {
+  io.make_folders(folder)
+  _lock = io.lock("{folder}/")
+  if io.exists(head_path(folder)) { fail FolderProblem.has_series }
+  for shelf in Shelf.all {
+    if io.open_to_write(shelf_path(folder, shelf)).size() > 0 { fail FolderProblem.has_series }
+  }
+
+  save_head(folder, Head {})
+}
+
+// Waits for its turn, which lasts until the volume is dropped. Readers share theirs.
+pub fn open(folder: Path, access: Access) -> Volume {
+  if not io.exists(head_path(folder)) { fail FolderProblem.no_series }
+  lock = io.lock("{folder}/", shared: access is :to_read)
+  head = read_head(folder)
+  files = Shelf.all.map(shelf => match access {
+    :to_read => io.open(shelf_path(folder, shelf))
+    :to_write => io.open_to_write(shelf_path(folder, shelf), create: false)
+  })
+
+  Volume { folder, lock, files, head }
+}
+
+fn read_head(folder: Path) -> Head {
+  stored = io.read(head_path(folder))
+  encoded = slots.without_checksum(stored) else fail Damage.bad_head
+  bytes.try_decode<Head>(encoded) else fail Damage.bad_head
+}
+
+fn save_head(folder: Path, head: Head) {
+  io.save(head_path(folder), slots.with_checksum(bytes.encode(head)))
+}
+
+pub fn Location.damaged(self) -> Damage { :bad_slot(@shelf.file_name, @slot) }
+
+fn Location.offset(self) -> Int { Int(@slot) * @shelf.slot_size() }
+
+pub fn Volume.header(self) -> edit Header { @head.header }
+
+pub fn Volume.slot_count(self, shelf: Shelf) -> u32 { @head.slot_counts[Int(shelf)] }
+
+pub fn Volume.read(self, location: Location) -> List<u8> {
+  if location.slot >= @slot_count(location.shelf) { fail location.damaged() }
+  if @head.journal.get(location) is some(stored) { return stored }
+  @files[Int(location.shelf)].read_exact(location.offset(), location.shelf.slot_size())
+    else fail location.damaged()
+}
+
+pub fn Volume.write(edit self, location: Location, take stored: List<u8>) {
+  require location.slot < @slot_count(location.shelf), stored.size == location.shelf.slot_size()
+
+  @head.journal[location] = stored
+}
+
+// Adds a slot at the end of a shelf.
+pub fn Volume.push(edit self, shelf: Shelf, take stored: List<u8>) -> Location {
+  location = Location { shelf, slot: @slot_count(shelf) }
+  @head.slot_counts[Int(shelf)] += 1
+  @write(location, stored)
+  location
+}
+
+pub fn Volume.last_slot(self, shelf: Shelf) -> Location {
+  require @slot_count(shelf) > 0
+
+  Location { shelf, slot: @slot_count(shelf) - 1 }
+}
+
+pub fn Volume.drop_last_slot(edit self, shelf: Shelf) {
+  _ = @head.journal.swap_remove(@last_slot(shelf))
+  @head.slot_counts[Int(shelf)] -= 1
+}
+
+pub fn Volume.commit(edit self) -> Committed {
+  // No shelf is touched until the journal is safe, and success means that it is.
+  claim before io.File.write_at(_, _, _) { io.save returned _ }
+  claim before io.File.resize(_, _) { io.save returned _ }
+  claim if succeeds { io.save returned _ }
+
+  save_head(@folder, @head)
+  @empty_journal() catch e { return :in_journal(e) }
+  :on_shelves
+}
+
+fn Volume.empty_journal(edit self) {
+  // The journal is let go only after all four shelves have been synced.
+  claim before io.save(_, _, _) {
+    io.File.sync.calls.size == 4 and io.File.sync never failed and io.File.write_at never failed
+  }
+
+  for shelf in Shelf.all { @update_shelf(shelf) }
+  @head.journal.clear()
+  save_head(@folder, @head)
+}
+
+fn Volume.update_shelf(self, shelf: Shelf) {
+  file = @files[Int(shelf)]
+
+  // This gives back the space of dropped slots. It also cuts off what an earlier try added, since
+  // new blocks whose sync once failed may never reach the disk, even if they're written again.
+  file.resize(@first_of_journaled_tail(shelf).offset())
+  for location, stored in @head.journal {
+    if location.shelf == shelf { file.write_at(location.offset(), stored) }
+  }
+
+  file.sync()
+}
+
+// The journal has every slot of the shelf from this one on.
+fn Volume.first_of_journaled_tail(self, shelf: Shelf) -> Location {
+  var slot = @slot_count(shelf)
+  while slot > 0 and @head.journal.has(Location { shelf, slot: slot - 1 }) { slot -= 1 }
+  Location { shelf, slot }
+}

@@ -1,0 +1,132 @@
+// Keeps pages by key, and gives a page of zeros no space at all.
+//
+// A directory says which slot a page is in. It's a tree of pages too: the entry for a key is in the
+// page whose key is that one without its last byte, and the top has key 0. An entry of zero means
+// that there's no such page, so a directory that lists nothing is released like any page of zeros.
+//
+// A shelf never has a gap. When a slot is vacated, the shelf's last page moves into it.
+import ./damage { Damage }
+import ./pages { Key, Page, page_size, zero_page }
+import ./slots { Shelf, Slot }
+import ./volume { Location, Volume }
+
+const top_key: Key = 0
+
+// Directories never change shelves, so moving one page never makes another move.
+const directory_shelf = Shelf.bits32
+
+// How many pages of coefficients were touched.
+pub data Traffic { read: Int = 0, written: Int = 0, released: Int = 0 }
+
+pub type PageStore {
+  pub volume: Volume,
+  pub readonly traffic: Traffic = Traffic {},
+  directories: Map<Key, Page> = Map(),  // These are the ones that have been looked at.
+}
+
+pub fn PageStore.new(take volume: Volume) -> PageStore { PageStore { volume } }
+
+pub fn PageStore.get(edit self, key: Key) -> Page {
+  require pages.is_coefficient_key(key)
+
+  location = @locate(key) else return zero_page
+  @traffic.read += 1
+  @read_page(key, location)
+}
+
+pub fn PageStore.put(edit self, key: Key, page: Page) {
+  require pages.is_coefficient_key(key)
+
+  if is_all_zeros(page) { @traffic.released += 1 } else { @traffic.written += 1 }
+  @store(key, page, slots.narrowest_shelf(page))
+}
+
+fn is_all_zeros(page: Page) -> Bool {
+  claim result == every position in 0..page_size { page[position] == 0 }
+
+  page.all(number => number == 0)
+}
+
+fn PageStore.store(edit self, key: Key, page: Page, shelf: Shelf) {
+  if is_all_zeros(page) { @release(key, page) } else { @keep(Slot { key, page }, shelf) }
+}
+
+// This is the only way that a page loses its entry. `page` is what it now holds.
+fn PageStore.release(edit self, key: Key, page: Page) {
+  proved require every position in 0..page_size { page[position] == 0 }
+
+  location = @locate(key) else return
+  @vacate(location)
+  @set_entry(key, none)
+}
+
+// This is the only way that a page gets a slot.
+fn PageStore.keep(edit self, slot: Slot, shelf: Shelf) {
+  proved require any position in 0..page_size { slot.page[position] != 0 }
+
+  stored = slots.encode(slot, shelf)
+  if @locate(slot.key) is some(location) {
+    if location.shelf == shelf { return @volume.write(location, stored) }
+    @vacate(location)
+  }
+
+  @set_entry(slot.key, @volume.push(shelf, stored))
+}
+
+fn PageStore.vacate(edit self, location: Location) {
+  last = @volume.last_slot(location.shelf)
+  if last == location { return @volume.drop_last_slot(location.shelf) }
+
+  stored = @volume.read(last)
+  moved = slots.decode(stored, last.shelf) else fail last.damaged()
+  if @locate(moved.key) != last { fail last.damaged() }
+  @volume.drop_last_slot(location.shelf)
+  @volume.write(location, stored)
+  @set_entry(moved.key, location)
+}
+
+fn PageStore.read_page(self, key: Key, location: Location) -> Page {
+  slot = slots.decode(@volume.read(location), location.shelf) else fail location.damaged()
+  if slot.key != key { fail location.damaged() }
+  slot.page
+}
+
+fn PageStore.locate(edit self, key: Key) -> Location? {
+  if key == top_key { return @volume.header().top_directory }
+
+  parent = key / page_size
+  @load_directory(parent)
+  entry = @directories[parent][key % page_size]
+  if entry == 0 { return none }
+  location_of(entry) else fail Damage.bad_directory(parent)
+}
+
+fn PageStore.set_entry(edit self, key: Key, location: Location?) {
+  if key == top_key {
+    @volume.header().top_directory = location
+    return
+  }
+
+  parent = key / page_size
+  @load_directory(parent)
+  @directories[parent][key % page_size] = if location is some(at) { entry_for(at) } else { 0 }
+  @store(parent, @directories[parent], directory_shelf)
+}
+
+fn PageStore.load_directory(edit self, key: Key) {
+  if @directories.has(key) { return }
+  page = if @locate(key) is some(location) { @read_page(key, location) } else { zero_page }
+  @directories[key] = page
+}
+
+fn entry_for(location: Location) -> Int {
+  claim result != 0 and location_of(result) == location
+
+  1 + Int(location.slot) * Shelf.all.size + Int(location.shelf)
+}
+
+fn location_of(entry: Int) -> Location? {
+  if entry < 1 { return none }
+  slot = try u32.of((entry - 1) / Shelf.all.size)
+  Location { shelf: Shelf.all[(entry - 1) % Shelf.all.size], slot }
+}

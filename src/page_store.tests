@@ -1,0 +1,108 @@
+import io
+import system { FakeDisk }
+
+with Fs, Disk, FileInfo, FileControl = FakeDisk.new()
+
+// Some of these share a directory, and some share only the top.
+table SomeKey | key: Key {
+  months      | 0x01
+  days        | 0x02_05
+  minutes     | 0x03_01_02
+  first       | 0x04_00_00_00
+  neighbor    | 0x04_00_00_01
+  cousin      | 0x04_00_01_00
+  last        | 0x04_ff_ff_ff
+}
+
+table Contents | number: Int {
+  zeros        | 0
+  tiny         | 1
+  other_tiny   | -2
+  small        | 1000
+  large        | 100_000
+  huge         | 1 << 40
+}
+
+type Step = put(SomeKey, Contents) | release(SomeKey) | reopen
+
+fn page_with(number: Int) -> Page {
+  var page = zero_page
+  page[200] = number
+  page
+}
+
+fn open_store() -> PageStore { PageStore(volume.open("park", :to_write)) }
+
+fn bytes_on_shelves() -> Int {
+  Shelf.all.sum(shelf => io.read("park/{shelf.file_name}").size)
+}
+
+// Works out the space from the format alone: 8 bytes for a slot's key and checksum, and its
+// numbers.
+fn bytes_needed(numbers: Map<Key, Int>) -> Int {
+  var directories = Set<Key>(), size = 0
+  for key, number in numbers {
+    if number == 0 { continue }
+    size += 8
+      + 256 * match number.abs() {
+        0..=127 => 1
+        128..=32_767 => 2
+        32_768..=2_147_483_647 => 4
+        else => 8
+      }
+
+    directories.extend([key >> 8, key >> 16, key >> 24, 0])
+  }
+
+  size + directories.size * (8 + 256 * 4)
+}
+
+test "pages read back, and only those that aren't zeros take space" (steps: List<Step>) {
+  volume.create("park")
+  var store = open_store(), model = Map<Key, Int>()
+  for step in steps + [Step.reopen] {
+    match step {
+      :put(page, contents) => {
+        store.put(page.key, page_with(contents.number))
+        model[page.key] = contents.number
+      }
+      :release(page) => {
+        store.put(page.key, zero_page)
+        model[page.key] = 0
+      }
+      :reopen => {
+        expect store.volume.commit() == :on_shelves
+        _ = take store
+        store = open_store()
+        expect bytes_on_shelves() == bytes_needed(model)
+      }
+    }
+
+    for page in SomeKey.all {
+      expect store.get(page.key) == page_with(model.get(page.key) else 0)
+    }
+  }
+}
+
+test "releasing every page leaves the shelves empty" {
+  volume.create("park")
+  var store = open_store()
+  for page in SomeKey.all { store.put(page.key, page_with(Contents.large.number)) }
+  first = each(0..SomeKey.all.size)
+  for page in SomeKey.all[first..] + SomeKey.all[..first] { store.put(page.key, zero_page) }
+  expect store.volume.commit() == :on_shelves
+  expect bytes_on_shelves() == 0
+}
+
+test "a page that's in another's slot is reported" {
+  volume.create("park")
+  var store = open_store()
+  store.put(SomeKey.first.key, page_with(1))
+  store.put(SomeKey.neighbor.key, page_with(2))
+  store.volume.write(Location { shelf: :bits8, slot: 0 }, store.volume.read(Location {
+    shelf: :bits8,
+    slot: 1,
+  }))
+
+  expect store.get(SomeKey.first.key) fails Damage.bad_slot("pages-8", 0)
+}

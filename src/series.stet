@@ -1,0 +1,87 @@
+// The engine's front: a series of readings in a folder, to query or to change.
+import ./haar { Differences, Reading, Second, Summary }
+import ./page_store { PageStore, Traffic }
+import ./tiles { Tiles }
+import ./volume { Access, Committed }
+
+// A long query is answered this many rows at a time, so that it needs little memory.
+const rows_per_batch = 4096
+
+pub type Width = Int where it >= 1
+
+// The total of the readings from `start` up to, but not including, `end`.
+pub data Row { start: Second, end: Second, total: Int }
+
+pub type Refusal = past_the_end(length: Int) | backwards | too_long
+
+pub type Series { tiles: Tiles }
+
+pub fn open(folder: Path, access: Access) -> Series {
+  Series { tiles: Tiles(PageStore(volume.open(folder, access))) }
+}
+
+fn Series.summary(self) -> Summary { @tiles.store.volume.header().summary }
+
+pub fn Series.length(self) -> Second { @summary().length }
+
+pub fn Series.traffic(self) -> Traffic { @tiles.store.traffic }
+
+fn Series.check_range(self, start: Second, end: Second) {
+  if max(start, end) > @length() { fail Refusal.past_the_end(@length()) }
+  if start > end { fail Refusal.backwards }
+}
+
+fn Series.totals_between(edit self, edges: [Second]) -> List<Int> {
+  summary = @summary()
+  with Differences = edit @tiles { haar.totals_between(summary, edges) }
+}
+
+pub fn Series.total(edit self, start: Second, end: Second) -> Int {
+  @check_range(start, end)
+  if start == end { 0 } else { @totals_between([start, end])[0] }
+}
+
+// Cuts a range into rows of `width` seconds, of which the last may be shorter. At a width of 1,
+// each total is a reading.
+pub fn Series.each_row<E>(
+  edit self,
+  start: Second,
+  end: Second,
+  width: Width,
+  visit: fn(Row) fails E,
+) {
+  @check_range(start, end)
+  var next = start
+  while next < end {
+    edges = batch_edges(next, end, width)
+    for i, total in @totals_between(edges) {
+      visit(Row { start: edges[i], end: edges[i + 1], total })
+    }
+
+    next = edges[edges.size - 1]
+  }
+}
+
+fn batch_edges(start: Second, end: Second, width: Width) -> List<Second> {
+  var edges: List<Second> = [start], edge = start
+  while edge < end and edges.size <= rows_per_batch {
+    edge += min(width, end - edge)
+    edges.push(edge)
+  }
+
+  edges
+}
+
+// Puts `readings` in the series from `start` on, in one commit. They may run on past its end. After
+// a failure, open the series again before you use it.
+pub fn Series.write(edit self, start: Second, take readings: List<Reading>) -> Committed {
+  if start > @length() { fail Refusal.past_the_end(@length()) }
+  if readings.size > haar.max_length - start { fail Refusal.too_long }
+
+  before = @summary()
+  after = with Differences = edit @tiles { haar.write(before, start, readings) }
+  _ = take readings  // A large commit can use the memory.
+  @tiles.flush()
+  @tiles.store.volume.header().summary = after
+  @tiles.store.volume.commit()
+}

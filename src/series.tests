@@ -1,0 +1,115 @@
+import random
+import system { FakeDisk }
+
+with Fs, Disk, FileInfo, FileControl = FakeDisk.new()
+
+fn write(start: Second, readings: [Reading]) -> Traffic {
+  var series = open("park", :to_write)
+  committed = series.write(start, readings)
+  expect committed == :on_shelves
+  series.traffic()
+}
+
+fn rows(start: Second, end: Second, width: Width) -> (List<Row>, Traffic) {
+  var series = open("park", :to_read), found = List<Row>()
+  series.each_row(start, end, width, row => found.push(row))
+  (found, series.traffic())
+}
+
+fn plain_rows(readings: [Reading], start: Second, end: Second, width: Width) -> List<Row> {
+  var found = List<Row>(), at = start
+  for chunk in readings[start..end].chunks(width) {
+    found.push(Row { start: at, end: at + chunk.size, total: chunk.sum(reading => Int(reading)) })
+    at += chunk.size
+  }
+
+  found
+}
+
+type Sound = silence | hum | birds | gale | extremes
+
+fn recording(sound: Sound, seconds: Size) -> List<Reading> {
+  var rng = random.new(u64(seconds))
+  List.filled_by(seconds, _ => match sound {
+    :silence => 0
+    :hum => 300
+    :birds => i32(300 + rng.below(5))
+    :gale => i32(rng.below(100_000) - 50_000)
+    :extremes => if rng.below(2) == 0 { i32.min_value() } else { i32.max_value() }
+  })
+}
+
+data Write { pick: u16, sound: Sound, seconds: u16 }
+
+test "every zoom agrees with a plain list, after any writes" (
+  writes: List<Write>,
+  picks: [u16; 3],
+) {
+  volume.create("park")
+  var model = List<Reading>()
+  for change in writes {
+    start = model.size - Int(change.pick) % (model.size + 1)
+    readings = recording(change.sound, change.seconds % 700)
+    _ = write(start, readings)
+    model = model[..start] + readings + model[min(start + readings.size, model.size)..]
+  }
+
+  start = Int(picks[0]) % (model.size + 1)
+  end = model.size - Int(picks[1]) % (model.size - start + 1)
+  width = 1 + Int(picks[2]) % 600
+  expect rows(0, model.size, 1).0 == plain_rows(model, 0, model.size, 1)
+  expect rows(start, end, width).0 == plain_rows(model, start, end, width)
+
+  var series = open("park", :to_read)
+  expect series.total(start, end) == model[start..end].sum(reading => Int(reading))
+}
+
+// This is 600 pages of the finest tier, under three of the next.
+const two_days = 600 * 256
+
+test "a query reads only the tiers that it needs, and each page once" {
+  volume.create("park")
+  readings = recording(:gale, two_days)
+  _ = write(0, readings)
+  for (width, pages_read) in [(two_days, 0), (1 << 16, 2), (256, 5), (1, 605)] {
+    expect rows(0, two_days, width)
+      == (plain_rows(readings, 0, two_days, width), Traffic { read: pages_read })
+  }
+
+  expect rows(70_000, 70_001, 1).1 == Traffic { read: 4 }
+}
+
+test "a correction touches only the pages above and within its stretch" {
+  volume.create("park")
+  _ = write(0, recording(:gale, two_days))
+  expect write(70_000, [1]) == Traffic { read: 4, written: 4 }
+  expect write(70_000, [1]) == Traffic { read: 4 }
+
+  // Ten pages' worth of a steady sound has no detail within those pages.
+  expect write(2560, recording(:hum, 2560)) == Traffic { read: 13, written: 3, released: 10 }
+}
+
+test "detail survives under pages of zeros" {
+  volume.create("park")
+  expect write(0, [5, -5]) == Traffic { written: 1 }
+  expect rows(0, 2, 1).0.map(row => row.total) == [5, -5]
+}
+
+test "a series fills up to its last second, and no further" {
+  volume.create("park")
+  var series = open("park", :to_write)
+  last = haar.max_length - 1
+  series.tiles.store.volume.header().summary.length = last
+  expect series.write(last, [1, 2]) fails Refusal.too_long
+  expect series.write(last, [-9]) == :on_shelves
+  _ = take series
+  expect rows(last - 1, last + 1, 1).0.map(row => row.total) == [0, -9]
+}
+
+test "a range outside the series is refused" {
+  volume.create("park")
+  _ = write(0, [1, 2, 3])
+  expect rows(0, 4, 1) fails Refusal.past_the_end(3)
+  expect rows(2, 1, 1) fails Refusal.backwards
+  expect write(4, [1]) fails Refusal.past_the_end(3)
+}

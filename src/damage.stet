@@ -4,3 +4,12 @@ pub type Damage =
   | bad_head
   | bad_slot(file: Text, slot: Int)
   | bad_directory(key: Int)
+
+pub fn Damage.message(self) -> Text {
+  match self {
+    :levels_disagree(second) => "two zoom levels disagree around second {second}"
+    :bad_head => "the head file isn't valid"
+    :bad_slot(file, slot) => "slot {slot} of {file} is missing or isn't valid"
+    :bad_directory(key) => "directory page {key} isn't valid"
+  }
+}

@@ -14,6 +14,14 @@ pub data Row { start: Second, end: Second, total: Int }
 
 pub type Refusal = past_the_end(length: Int) | backwards | too_long
 
+pub fn Refusal.message(self) -> Text {
+  match self {
+    :past_the_end(length) => "that goes past the end of the series, which is at second {length}"
+    :backwards => "the range ends before it starts"
+    :too_long => "a series can't have more than {haar.max_length} readings"
+  }
+}
+
 pub type Series { tiles: Tiles }
 
 pub fn open(folder: Path, access: Access) -> Series {

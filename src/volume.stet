@@ -28,7 +28,11 @@ data Head {
 Head is Bytes { is_saved = true }
 
 pub type Access = to_read | to_write
-pub type FolderProblem = no_series | has_series
+
+pub table FolderProblem | message: Str {
+  no_series             | "there's no series in that folder"
+  has_series            | "that folder already has a series"
+}
 
 // Once the head is saved a change has been made, even if the shelves can't be brought up to date.
 pub type Committed = on_shelves | in_journal(io.Error)

@@ -4,7 +4,7 @@ import io
 import system
 import ./damage { Damage }
 import ./haar { Reading, Second }
-import ./series { Refusal, Series }
+import ./series { Refusal, Row, Series, Width }
 import ./text { BadReading }
 import ./volume { FolderProblem }
 
@@ -12,9 +12,11 @@ import ./volume { FolderProblem }
 data Options { folder: cli.File, command: Command }
 
 type Command =
-  | create                   // start an empty series
-  | append(file: cli.File?)  // add readings at the end, one from each line
-  | read(Range)              // print the readings
+  | create                         // start an empty series
+  | append(file: cli.File?)        // add readings at the end, one from each line
+  | read(Range)                    // print the readings
+  | total(Range)                   // print their total
+  | overview(width: Width, Range)  // print the total and mean of every WIDTH seconds
 
 data Range {
   from: Second = 0,  // the first second, counted from 0
@@ -43,11 +45,16 @@ fn append(folder: Path, take readings: List<Reading>) {
   write(edit levels, levels.length(), readings)
 }
 
-fn print_readings(folder: Path, range: Range) {
+fn print_rows(folder: Path, range: Range, width: Width, line: fn(Row) -> Text) {
   var levels = series.open(folder, :to_read)
-  io.with_stdout(
-    add => levels.each_row(range.from, range.end(levels), 1, row => add("{row.total}\n"))
-  )
+  io.with_stdout(add => {
+    levels.each_row(range.from, range.end(levels), width, row => add(line(row)))
+  })
+}
+
+fn print_total(folder: Path, range: Range) {
+  var levels = series.open(folder, :to_read)
+  Console.print("{levels.total(range.from, range.end(levels))}")
 }
 
 fn run(options: Options) {
@@ -55,7 +62,9 @@ fn run(options: Options) {
   match options.command {
     :create => volume.create(folder)
     :append(file) => append(folder, read_input(file))
-    :read(range) => print_readings(folder, range)
+    :read(range) => print_rows(folder, range, 1, text.reading_line)
+    :total(range) => print_total(folder, range)
+    :overview(width, range) => print_rows(folder, range, width, text.overview_line)
   }
 }
 

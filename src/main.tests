@@ -47,3 +47,31 @@ test "mistakes in a command" with scenarios {
       == CommandResult { exit_code: 3, stderr: "levels: \"gone\": no such file or folder\n" }
   })
 }
+
+const seven = "412\n415\n409\n780\n795\n411\n408\n"
+
+test "totals of ranges" with scenarios {
+  with_series(seven, () => {
+    expect run_command("park total") == prints("3630\n")
+    expect run_command("park total --from 3 --to 5") == prints("1575\n")
+    expect run_command("park total --from 7") == prints("0\n")
+  })
+}
+
+test "overviews at any width" with scenarios {
+  with_series(seven, () => {
+    expect run_command("park overview 3")
+      == prints("0 3 1236 412.00\n3 6 1986 662.00\n6 7 408 408.00\n")
+    expect run_command("park overview 2 --from 1 --to 4")
+      == prints("1 3 824 412.00\n3 4 780 780.00\n")
+    expect run_command("park overview 9223372036854775807") == prints("0 7 3630 518.57\n")
+    expect run_command("park overview 0").exit_code == 2
+  })
+}
+
+test "an empty series" with scenarios {
+  with_series("", () => {
+    expect run_command("park total") == prints("0\n")
+    expect run_command(each("park read", "park overview 60")) == prints("")
+  })
+}

@@ -4,7 +4,7 @@ import io
 import system
 import ./damage { Damage }
 import ./haar { Reading, Second }
-import ./series { Refusal, Row, Series, Width }
+import ./series { Refusal, Row, Series, Target, Width }
 import ./text { BadReading }
 import ./volume { FolderProblem }
 
@@ -12,11 +12,16 @@ import ./volume { FolderProblem }
 data Options { folder: cli.File, command: Command }
 
 type Command =
-  | create                         // start an empty series
-  | append(file: cli.File?)        // add readings at the end, one from each line
-  | read(Range)                    // print the readings
-  | total(Range)                   // print their total
-  | overview(width: Width, Range)  // print the total and mean of every WIDTH seconds
+  | create                                   // start an empty series
+  | append(file: cli.File?, Append)          // add readings at the end, one from each line
+  | replace(start: Second, file: cli.File?)  // correct the readings from second START on
+  | read(Range)                              // print the readings
+  | total(Range)                             // print their total
+  | overview(width: Width, Range)            // print the total and mean of every WIDTH seconds
+
+data Append {
+  at: Second?,  // refuse unless the series ends here, so that a retry is safe
+}
 
 data Range {
   from: Second = 0,  // the first second, counted from 0
@@ -24,6 +29,7 @@ data Range {
 }
 
 Options is cli.Cli { folder as "FOLDER", command as "COMMAND" }
+Append is cli.Cli { at as "--at SECOND" }
 Range is cli.Cli { from as "--from SECOND", to as "--to SECOND" }
 
 fn Range.end(self, levels: Series) -> Second { @to else levels.length() }
@@ -34,15 +40,11 @@ fn read_input(file: cli.File?) -> List<Reading> {
   text.read_readings(io.reader_or_stdin(file?.path()))
 }
 
-fn write(edit levels: Series, start: Second, take readings: List<Reading>) {
-  if levels.write(start, readings) is :in_journal(e) {
+fn write(folder: Path, target: Target, take readings: List<Reading>) {
+  var levels = series.open(folder, :to_write)
+  if levels.write(target, readings) is :in_journal(e) {
     warn("the change is saved, but stays in the journal until the next one: {e}")
   }
-}
-
-fn append(folder: Path, take readings: List<Reading>) {
-  var levels = series.open(folder, :to_write)
-  write(edit levels, levels.length(), readings)
 }
 
 fn print_rows(folder: Path, range: Range, width: Width, line: fn(Row) -> Text) {
@@ -61,7 +63,8 @@ fn run(options: Options) {
   folder = options.folder.path()
   match options.command {
     :create => volume.create(folder)
-    :append(file) => append(folder, read_input(file))
+    :append(file, append) => write(folder, :the_end(append.at), read_input(file))
+    :replace(start, file) => write(folder, :stretch(start), read_input(file))
     :read(range) => print_rows(folder, range, 1, text.reading_line)
     :total(range) => print_total(folder, range)
     :overview(width, range) => print_rows(folder, range, width, text.overview_line)

@@ -75,3 +75,30 @@ test "an empty series" with scenarios {
     expect run_command(each("park read", "park overview 60")) == prints("")
   })
 }
+
+test "a correction shows at every zoom" with scenarios {
+  with_series(seven, () => {
+    expect run_command("park replace 3", input: "410\n413\n") == CommandResult {}
+    expect run_command("park read") == prints("412\n415\n409\n410\n413\n411\n408\n")
+    expect run_command("park overview 4") == prints("0 4 1646 411.50\n4 7 1232 410.67\n")
+    expect run_command("park total") == prints("2878\n")
+  })
+}
+
+test "a correction can reach the end, but not pass it" with scenarios {
+  with_series("1\n2\n", () => {
+    expect run_command("park replace 1", input: "5\n6\n")
+      == refused("that goes past the end of the series, which is at second 2")
+    expect run_command("park replace 1", input: "5\n") == CommandResult {}
+    expect run_command("park read") == prints("1\n5\n")
+  })
+}
+
+test "an append that says where it goes isn't made twice" with scenarios {
+  with_series("1\n", () => {
+    expect run_command("park append --at 1", input: "2\n") == CommandResult {}
+    expect run_command("park append --at 1", input: "2\n")
+      == refused("the series ends at second 2, not where it was expected to")
+    expect run_command("park read") == prints("1\n2\n")
+  })
+}

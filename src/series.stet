@@ -12,11 +12,15 @@ pub type Width = Int where it >= 1
 // The total of the readings from `start` up to, but not including, `end`.
 pub data Row { start: Second, end: Second, total: Int }
 
-pub type Refusal = past_the_end(length: Int) | backwards | too_long
+// Where new readings go: at the end, which may have to be an expected second, or over old readings.
+pub type Target = the_end(expected: Second?) | stretch(start: Second)
+
+pub type Refusal = past_the_end(length: Int) | ends_elsewhere(length: Int) | backwards | too_long
 
 pub fn Refusal.message(self) -> Text {
   match self {
     :past_the_end(length) => "that goes past the end of the series, which is at second {length}"
+    :ends_elsewhere(length) => "the series ends at second {length}, not where it was expected to"
     :backwards => "the range ends before it starts"
     :too_long => "a series can't have more than {haar.max_length} readings"
   }
@@ -80,12 +84,28 @@ fn batch_edges(start: Second, end: Second, width: Width) -> List<Second> {
   edges
 }
 
-// Puts `readings` in the series from `start` on, in one commit. They may run on past its end. After
-// a failure, open the series again before you use it.
-pub fn Series.write(edit self, start: Second, take readings: List<Reading>) -> Committed {
-  if start > @length() { fail Refusal.past_the_end(@length()) }
-  if readings.size > haar.max_length - start { fail Refusal.too_long }
+// Returns the second at which `count` new readings start, in a series of this length.
+fn start_of(target: Target, count: Size, length: Second) -> Second {
+  // An append never covers an old reading, and a correction never lengthens the series.
+  claim if succeeds and target is :the_end(_) { result == length }
+  claim if succeeds and target is :stretch(start) { result == start and start + count <= length }
 
+  match target {
+    :the_end(expected) => {
+      if expected is some(end) and end != length { fail Refusal.ends_elsewhere(length) }
+      if length + count > haar.max_length { fail Refusal.too_long }
+      length
+    }
+    :stretch(start) => {
+      if start + count > length { fail Refusal.past_the_end(length) }
+      start
+    }
+  }
+}
+
+// Puts readings in the series, in one commit. If that fails, open the series again to use it.
+pub fn Series.write(edit self, target: Target, take readings: List<Reading>) -> Committed {
+  start = start_of(target, readings.size, @length())
   before = @summary()
   after = with Differences = edit @tiles { haar.write(before, start, readings) }
   _ = take readings  // A large commit can use the memory.

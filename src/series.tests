@@ -3,12 +3,14 @@ import system { FakeDisk }
 
 with Fs, Disk, FileInfo, FileControl = FakeDisk.new()
 
-fn write(start: Second, readings: [Reading]) -> Traffic {
+fn write(target: Target, readings: [Reading]) -> Traffic {
   var series = open("park", :to_write)
-  committed = series.write(start, readings)
+  committed = series.write(target, readings)
   expect committed == :on_shelves
   series.traffic()
 }
+
+fn append(readings: [Reading]) { _ = write(:the_end(none), readings) }
 
 fn rows(start: Second, end: Second, width: Width) -> (List<Row>, Traffic) {
   var series = open("park", :to_read), found = List<Row>()
@@ -50,8 +52,10 @@ test "every zoom agrees with a plain list, after any writes" (
   for change in writes {
     start = model.size - Int(change.pick) % (model.size + 1)
     readings = recording(change.sound, change.seconds % 700)
-    _ = write(start, readings)
-    model = model[..start] + readings + model[min(start + readings.size, model.size)..]
+    overlap = min(readings.size, model.size - start)
+    _ = write(:stretch(start), readings[..overlap])
+    append(readings[overlap..])
+    model = model[..start] + readings + model[start + overlap..]
   }
 
   start = Int(picks[0]) % (model.size + 1)
@@ -70,7 +74,7 @@ const two_days = 600 * 256
 test "a query reads only the tiers that it needs, and each page once" {
   volume.create("park")
   readings = recording(:gale, two_days)
-  _ = write(0, readings)
+  append(readings)
   for (width, pages_read) in [(two_days, 0), (1 << 16, 2), (256, 5), (1, 605)] {
     expect rows(0, two_days, width)
       == (plain_rows(readings, 0, two_days, width), Traffic { read: pages_read })
@@ -81,17 +85,18 @@ test "a query reads only the tiers that it needs, and each page once" {
 
 test "a correction touches only the pages above and within its stretch" {
   volume.create("park")
-  _ = write(0, recording(:gale, two_days))
-  expect write(70_000, [1]) == Traffic { read: 4, written: 4 }
-  expect write(70_000, [1]) == Traffic { read: 4 }
+  append(recording(:gale, two_days))
+  expect write(:stretch(70_000), [1]) == Traffic { read: 4, written: 4 }
+  expect write(:stretch(70_000), [1]) == Traffic { read: 4 }
 
   // Ten pages' worth of a steady sound has no detail within those pages.
-  expect write(2560, recording(:hum, 2560)) == Traffic { read: 13, written: 3, released: 10 }
+  expect write(:stretch(2560), recording(:hum, 2560))
+    == Traffic { read: 13, written: 3, released: 10 }
 }
 
 test "detail survives under pages of zeros" {
   volume.create("park")
-  expect write(0, [5, -5]) == Traffic { written: 1 }
+  expect write(:the_end(0), [5, -5]) == Traffic { written: 1 }
   expect rows(0, 2, 1).0.map(row => row.total) == [5, -5]
 }
 
@@ -100,16 +105,16 @@ test "a series fills up to its last second, and no further" {
   var series = open("park", :to_write)
   last = haar.max_length - 1
   series.tiles.store.volume.header().summary.length = last
-  expect series.write(last, [1, 2]) fails Refusal.too_long
-  expect series.write(last, [-9]) == :on_shelves
+  expect series.write(:the_end(last), [1, 2]) fails Refusal.too_long
+  expect series.write(:the_end(last), [-9]) == :on_shelves
   _ = take series
   expect rows(last - 1, last + 1, 1).0.map(row => row.total) == [0, -9]
 }
 
 test "a range outside the series is refused" {
   volume.create("park")
-  _ = write(0, [1, 2, 3])
+  append([1, 2, 3])
   expect rows(0, 4, 1) fails Refusal.past_the_end(3)
   expect rows(2, 1, 1) fails Refusal.backwards
-  expect write(4, [1]) fails Refusal.past_the_end(3)
+  expect write(:stretch(4), [1]) fails Refusal.past_the_end(3)
 }

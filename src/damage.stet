@@ -4,6 +4,7 @@ pub type Damage =
   | bad_head
   | bad_slot(file: Text, slot: Int)
   | bad_directory(key: Int)
+  | stray_slots
 
 pub fn Damage.message(self) -> Text {
   match self {
@@ -11,5 +12,6 @@ pub fn Damage.message(self) -> Text {
     :bad_head => "the head file isn't valid"
     :bad_slot(file, slot) => "slot {slot} of {file} is missing or isn't valid"
     :bad_directory(key) => "directory page {key} isn't valid"
+    :stray_slots => "some slots hold no page that the directory lists"
   }
 }

@@ -4,20 +4,27 @@ import io
 import system
 import ./damage { Damage }
 import ./haar { Reading, Second }
+import ./page_store { Traffic }
 import ./series { Refusal, Row, Series, Target, Width }
 import ./text { BadReading }
 import ./volume { FolderProblem }
 
 // Keeps a series of readings, one for each second, in a folder.
-data Options { folder: cli.File, command: Command }
+data Options {
+  folder: cli.File,
+  pages: Bool,  // say how many pages of coefficients were touched
+  command: Command,
+}
 
 type Command =
-  | create                                   // start an empty series
-  | append(file: cli.File?, Append)          // add readings at the end, one from each line
+  | create  // start an empty series
+  | append(file: cli.File?, Append)  // add readings at the end, one from each line
   | replace(start: Second, file: cli.File?)  // correct the readings from second START on
-  | read(Range)                              // print the readings
-  | total(Range)                             // print their total
-  | overview(width: Width, Range)            // print the total and mean of every WIDTH seconds
+  | read(Range)  // print the readings
+  | total(Range)  // print their total
+  | overview(width: Width, Range)  // print the total and mean of every WIDTH seconds
+  | status  // print the series' length, and the space that it takes
+  | check  // read everything, and report any damage
 
 data Append {
   at: Second?,  // refuse unless the series ends here, so that a retry is safe
@@ -40,38 +47,60 @@ fn read_input(file: cli.File?) -> List<Reading> {
   text.read_readings(io.reader_or_stdin(file?.path()))
 }
 
-fn write(folder: Path, target: Target, take readings: List<Reading>) {
+fn write(folder: Path, target: Target, take readings: List<Reading>) -> Traffic {
   var levels = series.open(folder, :to_write)
   if levels.write(target, readings) is :in_journal(e) {
-    warn("the change is saved, but stays in the journal until the next one: {e}")
+    tell("the change is saved, but stays in the journal until the next one: {e}")
   }
+
+  levels.traffic()
 }
 
-fn print_rows(folder: Path, range: Range, width: Width, line: fn(Row) -> Text) {
+fn query<E>(folder: Path, answer: fn(edit Series) fails E) -> Traffic {
   var levels = series.open(folder, :to_read)
+  answer(edit levels)
+  levels.traffic()
+}
+
+fn print_rows(edit levels: Series, range: Range, width: Width, line: fn(Row) -> Text) {
   io.with_stdout(add => {
     levels.each_row(range.from, range.end(levels), width, row => add(line(row)))
   })
 }
 
-fn print_total(folder: Path, range: Range) {
-  var levels = series.open(folder, :to_read)
+fn print_total(edit levels: Series, range: Range) {
   Console.print("{levels.total(range.from, range.end(levels))}")
 }
 
-fn run(options: Options) {
-  folder = options.folder.path()
-  match options.command {
-    :create => volume.create(folder)
+fn print_status(levels: Series) {
+  space = levels.space()
+  Console.print("readings {levels.length()}\npages {space.pages}\nbytes {space.bytes}")
+}
+
+fn check(edit levels: Series) {
+  levels.verify()
+  Console.print("ok")
+}
+
+fn run(folder: Path, command: Command) -> Traffic {
+  match command {
+    :create => {
+      volume.create(folder)
+      Traffic {}
+    }
     :append(file, append) => write(folder, :the_end(append.at), read_input(file))
     :replace(start, file) => write(folder, :stretch(start), read_input(file))
-    :read(range) => print_rows(folder, range, 1, text.reading_line)
-    :total(range) => print_total(folder, range)
-    :overview(width, range) => print_rows(folder, range, width, text.overview_line)
+    :read(range) =>
+      query(folder, (edit levels) => print_rows(edit levels, range, 1, text.reading_line))
+    :total(range) => query(folder, (edit levels) => print_total(edit levels, range))
+    :overview(width, range) =>
+      query(folder, (edit levels) => print_rows(edit levels, range, width, text.overview_line))
+    :status => query(folder, (edit levels) => print_status(levels))
+    :check => query(folder, (edit levels) => check(edit levels))
   }
 }
 
-fn warn(message: Str) { io.print_error("levels: {message}") }
+fn tell(message: Str) { io.print_error("levels: {message}") }
 
 table Failure | exit_code: u8 {
   refused     | 1
@@ -85,7 +114,7 @@ fn report(failure: Failure, message: Str) -> u8 {
 
 fn main() -> u8 {
   options = cli.read<Options>("levels") catch e { return cli.report(e) }
-  run(options) catch e {
+  traffic = run(options.folder.path(), options.command) catch e {
     return match e {
       BadReading(bad) => report(:refused, bad.message())
       FolderProblem(problem) => report(:refused, problem.message)
@@ -93,6 +122,10 @@ fn main() -> u8 {
       io.Error(error) => report(:file_error, "{error}")
       Damage(found) => report(:damaged, "the series is damaged: {found.message()}")
     }
+  }
+
+  if options.pages {
+    tell("pages: {traffic.read} read, {traffic.written} written, {traffic.released} released")
   }
 
   0

@@ -1,5 +1,5 @@
 // These tests run the real main on a simulated machine.
-import server/scenarios { CommandResult, run_command, write_file }
+import server/scenarios { CommandResult, read_file_bytes, run_command, write_file }
 
 // Runs a test's commands on a machine whose folder `park` has a series of these readings.
 fn with_series(readings: Str, scene: fn()) {
@@ -100,5 +100,30 @@ test "an append that says where it goes isn't made twice" with scenarios {
     expect run_command("park append --at 1", input: "2\n")
       == refused("the series ends at second 2, not where it was expected to")
     expect run_command("park read") == prints("1\n2\n")
+  })
+}
+
+test "zeros take no space" with scenarios {
+  with_series(seven, () => {
+    expect run_command("park status") == prints("readings 7\npages 11\nbytes 9304\n")
+    expect run_command("park replace 0 --pages", input: "0\n".repeat(7))
+      == CommandResult { stderr: "levels: pages: 4 read, 0 written, 4 released\n" }
+    expect run_command("park status") == prints("readings 7\npages 0\nbytes 0\n")
+    expect run_command("park read") == prints("0\n".repeat(7))
+  })
+}
+
+test "a changed byte is reported, and never gives a wrong number" (pick: u16) with scenarios {
+  with_series(seven, () => {
+    path = "park/{each("head", "pages-16", "pages-32")}"
+    expect run_command("park check") == prints("ok\n")
+    var bytes = read_file_bytes(path) else panic("the file was just written")
+    bytes[Int(pick) % bytes.size] ^= 1
+    write_file(path, bytes)
+    for command in ["park check", "park read", "park replace 0"] {
+      outcome = run_command(command, input: "1\n")
+      expect outcome.exit_code == 4 and outcome.stdout == ""
+      expect outcome.stderr.starts_with("levels: the series is damaged: ")
+    }
   })
 }

@@ -119,6 +119,39 @@ fn PageStore.load_directory(edit self, key: Key) {
   @directories[key] = page
 }
 
+// What the shelves hold, including the directory's pages.
+pub data Space { pages: Int, bytes: Int }
+
+pub fn PageStore.space(self) -> Space {
+  Space {
+    pages: Shelf.all.sum(shelf => Int(@volume.slot_count(shelf))),
+    bytes: Shelf.all.sum(shelf => Int(@volume.slot_count(shelf)) * shelf.slot_size()),
+  }
+}
+
+// Fails unless the slots are just the pages that the directory lists, each intact and not all
+// zeros.
+pub fn PageStore.verify(edit self) {
+  if @count_intact_pages(top_key) != @space().pages { fail Damage.stray_slots }
+}
+
+fn PageStore.count_intact_pages(edit self, key: Key) -> Int {
+  location = @locate(key) else return 0
+  page = @read_page(key, location)
+  if is_all_zeros(page) { fail location.damaged() }
+  if pages.is_coefficient_key(key) { return 1 }
+
+  var count = 1
+  for position, entry in page {
+    if entry == 0 { continue }
+    child = Key.of(Int(key) * page_size + position) else fail Damage.bad_directory(key)
+    if child == top_key { fail Damage.bad_directory(key) }
+    count += @count_intact_pages(child)
+  }
+
+  count
+}
+
 fn entry_for(location: Location) -> Int {
   claim result != 0 and location_of(result) == location
 

@@ -75,6 +75,8 @@ test "pages read back, and only those that aren't zeros take space" (steps: List
         _ = take store
         store = open_store()
         expect bytes_on_shelves() == bytes_needed(model)
+        expect store.space().bytes == bytes_needed(model)
+        store.verify()
       }
     }
 
@@ -105,4 +107,11 @@ test "a page that's in another's slot is reported" {
   }))
 
   expect store.get(SomeKey.first.key) fails Damage.bad_slot("pages-8", 0)
+}
+
+test "a slot that the directory doesn't list is reported" {
+  volume.create("park")
+  var store = open_store()
+  _ = store.volume.push(:bits8, slots.encode(Slot { key: 1, page: page_with(1) }, :bits8))
+  expect store.verify() fails Damage.stray_slots
 }

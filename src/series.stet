@@ -1,6 +1,7 @@
 // The engine's front: a series of readings in a folder, to query or to change.
+import ./damage { Damage }
 import ./haar { Differences, Reading, Second, Summary }
-import ./page_store { PageStore, Traffic }
+import ./page_store { PageStore, Space, Traffic }
 import ./tiles { Tiles }
 import ./volume { Access, Committed }
 
@@ -37,6 +38,8 @@ fn Series.summary(self) -> Summary { @tiles.store.volume.header().summary }
 pub fn Series.length(self) -> Second { @summary().length }
 
 pub fn Series.traffic(self) -> Traffic { @tiles.store.traffic }
+
+pub fn Series.space(self) -> Space { @tiles.store.space() }
 
 fn Series.check_range(self, start: Second, end: Second) {
   if max(start, end) > @length() { fail Refusal.past_the_end(@length()) }
@@ -112,4 +115,18 @@ pub fn Series.write(edit self, target: Target, take readings: List<Reading>) -> 
   @tiles.flush()
   @tiles.store.volume.header().summary = after
   @tiles.store.volume.commit()
+}
+
+// Fails if any page is damaged, or if the zoom levels don't fit together.
+pub fn Series.verify(edit self) {
+  @tiles.store.verify()
+
+  // Every span is checked as it's halved on the way to the readings.
+  @each_row(0, @length(), 1, _ => {})
+
+  // A query takes it on trust that all of the total lies before the end. This one looks.
+  unbounded = Summary { ..@summary(), length: haar.max_length }
+  edges: List<Second> = [@length(), haar.max_length]
+  beyond = with Differences = edit @tiles { haar.totals_between(unbounded, edges) }
+  if beyond != [0] { fail Damage.levels_disagree(@length()) }
 }

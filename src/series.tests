@@ -66,6 +66,7 @@ test "every zoom agrees with a plain list, after any writes" (
 
   var series = open("park", :to_read)
   expect series.total(start, end) == model[start..end].sum(reading => Int(reading))
+  series.verify()
 }
 
 // This is 600 pages of the finest tier, under three of the next.
@@ -117,4 +118,17 @@ test "a range outside the series is refused" {
   expect rows(0, 4, 1) fails Refusal.past_the_end(3)
   expect rows(2, 1, 1) fails Refusal.backwards
   expect write(:stretch(4), [1]) fails Refusal.past_the_end(3)
+}
+
+test "a summary that doesn't go with the pages is reported" {
+  volume.create("park")
+  append([1, 2, 3])
+  var series = open("park", :to_read)
+  series.tiles.store.volume.header().summary = each(
+    Summary { length: 3, total: 7 },
+    Summary { length: 3, total: 6 + (1 << 32) },
+    Summary { length: 2, total: 6 },
+  )
+
+  expect series.verify() fails Damage.levels_disagree(_)
 }

@@ -1,5 +1,7 @@
 // These tests run the real main on a simulated machine.
-import server/scenarios { CommandResult, read_file_bytes, run_command, write_file }
+import server/scenarios {
+  CommandResult, check_all_or_nothing, check_concurrent, read_file_bytes, run_command, write_file,
+}
 
 // Runs a test's commands on a machine whose folder `park` has a series of these readings.
 fn with_series(readings: Str, scene: fn()) {
@@ -125,5 +127,78 @@ test "a changed byte is reported, and never gives a wrong number" (pick: u16) wi
       expect outcome.exit_code == 4 and outcome.stdout == ""
       expect outcome.stderr.starts_with("levels: the series is damaged: ")
     }
+  })
+}
+
+// A loud page, a quiet one and two more loud ones, so that there are pages to move when one goes.
+fn four_pages() -> Text { loud(256) + "1\n2\n".repeat(128) + loud(400) }
+
+fn loud(seconds: Size) -> Text { "900\n100\n".repeat(seconds / 2) }
+
+// Between them, these overwrite, add, move and release pages, and cross into a new disk block.
+table Change | command: Str {
+  correct    | "park replace 250"
+  release    | "park replace 0"
+  narrow     | "park replace 512"
+  erase      | "park replace 0"
+  extend     | "park append --at 912"
+}
+
+fn Change.input(self) -> Text {
+  match self {
+    :correct => "7\n".repeat(12)
+    :release => "0\n".repeat(256)
+    :narrow => "3\n4\n".repeat(128)
+    :erase => "0\n".repeat(912)
+    :extend => loud(2000)
+  }
+}
+
+const every_zoom: List<Text> = [
+  "park read", "park overview 256", "park total", "park status", "park check",
+]
+
+test "whatever fails, every zoom shows the old series or the new one" with scenarios {
+  change = each(Change.all)
+  with_series(four_pages(), () => {
+    check_all_or_nothing(change.command, input: change.input(), reads: every_zoom)
+  })
+}
+
+test "whatever fails, a series is created or it isn't" with scenarios {
+  scenarios.run(main, autostart: false, () => {
+    check_all_or_nothing("park create", reads: ["park status"])
+  })
+}
+
+table Concurrent | command: Str {
+  append         | "park append"
+  replace        | "park replace 6"
+  read           | "park read"
+  check          | "park check"
+}
+
+test "two commands at once act as if one ran after the other" with scenarios {
+  (first, second) = (each(Concurrent.all), each(Concurrent.all))
+  with_series(
+    seven,
+    () => check_concurrent(
+      first.command,
+      second.command,
+      reads: every_zoom,
+      first_input: "100000\n",
+      second_input: "-5\n",
+    ),
+  )
+}
+
+test "of two commands that create the same series, one does" with scenarios {
+  scenarios.run(main, autostart: false, () => {
+    check_concurrent(
+      "park create",
+      each("park create", "park append"),
+      reads: ["park read"],
+      second_input: "5\n",
+    )
   })
 }

@@ -43,7 +43,10 @@ pub fn encode(slot: Slot, shelf: Shelf) -> List<u8> {
   require shelf.holds(slot.page)
   claim decode(result, shelf) == slot
 
-  var bytes = List.filled(key_size + page_size * shelf.width, u8(0))
+  // A commit holds many of these, and growing one for its checksum would double its memory.
+  var bytes = List<u8>()
+  bytes.reserve(shelf.slot_size())
+  bytes.grow_by(key_size + page_size * shelf.width, 0)
   bytes.store_le32(0, slot.key)
   for position, number in slot.page {
     invariant bytes.size == key_size + page_size * shelf.width and bytes.load_le32(0) == slot.key

@@ -64,6 +64,7 @@ fn PageStore.release(edit self, key: Key, page: Page) {
 fn PageStore.keep(edit self, slot: Slot, shelf: Shelf) {
   proved require any position in 0..page_size { slot.page[position] != 0 }
 
+  // allow(slow-guard): it costs less than the encoding does.
   stored = slots.encode(slot, shelf)
   if @locate(slot.key) is some(location) {
     if location.shelf == shelf { return @volume.write(location, stored) }

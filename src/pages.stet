@@ -16,11 +16,11 @@ pub const zero_page: Page = [0; page_size]
 // A tier's finest spans have halves of 2^shift seconds, and it's named for roughly how long that
 // is. A key is a path through the directory, a byte at each step, which starts with a byte for the
 // tier.
-pub table Tier | shift: Int | first_key: Int | page_count: Int {
-  months       | 24         | 0x01           | 1
-  days         | 16         | 0x02_00        | 1 << 8
-  minutes      | 8          | 0x03_00_00     | 1 << 16
-  seconds      | 0          | 0x04_00_00_00  | 1 << 24
+pub table Tier | shift: Int | first_key: Int {
+  months       | 24         | 0x01
+  days         | 16         | 0x02_00
+  minutes      | 8          | 0x03_00_00
+  seconds      | 0          | 0x04_00_00_00
 }
 
 pub data Place { tier: Tier, key: Key, position: Position }
@@ -44,7 +44,7 @@ fn tier_of(middle: Second) -> Tier {
 
 // The other keys are left for the directory's own pages.
 pub fn is_coefficient_key(key: Key) -> Bool {
-  Tier.all.any(tier => tier.first_key <= key < tier.first_key + tier.page_count)
+  key is 0x01 | 0x02_00..=0x02_ff | 0x03_00_00..=0x03_ff_ff | 0x04_00_00_00..=0x04_ff_ff_ff
 }
 
 pub proof fn differences_never_share_a_place(a: Second, b: Second) {

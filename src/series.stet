@@ -48,6 +48,8 @@ fn Series.check_range(self, start: Second, end: Second) {
 
 fn Series.totals_between(edit self, edges: [Second]) -> List<Int> {
   summary = @summary()
+
+  // allow(slow-guard): it costs less than the query does.
   with Differences = edit @tiles { haar.totals_between(summary, edges) }
 }
 

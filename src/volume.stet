@@ -119,9 +119,9 @@ pub fn Volume.drop_last_slot(edit self, shelf: Shelf) {
 
 pub fn Volume.commit(edit self) -> Committed {
   // No shelf is touched until the journal is safe, and success means that it is.
-  claim before io.File.write_at(_, _, _) { io.save returned _ }
-  claim before io.File.resize(_, _) { io.save returned _ }
-  claim if succeeds { io.save returned _ }
+  claim before io.File.write_at(_, _, _) { io.save(durable: true) returned _ }
+  claim before io.File.resize(_, _) { io.save(durable: true) returned _ }
+  claim if succeeds { io.save(durable: true) returned _ }
 
   save_head(@folder, @head)
   @empty_journal() catch e { return :in_journal(e) }
@@ -129,9 +129,9 @@ pub fn Volume.commit(edit self) -> Committed {
 }
 
 fn Volume.empty_journal(edit self) {
-  // The journal is let go only after all four shelves have been synced.
+  // The journal is let go only after every shelf has been brought up to date.
   claim before io.save(_, _, _) {
-    io.File.sync.calls.size == 4 and io.File.sync never failed and io.File.write_at never failed
+    every shelf in Shelf.all { Volume.update_shelf(shelf: shelf) returned _ }
   }
 
   for shelf in Shelf.all { @update_shelf(shelf) }
@@ -140,6 +140,10 @@ fn Volume.empty_journal(edit self) {
 }
 
 fn Volume.update_shelf(self, shelf: Shelf) {
+  // Success means that every write worked, and that a sync came after them all.
+  claim if succeeds { io.File.write_at never failed and io.File.sync returned _ }
+  claim before io.File.write_at(_, _, _) { io.File.sync never called }
+
   file = @files[Int(shelf)]
 
   // This gives back the space of dropped slots. It also cuts off what an earlier try added, since

@@ -1,0 +1,37 @@
+#!/bin/sh
+# Kills $PROGRAM at different moments of a large correction. Each time, the readings and the overview
+# have to be all from before it or all from after it.
+set -eu
+
+# One recording needs wider numbers than the other, so every page moves to another shelf.
+seq 1000000 > loud
+awk '{ print $1 % 3 }' loud > quiet
+for name in loud quiet; do
+  awk '{ total += $1 } NR % 50000 == 0 { printf "%.0f\n", total; total = 0 }' $name > $name.totals
+done
+
+"$PROGRAM" park create
+"$PROGRAM" park append loud
+old=loud
+new=quiet
+for milliseconds in $(seq 10 2 90); do
+  code=0
+  timeout -s KILL "0.0$milliseconds" "$PROGRAM" park replace 0 $new || code=$?
+  test $code = 0 || test $code = 137
+
+  "$PROGRAM" park read > found
+  if cmp -s found $new; then
+    replaced=$old old=$new new=$replaced
+  else
+    test $code != 0
+    cmp found $old
+  fi
+
+  "$PROGRAM" park overview 50000 | cut -d ' ' -f 3 | cmp - $old.totals
+  test "$("$PROGRAM" park check)" = ok
+done
+
+# The next change clears up after them all.
+"$PROGRAM" park append < /dev/null
+test "$(ls -A park | wc -l)" -eq 5
+test "$(wc -c < park/head)" -lt 100

@@ -1,0 +1,25 @@
+#!/bin/sh
+# Runs a year of readings through each command of $PROGRAM, and compares the answers with awk's.
+set -eu
+
+awk 'BEGIN { srand(1); for (t = 0; t < 86400; t++) print int(420 + 80 * sin(t / 13751) + 50 * rand()) }' > day
+day_total=$(awk '{ total += $1 } END { printf "%.0f", total }' day)
+year() { for _ in $(seq 365); do cat day; done; }
+
+"$PROGRAM" park create
+year | "$PROGRAM" park append
+test "$("$PROGRAM" park read | cksum)" = "$(year | cksum)"
+test "$("$PROGRAM" park total)" = $((365 * day_total))
+test "$("$PROGRAM" park overview 86400 | cut -d ' ' -f 3 | uniq -c | sed "s, *,,")" = "365 $day_total"
+
+# Ten minutes are corrected in six pages, and a total of most of the year reads seven.
+yes 400 | head -n 600 | "$PROGRAM" park replace 1000000 --pages 2> touched
+test "$(cat touched)" = "levels: pages: 6 read, 5 written, 1 released"
+test "$("$PROGRAM" park total --from 1000000 --to 1000600)" = 240000
+"$PROGRAM" park total --from 12345 --to 30000001 --pages 2> touched > /dev/null
+test "$(cat touched)" = "levels: pages: 7 read, 0 written, 0 released"
+test "$("$PROGRAM" park check)" = ok
+
+# A year of silence leaves nothing on the shelves.
+yes 0 | head -n 31536000 | "$PROGRAM" park replace 0
+test "$(cat park/pages-* | wc -c)" -eq 0

@@ -17,4 +17,20 @@ SPEC.md is a short brief. These are the choices made where it's silent.
 5. No kill or power cut leaves two zoom levels disagreeing. A change is there whole or not at all,
    and it's there for good once the command has succeeded.
 6. Commands that run at the same time act as if one ran after the other.
-7. A damaged file is reported, and never gives a wrong number.
+7. Damaged bytes in a file are reported, and never give a wrong number.
+
+## Other rules that a user would notice
+- One bad or blank line refuses the whole input. Spaces around a number and CR LF are accepted.
+- Input is read to its end before anything is stored, so a recorder appends in batches.
+- `replace` never lengthens a series, and nothing shortens one. A range past the end is refused.
+- An overview's rows start at `--from`, and the last may be short. A mean is rounded to two places,
+  with ties going to the even digit.
+- Queries run side by side. A change waits for them, even for one whose output nobody is reading.
+- A change that was killed, or that exited with 3, may have been made in full. `status` shows whether
+  an append was, and `append --at` is safe to repeat.
+- If the disk fails after the journal is saved, the change stands. The command warns and exits with 0.
+- Queries never write. After a kill, the next change empties the journal and gives back the space,
+  and an `append` of no readings will do.
+- A change needs free disk for its pages twice over, once in the journal and once in place.
+- A query that meets damage stops there. The rows that it has already printed are right.
+- A damaged page isn't mended by `replace`. Restore the whole folder from a backup.

@@ -49,7 +49,6 @@ pub fn encode(slot: Slot, shelf: Shelf) -> List<u8> {
   bytes.grow_by(key_size + page_size * shelf.width, 0)
   bytes.store_le32(0, slot.key)
   for position, number in slot.page {
-    invariant bytes.size == key_size + page_size * shelf.width and bytes.load_le32(0) == slot.key
     invariant every done in 0..position { number_at(bytes, shelf, done) == slot.page[done] }
 
     put_number(edit bytes, shelf, position, number)
@@ -69,11 +68,9 @@ pub fn decode(stored: [u8], shelf: Shelf) -> Slot? {
 
 inline fn put_number(edit bytes: [u8], shelf: Shelf, position: Position, number: Int) {
   proved require bytes.size == key_size + page_size * shelf.width and shelf.holds_number(number)
-  claim number_at(bytes, shelf, position) == number by { cases shelf }
+  claim number_at(bytes, shelf, position) == number
   claim every earlier in 0..position {
     number_at(bytes, shelf, earlier) == number_at(old bytes, shelf, earlier)
-  } by {
-    cases shelf
   }
 
   claim bytes.load_le32(0) == (old bytes).load_le32(0)

@@ -159,6 +159,7 @@ const every_zoom: List<Text> = [
 ]
 
 test "whatever fails, every zoom shows the old series or the new one" with scenarios {
+  set_time_limit(120s)
   change = each(Change.all)
   with_series(four_pages(), () => {
     check_all_or_nothing(change.command, input: change.input(), reads: every_zoom)

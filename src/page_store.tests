@@ -115,3 +115,46 @@ test "a slot that the directory doesn't list is reported" {
   _ = store.volume.push(:bits8, slots.encode(Slot { key: 1, page: page_with(1) }, :bits8))
   expect store.verify() fails Damage.stray_slots
 }
+
+// Puts a page in the slot that the directory has for its key, with a checksum that's right.
+fn PageStore.plant(edit self, key: Key, page: Page) -> Location {
+  location = @locate(key) else panic("the test has stored this page")
+  @volume.write(location, slots.encode(Slot { key, page }, location.shelf))
+  @directories.clear()
+  location
+}
+
+test "a stored page of zeros is reported, even if it's a directory" {
+  volume.create("park")
+  var store = open_store()
+  page = each(SomeKey.all)
+  store.put(page.key, page_with(1))
+  location = store.plant(page.key >> each(0, 8, 16, 24), zero_page)
+  expect store.verify() fails Damage.bad_slot(location.shelf.file_name, location.slot)
+}
+
+test "a directory entry that names no slot is reported" {
+  volume.create("park")
+  var store = open_store()
+  store.put(0x02_00 + 200, page_with(1))
+  _ = store.plant(0x02, page_with(-1))
+  expect store.get(0x02_00 + 200) fails Damage.bad_directory(0x02)
+  expect store.verify() fails Damage.bad_directory(0x02)
+}
+
+test "a top directory that lists itself is reported" {
+  volume.create("park")
+  var store = open_store()
+  store.put(SomeKey.months.key, page_with(1))
+  var top = copy store.directories[top_key]
+  top[0] = entry_for(store.locate(top_key) else panic("a page was stored"))
+  _ = store.plant(top_key, top)
+  expect store.verify() fails Damage.bad_directory(top_key)
+}
+
+test "a directory that goes deeper than any key is reported" {
+  volume.create("park")
+  var store = open_store()
+  store.store(0x05_00_00_00, page_with(1), directory_shelf)
+  expect store.verify() fails Damage.bad_directory(0x05_00_00_00)
+}

@@ -1,5 +1,6 @@
 import random
 import system { FakeDisk }
+import ./slots { Shelf }
 
 with Fs, Disk, FileInfo, FileControl = FakeDisk.new()
 
@@ -131,4 +132,29 @@ test "a summary that doesn't go with the pages is reported" {
   )
 
   expect series.verify() fails Damage.levels_disagree(_)
+}
+
+test "a check finds one wrong difference at any level, wherever it is" {
+  volume.create("park")
+  append(recording(:gale, 1024))
+  var series = open("park", :to_write)
+  series.verify()
+
+  // A difference that's out by one can't go with its span's total, since one of them is now odd.
+  seconds = 1 << each(1..=10)
+  start = each(0, 512 / seconds * seconds, 1024 - seconds)
+  span = haar.Span { start, end: start + seconds }
+  with Differences = edit series.tiles { Differences.set(span, Differences.get(span) + 1) }
+  series.tiles.flush()
+
+  expect series.verify() fails Damage.levels_disagree(span.middle())
+}
+
+test "a check finds a slot that no query would read" {
+  volume.create("park")
+  append([1, 2, 3])
+  var series = open("park", :to_write)
+  shelf = each(Shelf.all)
+  _ = series.tiles.store.volume.push(shelf, List.filled(shelf.slot_size(), u8(0)))
+  expect series.verify() fails Damage.stray_slots
 }

@@ -75,6 +75,18 @@ fn PageStore.keep(edit self, slot: Slot, shelf: Shelf) {
 }
 
 fn PageStore.vacate(edit self, location: Location) {
+  // A page is moved only if it's intact, and the directory lists it in the slot that it's read
+  // from. Otherwise an old copy could take the real page's place.
+  claim if succeeds {
+    (any Volume.last_slot returned end { end == location })
+      or any Volume.read(_, from) returned stored {
+        slots.decode(stored, from.shelf) is some(slot)
+          and any PageStore.locate(_, key) returned listed { key == slot.key and listed == from }
+          and Volume.write(location: location, stored: stored) returned _
+          and PageStore.set_entry(key: slot.key, location: location) returned _
+      }
+  }
+
   last = @volume.last_slot(location.shelf)
   if last == location { return @volume.drop_last_slot(location.shelf) }
 

@@ -158,3 +158,34 @@ test "a directory that goes deeper than any key is reported" {
   store.store(0x05_00_00_00, page_with(1), directory_shelf)
   expect store.verify() fails Damage.bad_directory(0x05_00_00_00)
 }
+
+// Fills the narrowest shelf's first three slots with the pages `first`, `neighbor` and `cousin`.
+fn store_with_three_pages() -> PageStore {
+  volume.create("park")
+  var store = open_store()
+  for page in [SomeKey.first, :neighbor, :cousin] { store.put(page.key, page_with(1)) }
+  store
+}
+
+test "a page is moved only from the slot that the directory lists for it" {
+  var store = store_with_three_pages()
+
+  // This is intact, but it's an old copy of a page that's elsewhere, or of one that was released.
+  stale = Slot { key: each(SomeKey.neighbor, SomeKey.last).key, page: page_with(-2) }
+  store.volume.write(Location { shelf: :bits8, slot: 2 }, slots.encode(stale, :bits8))
+
+  // The first slot is vacated if its page is released, and also if it outgrows the shelf.
+  page = page_with(each(Contents.zeros, Contents.large).number)
+  expect store.put(SomeKey.first.key, page) fails Damage.bad_slot("pages-8", 2)
+  expect store.get(SomeKey.neighbor.key) == page_with(1)
+  expect store.get(SomeKey.last.key) == zero_page
+}
+
+test "a damaged page isn't moved" {
+  var store = store_with_three_pages()
+  last = Location { shelf: :bits8, slot: 2 }
+  var stored = store.volume.read(last)
+  stored[100] ^= 1
+  store.volume.write(last, stored)
+  expect store.put(SomeKey.first.key, zero_page) fails Damage.bad_slot("pages-8", 2)
+}

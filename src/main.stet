@@ -83,6 +83,11 @@ fn check(edit levels: Series) {
 }
 
 fn run(folder: Path, command: Command) -> Traffic {
+  // A series is opened to write by the commands that change it, and by no others.
+  claim before volume.open(_, access) {
+    (access == :to_write) == (command is :append(_, _) | :replace(_, _))
+  }
+
   match command {
     :create => {
       volume.create(folder)

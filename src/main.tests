@@ -1,6 +1,8 @@
 // These tests run the real main on a simulated machine.
+import sim
 import server/scenarios {
-  CommandResult, check_all_or_nothing, check_concurrent, read_file_bytes, run_command, write_file,
+  CommandResult, check_all_or_nothing, check_concurrent, read_file_bytes, run_command,
+  start_command, write_file,
 }
 
 // Runs a test's commands on a machine whose folder `park` has a series of these readings.
@@ -201,5 +203,52 @@ test "of two commands that create the same series, one does" with scenarios {
       reads: ["park read"],
       second_input: "5\n",
     )
+  })
+}
+
+// Pauses `first` before its nth file operation, and starts `second`. Returns whether that ended
+// during the pause, or none if `first` had ended already. Both have to succeed in the end.
+fn ends_beside(first: Str, operation: Int, second: Str) -> Bool? {
+  (paused, beside) = sim.pause_at_file_operation(
+    operation,
+    1h,
+    () => run_command(first, input: "5\n"),
+    _ => {
+      process = start_command(second, piped_input: "5\n".bytes)
+      (process, process.wait_for_exit(5s) is not none)
+    },
+  )
+
+  expect paused.exit_code == 0
+  (process, has_ended) = try beside
+  expect process.wait_for_exit(1m) == 0
+  has_ended
+}
+
+test "no query waits for another, wherever that one has got to" with scenarios {
+  (first, second) = (each(every_zoom), each(every_zoom))
+  with_series(seven, () => {
+    var operation = 1
+    while ends_beside(first, operation, second) is some(has_ended) {
+      expect has_ended
+      operation += 1
+    }
+
+    expect operation > 1
+  })
+}
+
+test "a change and any other command take turns" with scenarios {
+  other = each(Concurrent.all).command
+  (first, second) = each((other, "park append"), ("park append", other))
+  with_series(seven, () => {
+    var outcomes = List<Bool>()
+    while ends_beside(first, outcomes.size + 1, second) is some(has_ended) {
+      outcomes.push(has_ended)
+    }
+
+    // The second can go ahead only until the first has the lock.
+    outcomes.dedup()
+    expect outcomes == [true, false]
   })
 }

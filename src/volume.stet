@@ -56,6 +56,10 @@ pub fn create(folder: Path) {
 
 // Waits for its turn, which lasts until the volume is dropped. Readers share theirs.
 pub fn open(folder: Path, access: Access) -> Volume {
+  // The lock is taken before the head is read. Readers share it, and a writer doesn't.
+  claim before io.lock(_, _, is_shared) { is_shared == (access == :to_read) }
+  claim before read_head(_) { io.lock returned _ }
+
   if not io.exists(head_path(folder)) { fail FolderProblem.no_series }
   lock = io.lock("{folder}/", shared: access is :to_read)
   head = read_head(folder)

@@ -1,7 +1,7 @@
 // These tests run the real main on a simulated machine.
 import sim
 import server/scenarios {
-  CommandResult, check_all_or_nothing, check_concurrent, read_file_bytes, run_command,
+  CommandResult, check_all_or_nothing, check_concurrent, main_host, read_file_bytes, run_command,
   start_command, write_file,
 }
 
@@ -250,5 +250,58 @@ test "a change and any other command take turns" with scenarios {
     // The second can go ahead only until the first has the lock.
     outcomes.dedup()
     expect outcomes == [true, false]
+  })
+}
+
+// Runs a change on a disk that fails once, after this many writes, syncs and renames have worked.
+fn run_on_failing_disk(command: Str, input: Str, changes_before: Int) -> CommandResult {
+  main_host().edit_disk((edit disk) => disk.failing_changes = [changes_before])
+  outcome = run_command(command, input: input)
+  main_host().edit_disk((edit disk) => disk.failing_changes = [])
+  outcome
+}
+
+const file_names: List<Text> = ["head", "pages-8", "pages-16", "pages-32", "pages-64"]
+
+fn files() -> List<List<u8>> {
+  file_names.map(name => read_file_bytes("park/{name}") else panic("a series has every file"))
+}
+
+// A head without a journal is smaller than any slot.
+fn has_journal() -> Bool { files()[0].size > 256 }
+
+fn answers() -> List<CommandResult> { every_zoom.map(command => run_command(command)) }
+
+const journal_warning = "levels: the change is saved, but stays in the journal until the next one: "
+
+test "a change that doesn't fit on its shelves stands, with a warning" with scenarios {
+  with_series("", () => {
+    // There's room for the change's 9,304 bytes in the journal, but not for them twice over.
+    main_host().edit_disk((edit disk) => disk.free_bytes = 12_500)
+    outcome = run_command("park append", input: seven)
+    expect outcome
+      == CommandResult { stderr: "{journal_warning}\"park/pages-32\": the disk is full\n" }
+    expect run_command("park read") == prints(seven)
+  })
+}
+
+test "a leftover journal gets a warning, and stays until the next change" with scenarios {
+  change = each(Change.all)
+  changes_before = each(0..36)
+  with_series(four_pages(), () => {
+    outcome = run_on_failing_disk(change.command, change.input(), changes_before)
+    if changes_before == 35 { expect outcome == CommandResult {} }  // So no failure was left out.
+    if outcome.exit_code == 0 and has_journal() {
+      expect outcome.stderr.starts_with(journal_warning)
+    }
+
+    (left, answered) = (files(), answers())
+    expect files() == left
+    expect answered.all(answer => answer.exit_code == 0)
+
+    expect run_command("park append") == CommandResult {}
+    expect not has_journal() and answers() == answered
+    expect run_command("park status").stdout
+      .ends_with("bytes {files()[1..].sum(file => file.size)}\n")
   })
 }

@@ -305,3 +305,20 @@ test "a leftover journal gets a warning, and stays until the next change" with s
       .ends_with("bytes {files()[1..].sum(file => file.size)}\n")
   })
 }
+
+test "whatever fails in a change that inherits a journal, the earlier one stays" with scenarios {
+  set_time_limit(120s)
+
+  // The disk's first failure leaves the shelves untouched, or partly written.
+  (earlier, changes_before, later) = each(
+    (Change.narrow, 6, Change.release),
+    (Change.release, 10, Change.narrow),
+    (Change.correct, 14, Change.erase),
+  )
+
+  with_series(four_pages(), () => {
+    outcome = run_on_failing_disk(earlier.command, earlier.input(), changes_before)
+    expect outcome.stderr.starts_with(journal_warning) and has_journal()
+    check_all_or_nothing(later.command, input: later.input(), reads: every_zoom)
+  })
+}

@@ -1,6 +1,6 @@
-import system { FakeDisk }
+import system { FakeDisk, Rewind }
 
-with Fs, Disk, FileInfo, FileControl = FakeDisk.new()
+with Fs, Disk, FileInfo, FileControl, Rewind = FakeDisk.new()
 
 fn slot_of(byte: u8) -> List<u8> { List.filled(Shelf.bits8.slot_size(), byte) }
 
@@ -82,4 +82,84 @@ test "a damaged head or a short shelf is reported" {
   head[head.size / 2] ^= 1
   io.save("park/head", head)
   expect read_marks() fails Damage.bad_head
+}
+
+// Marks one slot, and drops or adds slots to make `size`. It leaves the others as they are, so an
+// earlier change's journal may have the only good copy of them.
+data Edit { slot: u32, size: u32, mark: u8 }
+
+fn Edit.applied_to(self, marks: [u8]) -> List<u8> {
+  List.filled_by(@size, slot => if slot == @slot { @mark } else { marks.get(slot) else @mark })
+}
+
+fn Edit.commit(self) -> Committed {
+  var volume = open("park", :to_write)
+  while volume.slot_count(:bits8) > @size { volume.drop_last_slot(:bits8) }
+  while volume.slot_count(:bits8) < @size { _ = volume.push(:bits8, slot_of(@mark)) }
+  volume.write(Location { shelf: :bits8, slot: @slot }, slot_of(@mark))
+  volume.header().summary.length = @size
+  volume.commit()
+}
+
+type Fault = kill | power_cut | disk_error
+
+// None of the commits below makes as many changes to the disk as this.
+const most_changes = 30
+
+// Commits with a fault after some of its changes to the disk. Returns whether it reported success.
+fn Edit.commit_with(self, fault: Fault, changes_before: Int, seed: Int) -> Bool {
+  match fault {
+    :kill => Disk.snapshot_at = changes_before
+    :power_cut => Disk.power_loss_after = changes_before
+    :disk_error => Disk.failing_changes = [changes_before]
+  }
+
+  earlier_changes = Disk.changes_tried
+  outcome = @commit() catch _ { none }
+  was_killed = fault == :kill and Disk.changes_tried - earlier_changes > changes_before
+  if changes_before == most_changes { expect outcome == :on_shelves and not was_killed }
+
+  if was_killed { Rewind.restore(Disk.at_snapshot(), 0) }
+  if fault == :power_cut { Disk.restart(seed) }
+  Disk.snapshot_at = -1
+  Disk.failing_changes = []
+  outcome is not none and not was_killed
+}
+
+test "a second fault, on top of the first one's journal, leaves each change whole or absent" {
+  create("park")
+
+  // The disk's first block ends in slot 15, so a shelf grows into the next or shrinks out of it.
+  var marks = List.filled_by(14, slot => u8(slot))
+  _ = commit_marks(marks)
+  (first_size, second_size) = each((17, 18), (17, 13), (12, 17))
+  edits = [
+    Edit { slot: 2, size: u32(first_size), mark: 100 },
+    Edit { slot: 7, size: u32(second_size), mark: 200 },
+  ]
+
+  // A change that didn't report success may show for a while, and then be lost in a power cut.
+  var allowed: List<List<u8>> = [marks], seed = 0
+  for change in edits {
+    (fault, changes_before) = (each(Fault.all), each(0..=most_changes))
+    seed = seed * most_changes + changes_before
+    if change.commit_with(fault, changes_before, seed) { allowed.clear() }
+    allowed.push(change.applied_to(marks))
+    marks = read_marks()
+    expect allowed.has(marks)
+  }
+
+  // A power cut on top of them both would do no harm either.
+  disk = Rewind.disk()
+  Disk.restart(seed)
+  expect allowed.has(read_marks())
+  Rewind.restore(disk, 0)
+
+  // The next writer finishes the work, even if a failed sync has left the cache ahead of the disk.
+  var volume = open("park", :to_write)
+  expect volume.commit() == :on_shelves
+  _ = take volume
+  Disk.restart(0)
+  expect read_marks() == marks
+  expect io.read("park/pages-8") == marks.flat_map(mark => slot_of(mark))
 }

@@ -4,6 +4,7 @@ import server/scenarios {
   CommandResult, check_all_or_nothing, check_concurrent, main_host, read_file_bytes, run_command,
   start_command, write_file,
 }
+import ./slots { Shelf }
 
 // Runs a test's commands on a machine whose folder `park` has a series of these readings.
 fn with_series(readings: Str, scene: fn()) {
@@ -320,5 +321,93 @@ test "whatever fails in a change that inherits a journal, the earlier one stays"
     outcome = run_on_failing_disk(earlier.command, earlier.input(), changes_before)
     expect outcome.stderr.starts_with(journal_warning) and has_journal()
     check_all_or_nothing(later.command, input: later.input(), reads: every_zoom)
+  })
+}
+
+// A steady sound that's long enough for a query to print some rows, and then a page for each shelf.
+fn every_shelf() -> Text {
+  "5\n".repeat(4608)
+    + "1\n2\n".repeat(128)
+    + loud(256)
+    + "70000\n-70000\n".repeat(128)
+    + "2147483647\n-2147483648\n".repeat(128)
+}
+
+fn flip_bit(path: Str, at: Int, bit: Int = 0) {
+  var bytes = read_file_bytes(path) else panic("a series has every file")
+  bytes[at] ^= u8(1 << bit)
+  write_file(path, bytes)
+}
+
+fn is_damage_report(outcome: CommandResult) -> Bool {
+  outcome.exit_code == 4 and outcome.stderr.starts_with("levels: the series is damaged: ")
+}
+
+// The query reported damage, after nothing but some whole rows of the right answer.
+fn stopped_early(outcome: CommandResult, right: Str) -> Bool {
+  is_damage_report(outcome)
+    and right.starts_with(outcome.stdout)
+    and (outcome.stdout == "" or outcome.stdout.ends_with("\n"))
+}
+
+test "a changed byte in any slot of any shelf never gives a wrong number" (pick: u16, bit: u8)
+    with scenarios {
+  shelf = each(Shelf.all)
+  path = "park/{shelf.file_name}"
+  with_series(every_shelf(), () => {
+    queries = ["park overview 300", "park total --from 4700 --to 5500"]
+    right = queries.map(query => run_command(query).stdout)
+    size = (read_file_bytes(path) else panic("a series has every file")).size
+    expect size > 0
+
+    for slot in 0..size / shelf.slot_size() {
+      at = slot * shelf.slot_size() + Int(pick) % shelf.slot_size()
+      flip_bit(path, at, bit % 8)
+      expect is_damage_report(run_command("park check"))
+      expect stopped_early(run_command("park read"), every_shelf())
+      for i, query in queries {
+        outcome = run_command(query)
+        expect outcome == prints(right[i]) or stopped_early(outcome, right[i])
+      }
+
+      flip_bit(path, at, bit % 8)
+    }
+  })
+}
+
+test "a query prints the rows before the damage, and they're right" with scenarios {
+  with_series(every_shelf(), () => {
+    flip_bit("park/pages-8", 100)
+    expect run_command("park read") == CommandResult {
+      exit_code: 4,
+      stdout: "5\n".repeat(4096),
+      stderr: "levels: the series is damaged: slot 0 of pages-8 is missing or isn't valid\n",
+    }
+  })
+}
+
+test "a correction doesn't build on a damaged page" with scenarios {
+  shelf = each(Shelf.all)
+  with_series(every_shelf(), () => {
+    flip_bit("park/{shelf.file_name}", 100)
+    before = files()
+    expect is_damage_report(run_command("park replace 4608", input: "0\n".repeat(1024)))
+    expect files() == before
+  })
+}
+
+test "a changed byte in the journal is reported by every command" (pick: u16, bit: u8)
+    with scenarios {
+  with_series(four_pages(), () => {
+    _ = run_on_failing_disk(Change.narrow.command, Change.narrow.input(), 6)
+    expect has_journal()
+    flip_bit("park/head", Int(pick) % files()[0].size, bit % 8)
+    before = files()
+    for command in every_zoom + ["park append", "park replace 0"] {
+      outcome = run_command(command, input: "1\n")
+      expect is_damage_report(outcome) and outcome.stdout == ""
+    }
+
+    expect files() == before
   })
 }

@@ -84,6 +84,34 @@ test "a damaged head or a short shelf is reported" {
   expect read_marks() fails Damage.bad_head
 }
 
+test "a head with a journal is refused if any byte of it is changed or cut off" {
+  create("park")
+  Fs.free_bytes = 1000
+  expect commit_marks([1, 2, 3]) is :in_journal(_)
+  head = io.read("park/head")
+  for at in 0..head.size {
+    var changed = copy head
+    changed[at] ^= 1
+    for damaged in [changed, copy head[..at]] {
+      Fs.files["park/head"] = damaged
+      expect read_marks() fails Damage.bad_head
+    }
+  }
+}
+
+test "damage to a slot that the journal replaces does no harm, and the next commit mends it" {
+  create("park")
+  _ = commit_marks([1, 2, 3])
+  Disk.failing_changes = [6]
+  expect commit_marks([4, 5, 6]) is :in_journal(_)
+  io.save("park/pages-8", each(slot_of(9), slot_of(9) + slot_of(9) + slot_of(9)))
+  expect read_marks() == [4, 5, 6]
+
+  var volume = open("park", :to_write)
+  expect volume.commit() == :on_shelves
+  expect io.read("park/pages-8") == slot_of(4) + slot_of(5) + slot_of(6)
+}
+
 // Marks one slot, and drops or adds slots to make `size`. It leaves the others as they are, so an
 // earlier change's journal may have the only good copy of them.
 data Edit { slot: u32, size: u32, mark: u8 }

@@ -158,3 +158,105 @@ test "a check finds a slot that no query would read" {
   _ = series.tiles.store.volume.push(shelf, List.filled(shelf.slot_size(), u8(0)))
   expect series.verify() fails Damage.stray_slots
 }
+
+// Seconds at which two pages meet. Those of every finer tier meet there too.
+table Seam      | second: Int {
+  minutes       | 1 << 16
+  later_minutes | 255 << 16
+  days          | 1 << 24
+  later_days    | 2 << 24
+  halfway       | 1 << 31
+  last_days     | 255 << 24
+}
+
+// Zeros take no space, so this is just what appending that many would leave.
+fn create_silent(length: Second) {
+  volume.create("park")
+  var series = open("park", :to_write)
+  series.tiles.store.volume.header().summary.length = length
+  expect series.tiles.store.volume.commit() == :on_shelves
+}
+
+// A plain version of a long series, in which any second that isn't listed is zero.
+fn sparse_total(readings: Map<Int, Reading>, start: Int, end: Int) -> Int {
+  var total = 0
+  for second, reading in readings {
+    if start <= second < end { total += reading }
+  }
+
+  total
+}
+
+fn expect_sparse_rows(readings: Map<Int, Reading>, start: Second, end: Second, width: Width) {
+  var expected = List<Row>()
+  for at in start..end by width {
+    row_end = min(at + width, end)
+    expected.push(Row { start: at, end: row_end, total: sparse_total(readings, at, row_end) })
+  }
+
+  expect rows(start, end, width).0 == expected
+}
+
+data SeamWrite { seam: Seam, before: u8, after: u8, sound: Sound }
+type SeamWrites = List<SeamWrite> where it.size <= 6
+
+test "every zoom agrees with a plain map, after corrections where upper pages meet" (
+  writes: SeamWrites,
+  shift: u8,
+) {
+  create_silent(haar.max_length)
+  var model = Map<Int, Reading>()
+  for change in writes {
+    start = change.seam.second - change.before
+    readings = recording(change.sound, Int(change.before) + change.after)
+    _ = write(:stretch(start), readings)
+    for i, reading in readings { model[start + i] = reading }
+  }
+
+  // These cross pages of the finest tier, of the next, and so on up.
+  for change in writes {
+    seam = change.seam.second
+    expect_sparse_rows(model, seam - 260, seam + 260, 1)
+    expect_sparse_rows(model, seam - (1 << 16) + shift, seam + (1 << 17), 1 << 12)
+  }
+
+  expect_sparse_rows(model, Int(shift), haar.max_length, 1 << 24)
+
+  var series = open("park", :to_read)
+  for from in Seam.all {
+    expect series.total(from.second - shift, Seam.last_days.second + 1)
+      == sparse_total(model, from.second - shift, Seam.last_days.second + 1)
+  }
+
+  series.tiles.store.verify()
+  _ = take series
+
+  // Once it's all silent again, every page of every tier has been released.
+  for change in writes {
+    _ = write(:stretch(change.seam.second - 256), recording(:silence, 512))
+  }
+
+  expect open("park", :to_read).space() == Space { pages: 0, bytes: 0 }
+}
+
+test "appends carry on across a second where upper pages meet" {
+  seam = each(Seam.all).second
+  start = seam - 300
+  create_silent(start)
+  readings = recording(each(Sound.birds, Sound.extremes), 600)
+  cut = each(299, 300, 301)
+  append(readings[..cut])
+  append(readings[cut..])
+
+  model = Map.of_pairs(List.filled_by(600, i => (start + i, readings[i])))
+  expect_sparse_rows(model, start - 10, start + 600, 1)
+  expect_sparse_rows(model, 0, start + 600, seam / 4)
+}
+
+test "a correction where upper pages meet touches one page on each side, in each such tier" {
+  create_silent(haar.max_length)
+  (seam, pages) = each((Seam.minutes, 6), (Seam.days, 7), (Seam.halfway, 7))
+  expect write(:stretch(seam.second - 1), [1, 2]) == Traffic { written: pages }
+  expect write(:stretch(seam.second - 1), [3, 5]) == Traffic { read: pages, written: pages }
+  expect rows(seam.second - 1, seam.second + 1, 1).1 == Traffic { read: pages }
+}

@@ -18,6 +18,17 @@ test "$(cat touched)" = "levels: pages: 6 read, 5 written, 1 released"
 test "$("$PROGRAM" park total --from 1000000 --to 1000600)" = 240000
 "$PROGRAM" park total --from 12345 --to 30000001 --pages 2> touched > /dev/null
 test "$(cat touched)" = "levels: pages: 7 read, 0 written, 0 released"
+
+# This correction crosses second 2^24, where two pages meet in each of three tiers.
+around() { "$PROGRAM" park read --from 16776000 --to 16778000; }
+sum() { awk '{ total += $1 } END { printf "%.0f", total }' "$1"; }
+around > before
+seq 600 > correction
+{ head -n 916 before; cat correction; tail -n 484 before; } > after
+old_total=$("$PROGRAM" park total --from 1)
+"$PROGRAM" park replace 16776916 correction
+around | cmp - after
+test "$("$PROGRAM" park total --from 1)" = $((old_total - $(sum before) + $(sum after)))
 test "$("$PROGRAM" park check)" = ok
 
 # A year of silence leaves nothing on the shelves.

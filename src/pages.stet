@@ -23,12 +23,17 @@ pub table Tier | shift: Int | first_key: Int {
   seconds      | 0          | 0x04_00_00_00
 }
 
+// A tier has a page for every 2^(shift + 8) seconds.
+pub spec fn Tier.has(self, key: Key) -> Bool {
+  @first_key <= key and (key - @first_key) << (@shift + 8) < haar.max_length
+}
+
 pub data Place { tier: Tier, key: Key, position: Position }
 
 // Says where to keep the difference of the span that has this middle.
 pub fn place_of(middle: Second) -> Place {
   require middle < haar.max_length
-  claim is_coefficient_key(result.key)
+  claim is_coefficient_key(result.key) and result.tier.has(result.key)
 
   tier = tier_of(middle)
   steps = middle >> tier.shift

@@ -2,6 +2,9 @@
 //
 // The transform goes through time in order, so holding one page of each tier open is enough for a
 // query or a correction to read and write each page just once.
+//
+// The claims say that keeping pages open can't be noticed, in whatever order they're used. In them,
+// `was` and `now` are what the store holds before and after a call.
 import ./haar { Differences, Span }
 import ./page_store { PageStore }
 import ./pages { Key, Page, Place, Tier }
@@ -9,19 +12,89 @@ import ./pages { Key, Page, Place, Tier }
 data OpenPage { key: Key? = none, page: Page = pages.zero_page, is_changed: Bool = false }
 
 pub type Tiles { pub store: PageStore, by_tier: List<OpenPage> }
+  // A page is only ever open in its own tier's place, so there are never two copies of it.
+  claim @by_tier.size == Tier.all.size
+  claim every tier in Tier.all {
+    if @by_tier[Int(tier)].key is some(key) { tier.has(key) }
+  }
+
+type Stored = Map<Key, Page>
+
+spec fn page_in(stored: Stored, key: Key) -> Page { stored.get(key) else pages.zero_page }
+
+// The store gave the pages of `was`, and `now` is that with the pages that were put. This is all
+// that's assumed of the store.
+spec fn store_went(was: Stored, now: Stored) -> Bool {
+  (every PageStore.get(_, key) returned page { page == page_in(was, key) })
+    and (every PageStore.put(_, key, page) returned _ { page == page_in(now, key) })
+    and every key: Key {
+      PageStore.put(key: key) called or page_in(now, key) == page_in(was, key)
+    }
+}
+
+// Each open page that isn't marked as changed is the same as the stored one.
+spec fn Tiles.agrees_with(self, stored: Stored) -> Bool {
+  every open in @by_tier {
+    if open.key is some(key) { open.is_changed or open.page == page_in(stored, key) }
+  }
+}
+
+// The latest version of a page, which is the open one if there is one.
+spec fn Tiles.page(self, stored: Stored, tier: Tier, key: Key) -> Page {
+  open = @by_tier[Int(tier)]
+  if open.key == key { open.page } else { page_in(stored, key) }
+}
+
+spec fn Tiles.difference(self, stored: Stored, span: Span) -> Int {
+  place = pages.place_of(span.middle())
+  @page(stored, place.tier, place.key)[place.position]
+}
+
+spec fn stored_difference(stored: Stored, span: Span) -> Int {
+  place = pages.place_of(span.middle())
+  page_in(stored, place.key)[place.position]
+}
 
 pub fn Tiles.new(take store: PageStore) -> Tiles {
+  // It starts with the differences that are stored.
+  claim every stored: Stored, span: Span {
+    result.agrees_with(stored)
+      and result.difference(stored, span) == stored_difference(stored, span)
+  }
+
   Tiles { store, by_tier: List.filled(Tier.all.size, OpenPage {}) }
 }
 
 pub Tiles is Differences {
   fn get(edit self, span: Span) -> Int {
+    // It gives the span's latest difference, and changes none.
+    claim every was: Stored, now: Stored, other: Span {
+      if succeeds and (old self).agrees_with(was) and store_went(was, now) {
+        @agrees_with(now)
+          and result == (old self).difference(was, span)
+          and @difference(now, other) == (old self).difference(was, other)
+      }
+    }
+
     place = pages.place_of(span.middle())
     @open(place)
     @by_tier[Int(place.tier)].page[place.position]
   }
 
   fn set(edit self, span: Span, difference: Int) {
+    // It changes the span's difference, and no other.
+    claim every was: Stored, now: Stored, other: Span {
+      if succeeds and (old self).agrees_with(was) and store_went(was, now) {
+        @agrees_with(now)
+          and @difference(now, other)
+            == if other.middle() == span.middle() {
+              difference
+            } else {
+              (old self).difference(was, other)
+            }
+      }
+    }
+
     place = pages.place_of(span.middle())
     @open(place)
     edit open = @by_tier[Int(place.tier)]
@@ -33,6 +106,11 @@ pub Tiles is Differences {
 }
 
 fn Tiles.open(edit self, place: Place) {
+  proved require place.tier.has(place.key)
+
+  // No page is read back just after it's put, so what's read is from `was`.
+  claim before PageStore.get(_, key) { not PageStore.put(key: key) called }
+
   if @by_tier[Int(place.tier)].key == place.key { return }
   @flush_tier(place.tier)
   @by_tier[Int(place.tier)] = OpenPage { key: place.key, page: @store.get(place.key) }
@@ -40,6 +118,15 @@ fn Tiles.open(edit self, place: Place) {
 
 // Puts the open pages that have changed back in the store.
 pub fn Tiles.flush(edit self) {
+  // Afterward, the store itself has every latest difference.
+  claim every was: Stored, now: Stored, span: Span {
+    if succeeds and (old self).agrees_with(was) and store_went(was, now) {
+      @agrees_with(now)
+        and stored_difference(now, span) == (old self).difference(was, span)
+        and @difference(now, span) == stored_difference(now, span)
+    }
+  }
+
   for tier in Tier.all { @flush_tier(tier) }
 }
 

@@ -46,7 +46,7 @@ pub port Differences {
 }
 
 // The true total of some seconds of a series. The claims are stated in these terms.
-spec fn total_of(series: [Reading], start: Int, end: Int) -> Int {
+pub spec fn total_of(series: [Reading], start: Int, end: Int) -> Int {
   claim if start <= end {
     (end - start) * -(1 << 31) <= result <= (end - start) * ((1 << 31) - 1)
   }
@@ -63,7 +63,7 @@ spec fn difference_of(series: [Reading], span: Span) -> Int {
 }
 
 // Each read worked, and gave the difference of `series`. This is all that's assumed of the storage.
-spec fn was_read_from(series: [Reading]) -> Bool {
+pub spec fn was_read_from(series: [Reading]) -> Bool {
   Differences.get never failed
     and every Differences.get(span) returned difference {
       difference == difference_of(series, span)
@@ -262,7 +262,7 @@ proof fn other_totals_stay(
   }
 }
 
-spec fn summarizes(summary: Summary, series: [Reading]) -> Bool {
+pub spec fn summarizes(summary: Summary, series: [Reading]) -> Bool {
   summary.length == series.size and summary.total == total_of(series, 0, max_length)
 }
 

@@ -5,7 +5,8 @@ import system
 import ./damage { Damage }
 import ./haar { Reading, Second }
 import ./page_store { Traffic }
-import ./series { Refusal, Row, Series, Target, Width }
+import ./queries { Row, Width }
+import ./series { Refusal, Series, Target }
 import ./text { BadReading }
 import ./volume { FolderProblem }
 

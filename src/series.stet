@@ -2,16 +2,9 @@
 import ./damage { Damage }
 import ./haar { Differences, Reading, Second, Summary }
 import ./page_store { PageStore, Space, Traffic }
+import ./queries { Row, Width }
 import ./tiles { Tiles }
 import ./volume { Access, Committed }
-
-// A long query is answered this many rows at a time, so that it needs little memory.
-const rows_per_batch = 4096
-
-pub type Width = Int where it >= 1
-
-// The total of the readings from `start` up to, but not including, `end`.
-pub data Row { start: Second, end: Second, total: Int }
 
 // Where new readings go: at the end, which may have to be an expected second, or over old readings.
 pub type Target = the_end(expected: Second?) | stretch(start: Second)
@@ -46,20 +39,22 @@ fn Series.check_range(self, start: Second, end: Second) {
   if start > end { fail Refusal.backwards }
 }
 
-fn Series.totals_between(edit self, edges: [Second]) -> List<Int> {
-  summary = @summary()
-
-  // allow(slow-guard): it costs less than the query does.
-  with Differences = edit @tiles { haar.totals_between(summary, edges) }
-}
-
 pub fn Series.total(edit self, start: Second, end: Second) -> Int {
+  // A range within the series is answered by `queries.total`, and nothing else reads a page.
+  claim before queries.total(summary, from, to) {
+    summary == (old self).summary() and from == start and to == end
+  }
+
+  claim if succeeds { last queries.total returned total and total == result }
+  claim (fails Refusal) == not (start <= end <= (old self).length())
+  claim never uses PageStore.get except [queries.total]
+
   @check_range(start, end)
-  if start == end { 0 } else { @totals_between([start, end])[0] }
+  summary = @summary()
+  with Differences = edit @tiles { queries.total(summary, start, end) }
 }
 
-// Cuts a range into rows of `width` seconds, of which the last may be shorter. At a width of 1,
-// each total is a reading.
+// Cuts a range into rows of `width` seconds, of which the last may be shorter.
 pub fn Series.each_row<E>(
   edit self,
   start: Second,
@@ -67,26 +62,19 @@ pub fn Series.each_row<E>(
   width: Width,
   visit: fn(Row) fails E,
 ) {
+  // A range within the series is answered by `queries.each_row`, and nothing else reads a page.
+  claim before queries.each_row(summary, from, to, seconds, _) {
+    summary == (old self).summary() and from == start and to == end and seconds == width
+  }
+
+  claim queries.each_row.calls.size <= 1
+  claim if succeeds { queries.each_row returned _ }
+  claim (fails Refusal) == not (start <= end <= (old self).length())
+  claim never uses PageStore.get except [queries.each_row]
+
   @check_range(start, end)
-  var next = start
-  while next < end {
-    edges = batch_edges(next, end, width)
-    for i, total in @totals_between(edges) {
-      visit(Row { start: edges[i], end: edges[i + 1], total })
-    }
-
-    next = edges[edges.size - 1]
-  }
-}
-
-fn batch_edges(start: Second, end: Second, width: Width) -> List<Second> {
-  var edges: List<Second> = [start], edge = start
-  while edge < end and edges.size <= rows_per_batch {
-    edge += min(width, end - edge)
-    edges.push(edge)
-  }
-
-  edges
+  summary = @summary()
+  with Differences = edit @tiles { queries.each_row(summary, start, end, width, visit) }
 }
 
 // Returns the second at which `count` new readings start, in a series of this length.

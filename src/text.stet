@@ -1,7 +1,7 @@
 // Readings as people write them, and answers as they read them.
 import io
 import ./haar { Reading }
-import ./series { Row }
+import ./queries { Row }
 
 pub data BadReading { line_number: Int }
 

@@ -4,11 +4,19 @@ import io
 import system
 import ./damage { Damage }
 import ./haar { Reading, Second }
-import ./page_store { Traffic }
+import ./page_store { PageStore, Traffic }
 import ./queries { Row, Width }
 import ./series { Refusal, Series, Target }
 import ./text { BadReading }
-import ./volume { FolderProblem }
+import ./tiles { Tiles }
+import ./volume { FolderProblem, Volume }
+
+// These have no other way in, so the claims on their callers cover every command.
+claim never uses files except [files.read, volume.create, volume.open, Volume.commit]
+claim never uses Volume.commit except [Series.write]
+claim never uses PageStore.put except [Tiles.flush_tier]
+claim never uses PageStore.vacate except [PageStore.release, PageStore.keep]
+claim never uses Volume.drop_last_slot except [PageStore.vacate]
 
 // Keeps a series of readings, one for each second, in a folder.
 data Options {
@@ -84,10 +92,10 @@ fn check(edit levels: Series) {
 }
 
 fn run(folder: Path, command: Command) -> Traffic {
-  // A series is opened to write by the commands that change it, and by no others.
-  claim before volume.open(_, access) {
-    (access == :to_write) == (command is :append(_, _) | :replace(_, _))
-  }
+  // A series is opened to write by the commands that change it, and no other commits.
+  spec is_change = command is :append(_, _) | :replace(_, _)
+  claim before volume.open(_, access) { (access == :to_write) == is_change }
+  claim before Volume.commit(_) { is_change }
 
   match command {
     :create => {

@@ -4,7 +4,7 @@ import ./haar { Differences, Reading, Second, Summary }
 import ./page_store { PageStore, Space, Traffic }
 import ./queries { Row, Width }
 import ./tiles { Tiles }
-import ./volume { Access, Committed }
+import ./volume { Access, Committed, Volume }
 
 // Where new readings go: at the end, which may have to be an expected second, or over old readings.
 pub type Target = the_end(expected: Second?) | stretch(start: Second)
@@ -83,6 +83,12 @@ fn start_of(target: Target, count: Size, length: Second) -> Second {
   claim if succeeds and target is :the_end(_) { result == length }
   claim if succeeds and target is :stretch(start) { result == start and start + count <= length }
 
+  // Nothing else is refused, and a retry of an append that was made always is.
+  claim succeeds == match target {
+    :the_end(expected) => (expected else length) == length and length + count <= 1 << 32
+    :stretch(start) => start + count <= length
+  }
+
   match target {
     :the_end(expected) => {
       if expected is some(end) and end != length { fail Refusal.ends_elsewhere(length) }
@@ -98,6 +104,24 @@ fn start_of(target: Target, count: Size, length: Second) -> Second {
 
 // Puts readings in the series, in one commit. If that fails, open the series again to use it.
 pub fn Series.write(edit self, target: Target, take readings: List<Reading>) -> Committed {
+  // The transform is given the series' own summary, the target's second and these readings.
+  claim before haar.write(summary, start, given) {
+    summary == (old self).summary() and given == readings and match target {
+      :the_end(_) => start == summary.length
+      :stretch(second) => start == second
+    }
+  }
+
+  // There's one commit, and it has every zoom level: all the pages, and the summary above them.
+  claim before Volume.commit(committed) {
+    last haar.write returned summary
+      and committed.header().summary == summary
+      and after haar.write returned _ { Tiles.flush returned _ }
+  }
+
+  claim Volume.commit.calls.size <= 1
+  claim if succeeds { last Volume.commit returned outcome and outcome == result }
+
   start = start_of(target, readings.size, @length())
   before = @summary()
   after = with Differences = edit @tiles { haar.write(before, start, readings) }

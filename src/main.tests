@@ -209,6 +209,7 @@ test "of two commands that create the same series, one does" with scenarios {
 
 // Pauses `first` before its nth file operation, and starts `second`. Returns whether that ended
 // during the pause, or none if `first` had ended already. Both have to succeed in the end.
+// A command that waits for nothing takes about 40 ms of simulated time.
 fn ends_beside(first: Str, operation: Int, second: Str) -> Bool? {
   (paused, beside) = sim.pause_at_file_operation(
     operation,
@@ -216,7 +217,7 @@ fn ends_beside(first: Str, operation: Int, second: Str) -> Bool? {
     () => run_command(first, input: "5\n"),
     _ => {
       process = start_command(second, piped_input: "5\n".bytes)
-      (process, process.wait_for_exit(5s) is not none)
+      (process, process.wait_for_exit(250ms) is not none)
     },
   )
 

@@ -412,3 +412,26 @@ test "a changed byte in the journal is reported by every command" (pick: u16, bi
     expect files() == before
   })
 }
+
+// The first release wrote these files. Don't write them again: recordists have years in this form.
+const first_release_series = embed "golden/"
+
+test "a series that the first release wrote can still be read and changed" with scenarios {
+  scenarios.run(main, autostart: false, () => {
+    for (name, bytes) in first_release_series { write_file("park/{name}", bytes) }
+
+    // Each stretch of sound has a page on a different shelf.
+    later = "900\n-100\n"
+      + "0\n".repeat(254)
+      + "70000\n3\n"
+      + "0\n".repeat(254)
+      + "2147483647\n-2147483648\n7\n"
+    expect run_command("park read") == prints("1\n2\n4\n" + "0\n".repeat(253) + later)
+    expect run_command("park check") == prints("ok\n")
+
+    expect run_command("park replace 0", input: "0\n0\n0\n") == CommandResult {}
+    expect run_command("park append", input: "8\n") == CommandResult {}
+    expect run_command("park read") == prints("0\n".repeat(256) + later + "8\n")
+    expect run_command("park check") == prints("ok\n")
+  })
+}

@@ -43,6 +43,8 @@ test "halves that no readings could have are refused" {
   expect halves(two_seconds, -3, 5) == (1, -4)
   expect halves(two_seconds, 3, 4) is none
   expect halves(two_seconds, 0, 1 << 32) is none
+  expect halves(two_seconds, 1 << 31, each(1 << 31, -(1 << 31))) is none
+  expect halves(two_seconds, -(1 << 31) - 1, each((1 << 31) + 1, -(1 << 31) - 1)) is none
   expect halves(two_seconds, 2, Int.max_value()) is none
 }
 

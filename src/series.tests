@@ -134,6 +134,14 @@ test "a summary that doesn't go with the pages is reported" {
   expect series.verify() fails Damage.levels_disagree(_)
 }
 
+test "a check finds a reading past the end of the series" {
+  volume.create("park")
+  append([1, 2, each(1, -1)])
+  var series = open("park", :to_read)
+  series.tiles.store.volume.header().summary.length = 2
+  expect series.verify() fails Damage.levels_disagree(2)
+}
+
 test "a check finds one wrong difference at any level, wherever it is" {
   volume.create("park")
   append(recording(:gale, 1024))

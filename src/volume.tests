@@ -84,6 +84,21 @@ test "a damaged head or a short shelf is reported" {
   expect read_marks() fails Damage.bad_head
 }
 
+test "a dropped slot can't be read, though it's still in the file" {
+  create("park")
+  _ = commit_marks([1, 2])
+  var volume = open("park", :to_write)
+  volume.drop_last_slot(:bits8)
+  expect volume.read(Location { shelf: :bits8, slot: 1 }) fails Damage.bad_slot("pages-8", 1)
+}
+
+test "a shelf that's missing is reported, and not made again" {
+  create("park")
+  io.remove("park/pages-8")
+  expect open("park", each(Access.all)) fails io.Error { reason: :missing, .. }
+  expect not io.exists("park/pages-8")
+}
+
 test "a head with a journal is refused if any byte of it is changed or cut off" {
   create("park")
   Fs.free_bytes = 1000

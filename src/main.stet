@@ -72,12 +72,21 @@ fn query<E>(folder: Path, answer: fn(edit Series) fails E) -> Traffic {
 }
 
 fn print_rows(edit levels: Series, range: Range, width: Width, line: fn(Row) -> Text) {
+  // The engine is asked for just the rows that were requested.
+  claim before Series.each_row(asked, start, end, seconds, _) {
+    start == range.from and end == (range.to else asked.length()) and seconds == width
+  }
+
   io.with_stdout(add => {
     levels.each_row(range.from, range.end(levels), width, row => add(line(row)))
   })
 }
 
 fn print_total(edit levels: Series, range: Range) {
+  claim before Series.total(asked, start, end) {
+    start == range.from and end == (range.to else asked.length())
+  }
+
   Console.print("{levels.total(range.from, range.end(levels))}")
 }
 

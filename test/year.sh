@@ -11,6 +11,8 @@ year | "$PROGRAM" park append
 test "$("$PROGRAM" park read | cksum)" = "$(year | cksum)"
 test "$("$PROGRAM" park total)" = $((365 * day_total))
 test "$("$PROGRAM" park overview 86400 | cut -d ' ' -f 3 | uniq -c | sed "s, *,,")" = "365 $day_total"
+test "$("$PROGRAM" park overview $((200 * 86400)) | cut -d ' ' -f 1-3 | paste -s -d ' ' -)" = \
+  "0 17280000 $((200 * day_total)) 17280000 31536000 $((165 * day_total))"
 
 # Ten minutes are corrected in six pages, and a total of most of the year reads seven.
 yes 400 | head -n 600 | "$PROGRAM" park replace 1000000 --pages 2> touched

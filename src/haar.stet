@@ -94,6 +94,7 @@ fn read_halves(span: Span, total: Int) -> (Int, Int) {
 fn total_up_to(span: Span, total: Int, earlier: Int, marks: [Second], edit totals: [Int]) {
   proved require marks.size == totals.size and marks.is_sorted()
   proved require every mark in marks { span.start <= mark < span.end }
+  claim before Differences.get(opened) { is_halved_within(opened, span) }
   claim before Differences.get(opened) {
     any mark in marks { opened.start < mark < opened.end }
   }
@@ -136,6 +137,8 @@ pub fn totals_between(summary: Summary, edges: [Second]) -> List<Int> {
     any edge in edges { span.start < edge < span.end and edge < summary.length }
   }
 
+  claim before Differences.get(span) { is_halved_within(span, all_time) }
+
   // The total up to the series' end is in the summary, however oddly that end falls.
   var running = List.filled(edges.size, summary.total)
   inside = edges.partition_point(edge => edge < summary.length)
@@ -152,6 +155,8 @@ pub fn totals_between(summary: Summary, edges: [Second]) -> List<Int> {
 // Puts `readings` in the seconds of `stretch` that fall in the span, and returns its new total.
 fn rewrite(span: Span, total: Int, stretch: Span, readings: [Reading]) -> Int {
   proved require stretch.end == stretch.start + readings.size
+  claim before Differences.get(opened) { is_halved_within(opened, span) }
+  claim before Differences.set(changed, _) { is_halved_within(changed, span) }
   claim before Differences.set(changed, _) { changed.overlaps(stretch) }
   claim every Differences.set(changed, _) returned _ { changed.end <= span.end }
   claim before Differences.get(opened) {
@@ -191,6 +196,10 @@ pub fn write(summary: Summary, start: Second, readings: [Reading]) -> Summary {
 
   // Only the differences above and within the stretch are written.
   claim before Differences.set(span, _) { span.start < start + readings.size and start < span.end }
+
+  // Only spans of the tree are used, so the storage can tell them apart by their middles.
+  claim before Differences.get(span) { is_halved_within(span, all_time) }
+  claim before Differences.set(span, _) { is_halved_within(span, all_time) }
 
   // Nothing is read back once it's written, so all that's read is the old series'.
   claim before Differences.get(span) {
@@ -240,11 +249,28 @@ spec fn is_corrected(was: [Reading], now: [Reading], start: Int, readings: [Read
 
 // Halving `whole` again and again reaches `span`, which is long enough to have a difference.
 spec fn is_halved_within(span: Span, whole: Span) -> Bool {
+  opaque
+
   claim if result { whole.start <= span.start and span.end <= whole.end }
+  claim if result { span.end - span.start > 1 }
   decreases whole.end - whole.start
 
   if whole.end - whole.start == 1 { return false }
   span == whole or is_halved_within(span, whole.left()) or is_halved_within(span, whole.right())
+}
+
+pub proof fn spans_never_share_a_middle(a: Span, b: Span, whole: Span) {
+  require is_halved_within(a, whole), is_halved_within(b, whole), a != b
+  claim a.middle() != b.middle()
+  decreases whole.end - whole.start
+
+  if is_halved_within(a, whole.left()) and is_halved_within(b, whole.left()) {
+    spans_never_share_a_middle(a, b, whole.left())
+  }
+
+  if is_halved_within(a, whole.right()) and is_halved_within(b, whole.right()) {
+    spans_never_share_a_middle(a, b, whole.right())
+  }
 }
 
 proof fn other_totals_stay(

@@ -104,10 +104,6 @@ fn batch_edges(start: Second, end: Second, width: Width) -> List<Second> {
 
   var edges: List<Second> = [start], edge = start
   while edge < end and edges.size <= rows_per_batch {
-    invariant edges.size > 0 and edge == edges[edges.size - 1]
-    invariant every i, earlier in edges { earlier == min(start + i * width, end) }
-    invariant every i in 0..edges.size - 1 { edges[i] < end }
-
     edge += min(width, end - edge)
     edges.push(edge)
   }

@@ -27,7 +27,8 @@ SPEC.md is a short brief. These are the choices made where it's silent.
   with ties going to the even digit.
 - Queries run side by side. A change waits for them, even for one whose output nobody is reading.
 - A change that was killed, or that exited with 3, may have been made in full. `status` shows whether
-  an append was, and `append --at` is safe to repeat.
+  an append was, but a power cut can still undo it. `append --at` is safe to repeat, and once the
+  repeat succeeds, or says that the series already ends further on, the append is there for good.
 - If the disk fails after the journal is saved, the change stands. The command warns and exits with 0.
 - Queries never write. After a kill, the next change empties the journal and gives back the space,
   and an `append` of no readings will do.

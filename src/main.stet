@@ -12,7 +12,14 @@ import ./tiles { Tiles }
 import ./volume { FolderProblem, Volume }
 
 // These have no other way in, so the claims on their callers cover every command.
-claim never uses files except [files.read, volume.create, volume.open, Volume.commit]
+claim never uses files except [
+  files.read,
+  volume.create,
+  volume.open,
+  Volume.commit,
+  Volume.sync_head,
+]
+
 claim never uses Volume.commit except [Series.write]
 claim never uses PageStore.put except [Tiles.flush_tier]
 claim never uses PageStore.vacate except [PageStore.release, PageStore.keep]

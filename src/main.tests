@@ -325,6 +325,20 @@ test "whatever fails in a change that inherits a journal, the earlier one stays"
   })
 }
 
+// A recordist who's told that an append is already there will throw the recording away.
+test "an append survives a power cut once a retry has made it or found it" with scenarios {
+  with_series("1\n", () => {
+    input = each("2\n", "0\n")
+    _ = simulate(only: [:crash, :error], () => run_command("park append --at 1", input: input))
+    retry = run_command("park append --at 1", input: input)
+    expect retry == CommandResult {}
+      or retry == refused("the series ends at second 2, not where it was expected to")
+
+    main_host().edit_disk((edit disk) => disk.restart(0))
+    expect run_command("park read") == prints("1\n{input}")
+  })
+}
+
 // A steady sound that's long enough for a query to print some rows, and then a page for each shelf.
 fn every_shelf() -> Text {
   "5\n".repeat(4608)

@@ -122,7 +122,12 @@ pub fn Series.write(edit self, target: Target, take readings: List<Reading>) -> 
   claim Volume.commit.calls.size <= 1
   claim if succeeds { last Volume.commit returned outcome and outcome == result }
 
-  start = start_of(target, readings.size, @length())
+  start = start_of(target, readings.size, @length()) catch refusal {
+    // To someone who's retrying an append, this says that their first try was saved.
+    if refusal is :ends_elsewhere(_) { @tiles.store.volume.sync_head() }
+    fail refusal
+  }
+
   before = @summary()
   after = with Differences = edit @tiles { haar.write(before, start, readings) }
   _ = take readings  // A large commit can use the memory.

@@ -132,6 +132,10 @@ pub fn Volume.commit(edit self) -> Committed {
   :on_shelves
 }
 
+// A commit that was cut short while it saved the head can be seen, and yet be undone by a power
+// cut. This makes it last.
+pub fn Volume.sync_head(self) { io.sync_parent(head_path(@folder)) }
+
 fn Volume.empty_journal(edit self) {
   // The journal is let go only after every shelf has been brought up to date.
   claim before io.save(_, _, _) {

@@ -128,7 +128,7 @@ pub fn totals_between(summary: Summary, edges: [Second]) -> List<Int> {
   claim every series: List<Reading> {
     if summarizes(summary, series) and was_read_from(series) {
       succeeds
-        and every i in 0..result.size { result[i] == total_of(series, edges[i], edges[i + 1]) }
+        and every i in 0..edges.size - 1 { result[i] == total_of(series, edges[i], edges[i + 1]) }
     }
   }
 

@@ -112,6 +112,9 @@ pub fn Series.write(edit self, target: Target, take readings: List<Reading>) -> 
     }
   }
 
+  claim haar.write.calls.size <= 1
+  claim never uses Tiles.set except [haar.write]
+
   // There's one commit, and it has every zoom level: all the pages, and the summary above them.
   claim before Volume.commit(committed) {
     last haar.write returned summary

@@ -34,4 +34,6 @@ SPEC.md is a short brief. These are the choices made where it's silent.
   and an `append` of no readings will do.
 - A change needs free disk for its pages twice over, once in the journal and once in place.
 - A query that meets damage stops there. The rows that it has already printed are right.
+- After an interrupted change, the files may have bytes that nothing reads: slots that the journal
+  replaces, or that were dropped. `check` doesn't look at them, and the next change clears them up.
 - A damaged page isn't mended by `replace`. Restore the whole folder from a backup.

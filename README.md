@@ -49,7 +49,8 @@ Each module in src/ begins with its design. From the top down:
 
 | Module | Its job |
 |-|-|
-| series | The engine's front: ranges, rows and writes |
+| series | The engine's front: what's refused, writes and checks |
+| queries | A range's total, and cutting a range into rows |
 | haar | The transform: queries and corrections, in terms of differences |
 | tiles, pages | Which page has each difference. Four tiers of pages cover 32 levels |
 | page_store | The directory of pages, releasing them, and keeping the files free of gaps |
@@ -57,25 +58,48 @@ Each module in src/ begins with its design. From the top down:
 | volume | The files, the lock and the journaled commit |
 
 ## What's proved, and what's tested
-**Proved,** for every call that returns:
-- The transform gives the exact total between any seconds, and so the exact readings, as long as the
-  storage gives it the series' true differences.
-- It reads a difference only if one of the query's edges falls inside that difference's span, and
-  the end of the series doesn't count as an edge.
-- A correction writes only differences above or within its stretch. On the same condition, they're
-  the corrected series' differences, and none that changes is left out.
-- Spans with different middles never share a place in a page, and a page decodes to what was encoded.
+**Proved,** for every call that returns. Each layer is proved given that the one below it works.
+
+Queries, given that the storage gives the series' true differences:
+- A total is exact. So is each row of an overview and each reading, even if the query fails later.
+- The rows cover the range in order and once each, and only the last can be short.
+- A difference is read only if the range or one of its rows starts or ends inside that difference's
+  span. The end of the series doesn't count.
+- A range is refused only if it's backwards or goes past the end. A query never commits.
+
+Corrections and appends:
+- They write only differences above or within their stretch. Given true differences to read, those
+  are the corrected series' differences, and none that changes is left out.
+- Each makes at most one commit, after the open pages are put back, and with the new total in it.
+
+Open pages, given that the page store gives back what it was given:
+- A difference reads back as it was last set, in whatever order pages are opened, and setting one
+  changes no other. Once the open pages are put back, the store has them all.
+- No two spans of the tree share a place in a page.
+
+The page store and the files:
+- A page decodes to what was encoded.
 - The routine that releases a page is only given zeros, and the one that gives it a slot never is.
+- A page that's moved into a gap is intact, and from the slot that the directory lists for it.
 - A commit touches no page file until it has saved its journal, and lets the journal go only after
   writing and then syncing each page file without a failure.
+- The lock is taken before the head is read, shared by a query and exclusive for a change.
+
+**Where the proofs stop.** No claim joins the layers into one, and none says that the page store
+gives back what it was given, or what's printed. Those are tested, with the rest below.
 
 **Only tested:**
-- That the storage gives back what it was given: open pages, the directory, and moving pages. These
-  are compared with plain models, as is the exact space that pages take.
+- The whole engine against plain models, including where the upper tiers' pages meet, up to second
+  2^32. The page store's directory, its moves and the exact space that it takes have a model too.
 - That a change is all or nothing. Tests try a kill, a power cut and a failing disk at each file
-  operation on a simulated machine, and kill the real program. They assume that a disk keeps what it
-  syncs, and that a torn write spoils only the bytes being written.
-- Commands running at the same time, cutting a range into rows, and reading and printing text.
+  operation on a simulated machine, also with an earlier change left in the journal. On one shelf
+  they try every pair of those faults in two commits. test/kills.sh kills the real program. They
+  assume that a disk keeps what it syncs, and that a torn write spoils only the bytes being written.
+- That a retried append lasts, and that a change which stays in the journal gets its warning.
+- That queries run side by side and change no file, and that a change takes its turn.
+- That a changed byte in the head, the journal or any shelf is reported, after only right rows, and
+  that `check` finds a wrong difference, a stray slot, a stored page of zeros or a bad directory.
+- Reading and printing text, and reading files that the first release wrote (src/golden/).
 - Real sizes: a year in test/year.sh, and all 2^32 seconds in slow/longest.sh.
 
 **Checked as it runs:** each page's checksum and key, and that each total and difference split into

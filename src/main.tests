@@ -427,6 +427,21 @@ test "a changed byte in the journal is reported by every command" (pick: u16, bi
   })
 }
 
+// A copy that's made without the lock can have the head from before an append, and later pages.
+test "readings past the end are reported, even if they cancel out" with scenarios {
+  with_series(seven + "400\n", () => {
+    earlier_head = files()[0]
+    expect run_command("park append", input: "5\n-5\n") == CommandResult {}
+    write_file("park/head", earlier_head)
+    expect is_damage_report(run_command("park check"))
+
+    // The -5 would be counted in with this reading, which would come back as 2.
+    before = files()
+    expect is_damage_report(run_command("park append", input: "7\n"))
+    expect files() == before
+  })
+}
+
 // The first release wrote these files. Don't write them again: recordists have years in this form.
 const first_release_series = embed "golden/"
 

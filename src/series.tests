@@ -1,5 +1,6 @@
 import random
 import system { FakeDisk }
+import ./pages
 import ./slots { Shelf }
 
 with Fs, Disk, FileInfo, FileControl = FakeDisk.new()
@@ -140,6 +141,71 @@ test "a check finds a reading past the end of the series" {
   var series = open("park", :to_read)
   series.tiles.store.volume.header().summary.length = 2
   expect series.verify() fails Damage.levels_disagree(2)
+}
+
+// Stores the readings, and then says that the series ends after `length` of them.
+fn create_with_end(readings: [Reading], length: Second) {
+  volume.create("park")
+  append(readings)
+  var series = open("park", :to_write)
+  series.tiles.store.volume.header().summary.length = length
+  expect series.tiles.store.volume.commit() == :on_shelves
+}
+
+test "a check passes just if every reading past the end is zero" {
+  readings: List<Reading> = [3, each(0, 2), each(-1, 0, 1), each(-1, 0, 1)]
+  length = each(0..=4)
+  create_with_end(readings, length)
+  var series = open("park", :to_read)
+  if readings[length..].all(reading => reading == 0) {
+    series.verify()
+  } else {
+    expect series.verify() fails Damage.levels_disagree(_)
+  }
+}
+
+test "a check finds a difference past the end at any level, however far away it is" {
+  length = each(0, 1, 256, 300)
+  create_with_end(recording(:birds, length), length)
+  var series = open("park", :to_write)
+  series.verify()
+
+  // This is a reading of 1 for each second of the span's left half, and -1 for its right.
+  seconds = 1 << each(1..=31)
+  start = each(length.round_up(seconds), haar.max_length - seconds)
+  span = haar.Span { start, end: start + seconds }
+  with Differences = edit series.tiles { Differences.set(span, seconds) }
+  series.tiles.flush()
+
+  expect series.verify() fails Damage.levels_disagree(_)
+}
+
+test "whatever lies past the end, a change that succeeds reads back" {
+  create_with_end([3, 4, each(0, 2), each(-2, 0, 1), each(-1, 0, 1)], 2)
+  (target, readings, expected) = each(
+    (Target.stretch(1), recording(:hum, 1), 300),
+    (Target.the_end(2), recording(:hum, 1), 304),
+    (Target.the_end(2), recording(:hum, 2), 604),
+    (Target.the_end(2), recording(:hum, 3), 904),
+  )
+
+  before = open("park", :to_read).summary()
+  _ = write(target, readings) catch Damage.levels_disagree(_) {
+    expect open("park", :to_read).summary() == before
+    return
+  }
+
+  var series = open("park", :to_read)
+  expect series.total(1, series.length()) == expected
+}
+
+test "a check finds a page whose only number is in no span's place" {
+  create_with_end([], 0)
+  var series = open("park", :to_write), page = pages.zero_page
+  page[0] = 2
+  series.tiles.store.put(pages.place_of(each(1, 257, 1 << 8, 1 << 16, 1 << 24)).key, page)
+  series.tiles.store.volume.header().summary.length = 1000
+  expect series.verify() fails Damage.levels_disagree(_)
 }
 
 test "a check finds one wrong difference at any level, wherever it is" {

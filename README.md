@@ -98,7 +98,8 @@ gives back what it was given, or what's printed. Those are tested, with the rest
 - That a retried append lasts, and that a change which stays in the journal gets its warning.
 - That queries run side by side and change no file, and that a change takes its turn.
 - That a changed byte in the head, the journal or any shelf is reported, after only right rows, and
-  that `check` finds a wrong difference, a stray slot, a stored page of zeros or a bad directory.
+  that `check` finds a wrong difference, anything past the end, a stray slot, a stored page of zeros
+  or a bad directory.
 - Reading and printing text, and reading files that the first release wrote (src/golden/).
 - Real sizes: a year in test/year.sh, and all 2^32 seconds in slow/longest.sh.
 

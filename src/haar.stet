@@ -152,6 +152,36 @@ pub fn totals_between(summary: Summary, edges: [Second]) -> List<Int> {
   List.filled_by(edges.size - 1, i => running[i + 1] - running[i])
 }
 
+// A query takes it on trust that all of the total lies before the series' end. This follows the
+// end down the tree, and fails if any half that's past it has a total.
+pub fn check_end(summary: Summary) {
+  // A sound series always passes.
+  claim every series: List<Reading> {
+    if summarizes(summary, series) and was_read_from(series) { succeeds }
+  }
+
+  var span = all_time, total = summary.total
+  if summary.length == 0 and total != 0 { fail Damage.levels_disagree(0) }
+  while span.start < summary.length < span.end {
+    invariant every series: List<Reading> {
+      if summarizes(summary, series) and was_read_from(series) {
+        total == total_of(series, span.start, span.end)
+      }
+    }
+
+    (left, right) = read_halves(span, total)
+    if span.middle() >= summary.length and right != 0 {
+      fail Damage.levels_disagree(summary.length)
+    }
+
+    (span, total) = if span.middle() < summary.length {
+      (span.right(), right)
+    } else {
+      (span.left(), left)
+    }
+  }
+}
+
 // Puts `readings` in the seconds of `stretch` that fall in the span, and returns its new total.
 fn rewrite(span: Span, total: Int, stretch: Span, readings: [Reading]) -> Int {
   proved require stretch.end == stretch.start + readings.size

@@ -6,6 +6,7 @@
 //
 // A shelf never has a gap. When a slot is vacated, the shelf's last page moves into it.
 import ./damage { Damage }
+import ./haar { Second }
 import ./pages { Key, Page, page_size, zero_page }
 import ./slots { Shelf, Slot }
 import ./volume { Location, Volume }
@@ -143,23 +144,26 @@ pub fn PageStore.space(self) -> Space {
 }
 
 // Fails unless the slots are just the pages that the directory lists, each intact and not all
-// zeros.
-pub fn PageStore.verify(edit self) {
-  if @count_intact_pages(top_key) != @space().pages { fail Damage.stray_slots }
+// zeros, and with no detail past the end of the series.
+pub fn PageStore.verify(edit self, length: Second = haar.max_length) {
+  if @count_intact_pages(top_key, length) != @space().pages { fail Damage.stray_slots }
 }
 
-fn PageStore.count_intact_pages(edit self, key: Key) -> Int {
+fn PageStore.count_intact_pages(edit self, key: Key, length: Second) -> Int {
   location = @locate(key) else return 0
   page = @read_page(key, location)
   if is_all_zeros(page) { fail location.damaged() }
-  if pages.is_coefficient_key(key) { return 1 }
+  if pages.is_coefficient_key(key) {
+    pages.check_within(length, key, page)
+    return 1
+  }
 
   var count = 1
   for position, entry in page {
     if entry == 0 { continue }
     child = Key.of(Int(key) * page_size + position) else fail Damage.bad_directory(key)
     if child == top_key { fail Damage.bad_directory(key) }
-    count += @count_intact_pages(child)
+    count += @count_intact_pages(child, length)
   }
 
   count

@@ -2,6 +2,7 @@
 //
 // The tree's 32 levels are cut into four tiers of eight. A page is one subtree of a tier, so it has
 // 255 differences, and the way from the top to any second crosses just four pages.
+import ./damage { Damage }
 import ./haar { Second }
 
 pub const page_size = 256
@@ -45,6 +46,17 @@ fn tier_of(middle: Second) -> Tier {
   if middle % (1 << 16) != 0 { return :minutes }
   if middle % (1 << 24) != 0 { return :days }
   :months
+}
+
+// Fails if a page has a number that a series of this length can't have: one at position 0, or the
+// difference of a span that's wholly past the end.
+pub fn check_within(length: Second, key: Key, page: Page) {
+  tier = Tier.all.last_where(tier => tier.first_key <= key) else panic("the key is a tier's")
+  for position, number in page {
+    middle = ((key - tier.first_key) * page_size + position) << tier.shift
+    start = middle & (middle - 1)  // A span's middle is its start with one lower bit set.
+    if number != 0 and (position == 0 or start >= length) { fail Damage.levels_disagree(middle) }
+  }
 }
 
 // The other keys are left for the directory's own pages.

@@ -133,6 +133,11 @@ pub fn Series.write(edit self, target: Target, take readings: List<Reading>) -> 
 
   before = @summary()
   after = with Differences = edit @tiles { haar.write(before, start, readings) }
+
+  // The last reading is what's left of the total, so it's right only if nothing lies past the end.
+  // The pages that show this are open already.
+  if not readings.is_empty() and start + readings.size == after.length { @check_end(after) }
+
   _ = take readings  // A large commit can use the memory.
   @tiles.flush()
   @tiles.store.volume.header().summary = after
@@ -141,14 +146,12 @@ pub fn Series.write(edit self, target: Target, take readings: List<Reading>) -> 
 
 // Fails if any page is damaged, or if the zoom levels don't fit together.
 pub fn Series.verify(edit self) {
-  @tiles.store.verify()
-
   // Every span is checked as it's halved on the way to the readings.
   @each_row(0, @length(), 1, _ => {})
+  @check_end(@summary())
+  @tiles.store.verify(@length())
+}
 
-  // A query takes it on trust that all of the total lies before the end. This one looks.
-  unbounded = Summary { ..@summary(), length: haar.max_length }
-  edges: List<Second> = [@length(), haar.max_length]
-  beyond = with Differences = edit @tiles { haar.totals_between(unbounded, edges) }
-  if beyond != [0] { fail Damage.levels_disagree(@length()) }
+fn Series.check_end(edit self, summary: Summary) {
+  with Differences = edit @tiles { haar.check_end(summary) }
 }

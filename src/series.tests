@@ -325,6 +325,10 @@ test "appends carry on across a second where upper pages meet" {
   model = Map.of_pairs(List.filled_by(600, i => (start + i, readings[i])))
   expect_sparse_rows(model, start - 10, start + 600, 1)
   expect_sparse_rows(model, 0, start + 600, seam / 4)
+
+  // The spans that cross the end have differences, and that isn't damage.
+  var series = open("park", :to_read)
+  series.tiles.store.verify(series.length())
 }
 
 test "a correction where upper pages meet touches one page on each side, in each such tier" {

@@ -10,3 +10,13 @@ seq -500 70000 > readings
 # A query can feed a change to the same series, though its output is more than a pipe holds.
 "$PROGRAM" park read | timeout 60 "$PROGRAM" park append
 "$PROGRAM" park read --from 70501 | cmp - readings
+
+# A query whose answer can't be written says why, and exits with 3. Not every system has this file.
+if test -c /dev/full; then
+  for query in read total "overview 60" status check; do
+    code=0
+    "$PROGRAM" park $query > /dev/full 2> complaint || code=$?
+    test "$query: $code" = "$query: 3"
+    test "$(cat complaint)" = 'levels: "standard output": the disk is full'
+  done
+fi

@@ -89,22 +89,25 @@ fn print_rows(edit levels: Series, range: Range, width: Width, line: fn(Row) -> 
   })
 }
 
+// Unlike `Console.print`, this fails if the line can't be written.
+fn print_line(line: Str) { io.with_stdout(add => add("{line}\n")) }
+
 fn print_total(edit levels: Series, range: Range) {
   claim before Series.total(asked, start, end) {
     start == range.from and end == (range.to else asked.length())
   }
 
-  Console.print("{levels.total(range.from, range.end(levels))}")
+  print_line("{levels.total(range.from, range.end(levels))}")
 }
 
 fn print_status(levels: Series) {
   space = levels.space()
-  Console.print("readings {levels.length()}\npages {space.pages}\nbytes {space.bytes}")
+  print_line("readings {levels.length()}\npages {space.pages}\nbytes {space.bytes}")
 }
 
 fn check(edit levels: Series) {
   levels.verify()
-  Console.print("ok")
+  print_line("ok")
 }
 
 fn run(folder: Path, command: Command) -> Traffic {

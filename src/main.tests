@@ -53,6 +53,14 @@ test "mistakes in a command" with scenarios {
   })
 }
 
+test "a series that has lost its head isn't taken for an empty folder" with scenarios {
+  with_series(seven, () => {
+    main_host().edit_disk((edit disk) => { _ = disk.files.swap_remove("park/head") })
+    expect run_command(each("park check", "park read", "park append"))
+      == CommandResult { exit_code: 3, stderr: "levels: \"park/head\": no such file or folder\n" }
+  })
+}
+
 const seven = "412\n415\n409\n780\n795\n411\n408\n"
 
 test "totals of ranges" with scenarios {

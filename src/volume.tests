@@ -72,6 +72,34 @@ test "a series is never created over another, even one that has lost its head" {
   expect create("park") fails FolderProblem.has_series
 }
 
+test "whichever files are lost, opening and creating agree on whether there's a series" {
+  create("park")
+  var volume = open("park", :to_write)
+  shelf = each(Shelf.all)
+  _ = volume.push(shelf, List.filled(shelf.slot_size(), u8(1)))
+  expect volume.commit() == :on_shelves
+  _ = take volume
+
+  for name in ["head", "pages-8", "pages-16", "pages-32", "pages-64"] {
+    if each(false, true) { io.remove("park/{name}") }
+  }
+
+  // There's a series as long as any of what it stored is left.
+  if not io.exists("park/head") and not io.exists("park/{shelf.file_name}") {
+    expect open("park", each(Access.all)) fails FolderProblem.no_series
+    create("park")
+    return
+  }
+
+  names = io.list_names("park")
+  if names.size < 5 {
+    expect open("park", each(Access.all)) fails io.Error { reason: :missing, .. }
+  }
+
+  expect create("park") fails FolderProblem.has_series
+  expect io.list_names("park") == names
+}
+
 test "a damaged head or a short shelf is reported" {
   create("park")
   _ = commit_marks([1, 2])

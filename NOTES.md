@@ -36,4 +36,5 @@ SPEC.md is a short brief. These are the choices made where it's silent.
 - A query that meets damage stops there. The rows that it has already printed are right.
 - After an interrupted change, the files may have bytes that nothing reads: slots that the journal
   replaces, or that were dropped. `check` doesn't look at them, and the next change clears them up.
+- A series that has lost a file, even its head, exits with 3 and names the file. `create` refuses it.
 - A damaged page isn't mended by `replace`. Restore the whole folder from a backup.

@@ -42,15 +42,18 @@ pub type Volume { folder: Path, lock: io.Lock, files: List<io.File>, head: Head 
 fn head_path(folder: Path) -> Path { "{folder}/head" }
 fn shelf_path(folder: Path, shelf: Shelf) -> Path { "{folder}/{shelf.file_name}" }
 
+// Pages without a head are a series that has lost a file, and not a place to start another.
+fn has_series(folder: Path) -> Bool {
+  io.exists(head_path(folder))
+    or Shelf.all.any(shelf => io.stat(shelf_path(folder, shelf)) is some(file) and file.size > 0)
+}
+
 // Makes an empty volume. The head comes last, so that this can be run again if it's cut short.
 pub fn create(folder: Path) {
   io.make_folders(folder)
   _lock = io.lock("{folder}/")
-  if io.exists(head_path(folder)) { fail FolderProblem.has_series }
-  for shelf in Shelf.all {
-    if io.open_to_write(shelf_path(folder, shelf)).size() > 0 { fail FolderProblem.has_series }
-  }
-
+  if has_series(folder) { fail FolderProblem.has_series }
+  for shelf in Shelf.all { _ = io.open_to_write(shelf_path(folder, shelf)) }
   save_head(folder, Head {})
 }
 
@@ -60,7 +63,7 @@ pub fn open(folder: Path, access: Access) -> Volume {
   claim before io.lock(_, _, is_shared) { is_shared == (access == :to_read) }
   claim before read_head(_) { io.lock returned _ }
 
-  if not io.exists(head_path(folder)) { fail FolderProblem.no_series }
+  if not has_series(folder) { fail FolderProblem.no_series }
   lock = io.lock("{folder}/", shared: access is :to_read)
   head = read_head(folder)
   files = Shelf.all.map(shelf => match access {

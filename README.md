@@ -81,8 +81,9 @@ The page store and the files:
 - A page decodes to what was encoded.
 - The routine that releases a page is only given zeros, and the one that gives it a slot never is.
 - A page that's moved into a gap is intact, and from the slot that the directory lists for it.
-- A commit touches no page file until it has saved its journal, and lets the journal go only after
-  writing and then syncing each page file without a failure.
+- A commit touches no page file until it has saved a head that reads back with the whole change in
+  its journal. It writes only the journal's slots, each in its place, and cuts off no other slot
+  that's in use. It lets the journal go only after writing them all and then syncing each file.
 - The lock is taken before the head is read, shared by a query and exclusive for a change.
 
 **Where the proofs stop.** No claim joins the layers into one, and none says that the page store

@@ -126,13 +126,32 @@ pub fn Volume.drop_last_slot(edit self, shelf: Shelf) {
 
 pub fn Volume.commit(edit self) -> Committed {
   // No shelf is touched until the journal is safe, and success means that it is.
-  claim before io.File.write_at(_, _, _) { io.save(durable: true) returned _ }
-  claim before io.File.resize(_, _) { io.save(durable: true) returned _ }
-  claim if succeeds { io.save(durable: true) returned _ }
+  claim before io.File.write_at(_, _, _) { (old self).was_saved() }
+  claim before io.File.resize(_, _) { (old self).was_saved() }
+  claim if succeeds { (old self).was_saved() }
+
+  // The head loses nothing but its journal, and that only once every shelf has had all of it.
+  claim before Volume.update_shelf(updated, _) { updated.head == old @head }
+  claim before save_head(_, head) {
+    head.header == (old @head).header
+      and head.slot_counts == (old @head).slot_counts
+      and (head.journal == (old @head).journal
+        or every shelf in Shelf.all { Volume.update_shelf(shelf: shelf) returned _ })
+  }
 
   save_head(@folder, @head)
   @empty_journal() catch e { return :in_journal(e) }
   :on_shelves
+}
+
+// The head file has been saved for good, and reads back as this head with all of its journal.
+spec fn Volume.was_saved(self) -> Bool {
+  any io.save(path, stored, is_durable) returned _ {
+    is_durable
+      and path.bytes == head_path(@folder).bytes
+      and slots.without_checksum(stored) is some(encoded)
+      and bytes.spells(encoded, @head)
+  }
 }
 
 // A commit that was cut short while it saved the head can be seen, and yet be undone by a power
@@ -151,9 +170,36 @@ fn Volume.empty_journal(edit self) {
 }
 
 fn Volume.update_shelf(self, shelf: Shelf) {
-  // Success means that every write worked, and that a sync came after them all.
-  claim if succeeds { io.File.write_at never failed and io.File.sync returned _ }
+  // Success means that each of the shelf's slots in the journal was written in its place, and that
+  // the same file was synced after them all.
+  spec name = @files[Int(shelf)].name
+  claim if succeeds {
+    every location, stored in @head.journal {
+      location.shelf != shelf or any io.File.write_at(written, at, data) returned _ {
+        written.name == name and at == Int(location.slot) * shelf.slot_size() and data == stored
+      }
+    }
+  }
+
+  claim if succeeds {
+    io.File.write_at never failed and any io.File.sync(synced) returned _ { synced.name == name }
+  }
+
   claim before io.File.write_at(_, _, _) { io.File.sync never called }
+
+  // Nothing else is written, and no slot is cut off unless it's dropped or about to be written.
+  claim before io.File.write_at(written, at, data) {
+    written.name == name and any location, stored in @head.journal {
+      location.shelf == shelf and at == Int(location.slot) * shelf.slot_size() and data == stored
+    }
+  }
+
+  claim before io.File.resize(resized, size) {
+    resized.name == name and io.File.write_at never called and every slot in 0..@slot_count(shelf) {
+      (slot + 1) * shelf.slot_size() <= size
+        or @head.journal.has(Location { shelf, slot: u32(slot) })
+    }
+  }
 
   file = @files[Int(shelf)]
 

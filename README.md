@@ -84,7 +84,9 @@ The page store and the files:
 - A commit touches no page file until it has saved a head that reads back with the whole change in
   its journal. It writes only the journal's slots, each in its place, and cuts off no other slot
   that's in use. It lets the journal go only after writing them all and then syncing each file.
-- The lock is taken before the head is read, shared by a query and exclusive for a change.
+- Every command asks for the same lock before it reads the head, shared by a query and exclusive
+  for a change. `create` saves a head only if it then finds no series. Holding the lock to the end,
+  and what counts as a series, are only tested.
 
 **Where the proofs stop.** No claim joins the layers into one, and none says that the page store
 gives back what it was given, or what's printed. Those are tested, with the rest below.

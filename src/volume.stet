@@ -39,6 +39,9 @@ pub type Committed = on_shelves | in_journal(io.Error)
 
 pub type Volume { folder: Path, lock: io.Lock, files: List<io.File>, head: Head }
 
+// The lock is on the folder, since one on the head would be left behind by the next save.
+fn lock_path(folder: Path) -> Path { "{folder}/" }
+
 fn head_path(folder: Path) -> Path { "{folder}/head" }
 fn shelf_path(folder: Path, shelf: Shelf) -> Path { "{folder}/{shelf.file_name}" }
 
@@ -50,8 +53,13 @@ fn has_series(folder: Path) -> Bool {
 
 // Makes an empty volume. The head comes last, so that this can be run again if it's cut short.
 pub fn create(folder: Path) {
+  // An empty head is saved only where no series was found, under the lock that a change takes.
+  claim before io.lock(_, _, is_shared) { not is_shared }
+  claim before has_series(_) { was_locked(folder) }
+  claim before io.save(_, _, _) { last has_series returned false }
+
   io.make_folders(folder)
-  _lock = io.lock("{folder}/")
+  _lock = io.lock(lock_path(folder))
   if has_series(folder) { fail FolderProblem.has_series }
   for shelf in Shelf.all { _ = io.open_to_write(shelf_path(folder, shelf)) }
   save_head(folder, Head {})
@@ -61,10 +69,11 @@ pub fn create(folder: Path) {
 pub fn open(folder: Path, access: Access) -> Volume {
   // The lock is taken before the head is read. Readers share it, and a writer doesn't.
   claim before io.lock(_, _, is_shared) { is_shared == (access == :to_read) }
-  claim before read_head(_) { io.lock returned _ }
+  claim before read_head(_) { was_locked(folder) }
+  claim io.lock.calls.size <= 1
 
   if not has_series(folder) { fail FolderProblem.no_series }
-  lock = io.lock("{folder}/", shared: access is :to_read)
+  lock = io.lock(lock_path(folder), shared: access is :to_read)
   head = read_head(folder)
   files = Shelf.all.map(shelf => match access {
     :to_read => io.open(shelf_path(folder, shelf))
@@ -72,6 +81,10 @@ pub fn open(folder: Path, access: Access) -> Volume {
   })
 
   Volume { folder, lock, files, head }
+}
+
+spec fn was_locked(folder: Path) -> Bool {
+  any io.lock(path, _, _) returned _ { path.bytes == lock_path(folder).bytes }
 }
 
 fn read_head(folder: Path) -> Head {

@@ -79,7 +79,9 @@ Open pages, given that the page store gives back what it was given:
 
 The page store and the files:
 - A page decodes to what was encoded.
-- The routine that releases a page is only given zeros, and the one that gives it a slot never is.
+- A page that's put in the store with any number in it is written to a slot, which is then listed
+  for it if it wasn't already. A page of zeros has its slot vacated and its entry cleared. That
+  nothing else is released on the way is only tested.
 - A page that's moved into a gap is intact, and from the slot that the directory lists for it.
 - A commit touches no page file until it has saved a head that reads back with the whole change in
   its journal. It writes only the journal's slots, each in its place, and cuts off no other slot

@@ -37,6 +37,7 @@ pub fn PageStore.get(edit self, key: Key) -> Page {
 
 pub fn PageStore.put(edit self, key: Key, page: Page) {
   require pages.is_coefficient_key(key)
+  claim if succeeds { PageStore.store(key: key, page: page) returned _ }
 
   if is_all_zeros(page) { @traffic.released += 1 } else { @traffic.written += 1 }
   @store(key, page, slots.narrowest_shelf(page))
@@ -49,12 +50,32 @@ fn is_all_zeros(page: Page) -> Bool {
 }
 
 fn PageStore.store(edit self, key: Key, page: Page, shelf: Shelf) {
+  // A page with any number in it is kept as it is, and a page of zeros is released.
+  claim if succeeds {
+    if is_all_zeros(page) {
+      PageStore.release(key: key) returned _
+    } else {
+      any PageStore.keep(_, kept, _) returned _ { kept.key == key and kept.page == page }
+    }
+  }
+
   if is_all_zeros(page) { @release(key, page) } else { @keep(Slot { key, page }, shelf) }
 }
 
 // This is the only way that a page loses its entry. `page` is what it now holds.
 fn PageStore.release(edit self, key: Key, page: Page) {
   proved require every position in 0..page_size { page[position] == 0 }
+
+  // If the page had a slot, that one is vacated, and the page is no longer listed.
+  claim if succeeds {
+    any PageStore.locate(_, found) returned listed {
+      found == key
+        and if listed is some(location) {
+          PageStore.vacate(location: location) returned _
+            and PageStore.set_entry(key: key, location: none) returned _
+        }
+    }
+  }
 
   location = @locate(key) else return
   @vacate(location)
@@ -64,6 +85,17 @@ fn PageStore.release(edit self, key: Key, page: Page) {
 // This is the only way that a page gets a slot.
 fn PageStore.keep(edit self, slot: Slot, shelf: Shelf) {
   proved require any position in 0..page_size { slot.page[position] != 0 }
+
+  // The page is written to a slot that's listed for it, in bytes that decode to the page.
+  claim if succeeds {
+    any Volume.write(_, location, stored) returned _ {
+      slots.decode(stored, location.shelf) == slot
+        and (PageStore.set_entry(key: slot.key, location: location) returned _
+          or any PageStore.locate(_, key) returned listed {
+            key == slot.key and listed == location
+          })
+    }
+  }
 
   // allow(slow-guard): it costs less than the encoding does.
   stored = slots.encode(slot, shelf)

@@ -76,6 +76,7 @@ Open pages, given that the page store gives back what it was given:
 - A difference reads back as it was last set, in whatever order pages are opened, and setting one
   changes no other. Once the open pages are put back, the store has them all.
 - No two spans of the tree share a place in a page.
+- Reading or setting a difference reads no page but its own, which has just eight zoom levels.
 
 The page store and the files:
 - A page decodes to what was encoded.

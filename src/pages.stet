@@ -36,6 +36,10 @@ pub fn place_of(middle: Second) -> Place {
   require middle < haar.max_length
   claim is_coefficient_key(result.key) and result.tier.has(result.key)
 
+  // A page has only its own tier's eight levels, so reading it reads no finer tier's detail.
+  claim middle % (1 << result.tier.shift) == 0
+  claim middle == 0 or middle % (1 << (result.tier.shift + 8)) != 0
+
   tier = tier_of(middle)
   steps = middle >> tier.shift
   Place { tier, key: Key(tier.first_key + steps / page_size), position: steps % page_size }

@@ -67,6 +67,9 @@ pub fn Tiles.new(take store: PageStore) -> Tiles {
 
 pub Tiles is Differences {
   fn get(edit self, span: Span) -> Int {
+    // The only page that's read is the one that has this difference.
+    claim before PageStore.get(_, key) { key == pages.place_of(span.middle()).key }
+
     // It gives the span's latest difference, and changes none.
     claim every was: Stored, now: Stored, other: Span {
       if succeeds and (old self).agrees_with(was) and store_went(was, now) {
@@ -82,6 +85,8 @@ pub Tiles is Differences {
   }
 
   fn set(edit self, span: Span, difference: Int) {
+    claim before PageStore.get(_, key) { key == pages.place_of(span.middle()).key }
+
     // It changes the span's difference, and no other.
     claim every was: Stored, now: Stored, other: Span {
       if succeeds and (old self).agrees_with(was) and store_went(was, now) {

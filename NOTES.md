@@ -8,6 +8,17 @@ SPEC.md is a short brief. These are the choices made where it's silent.
 - **What about an outage?** A series has no gaps and no mark for "missing". Record zeros, which take
   no space, and bear in mind that they count in a mean.
 - **Is a total acoustic?** No. It's the plain sum of the readings, so the mean of decibels isn't Leq.
+- **Should a waiting change hold up new queries?** It doesn't, so queries that keep overlapping keep
+  it out for as long as they go on. Four loops of `read` are enough. If it did hold them up, a script
+  that runs one query while it reads another's output would deadlock when a change came between them.
+- **Must files from different backups be told apart?** They aren't always. One old page file among
+  newer ones can give readings that were never recorded, and pass `check`. So can a disk that loses
+  a synced write. To notice, the directory would keep each page's checksum, in a new file format.
+- **Must a series survive a disk that spoils a whole sector when the power fails?** It doesn't. Slots
+  share sectors, so a neighbor of the one being written would be reported as damaged, and need a
+  backup. The alternative is to journal the neighbors too, which makes each commit larger.
+- **Is a last line with no line ending a reading?** Yes, so if a recorder dies partway through
+  writing 412, the series gets 41. To refuse it would also refuse files that some editors save.
 
 ## Rules that must always hold
 1. Every reading and every range total comes back exactly, as a whole number.
@@ -29,9 +40,11 @@ SPEC.md is a short brief. These are the choices made where it's silent.
 - A change that was killed, or that exited with 3, may have been made in full. `status` shows whether
   an append was, but a power cut can still undo it. `append --at` is safe to repeat, and once the
   repeat succeeds, or says that the series already ends further on, the append is there for good.
+  That takes a single recorder, since the refusal doesn't say whose readings are there.
 - If the disk fails after the journal is saved, the change stands. The command warns and exits with 0.
 - Queries never write. After a kill, the next change empties the journal and gives back the space,
-  and an `append` of no readings will do.
+  and an `append` of no readings will do. Until then, each query loads the whole journal, which
+  takes about as much memory as the interrupted change did.
 - A change needs free disk for its pages twice over, once in the journal and once in place.
 - A query that meets damage stops there. The rows that it has already printed are right.
 - After an interrupted change, the files may have bytes that nothing reads: slots that the journal

@@ -41,8 +41,8 @@ can't be read or written, and 4 if the series is damaged.
 
 A year of noisy readings takes 65 MB. Loading it, or printing it all, takes about a second, and a
 total or a short correction takes milliseconds. A commit is held in memory, at about 7 bytes a
-reading, so load decades a few years at a time. Queries stream. To back up a series that's in use,
-hold its lock: `flock -s park cp -r park backup`.
+reading, or 16 for the widest numbers, so load decades a few years at a time. Queries stream. To
+back up a series that's in use, hold its lock: `flock -s park cp -r park backup`.
 
 ## How it works
 Each module in src/ begins with its design. From the top down:
@@ -102,7 +102,7 @@ gives back what it was given, or what's printed. Those are tested, with the rest
   they try every pair of those faults in two commits. test/kills.sh kills the real program. They
   assume that a disk keeps what it syncs, and that a torn write spoils only the bytes being written.
 - That a retried append lasts, and that a change which stays in the journal gets its warning.
-- That queries run side by side and change no file, and that a change takes its turn.
+- That queries run side by side and change no file, and that a change waits until none is running.
 - That a changed byte in the head, the journal or any shelf is reported, after only right rows, and
   that `check` finds a wrong difference, anything past the end, a stray slot, a stored page of zeros
   or a bad directory.
@@ -110,5 +110,6 @@ gives back what it was given, or what's printed. Those are tested, with the rest
 - Real sizes: a year in test/year.sh, and all 2^32 seconds in slow/longest.sh.
 
 **Checked as it runs:** each page's checksum and key, and that each total and difference split into
-two totals that readings could have. That notices damaged bytes, but may miss intact files from
-different backups that were mixed in one folder.
+two totals that readings could have. A change that writes the last reading also checks that no total
+lies past the end. That notices damaged bytes, but may miss intact files from different backups that
+were mixed in one folder.

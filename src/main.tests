@@ -40,6 +40,24 @@ test "one bad line refuses the whole input" with scenarios {
   })
 }
 
+fn cut_short(line_number: Int) -> CommandResult {
+  refused("line {line_number}: no line ending, so the reading may be cut short")
+}
+
+test "a last line with no line ending is refused" with scenarios {
+  with_series("", () => {
+    expect run_command("park append", input: "409\n415\n41") == cut_short(3)
+    expect run_command("park append --at 0", input: "409\r\n 415 \n412\n") == CommandResult {}
+    write_file("fix.txt", "410\n41")
+    expect run_command("park replace 1 fix.txt") == cut_short(2)
+    expect run_command("park append", input: "408\r") == cut_short(1)
+    expect run_command("park append", input: "408\nwind\n41")
+      == refused("line 2: expected a whole number from -2147483648 to 2147483647")
+    expect run_command("park append --at 3", input: "") == CommandResult {}
+    expect run_command("park read") == prints("409\n415\n412\n")
+  })
+}
+
 test "mistakes in a command" with scenarios {
   with_series("1\n2\n", () => {
     expect run_command("park create") == refused("that folder already has a series")

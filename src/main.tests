@@ -58,6 +58,43 @@ test "a last line with no line ending is refused" with scenarios {
   })
 }
 
+data RecordedLine { reading: Reading, is_padded: Bool, has_cr: Bool }
+type Recording = List<RecordedLine> where it.size <= 3
+
+fn RecordedLine.text(self) -> Text {
+  padding = if @is_padded { " " } else { "" }
+  "{padding}{@reading}{padding}{if @has_cr { "\r" } else { "" }}\n"
+}
+
+test "wherever a recorder dies, only what it meant to write is stored" (lines: Recording)
+    with scenarios {
+  (is_append, is_file) = (each(true, false), each(true, false))
+  whole = lines.map(line => line.text()).join("")
+  with_series("0\n".repeat(lines.size), () => {
+    var stored = List.filled(lines.size, 0)
+    for size in 0..=whole.size {
+      input = whole[..size]
+      write_file("recorded", input)
+      command = if is_append { "park append" } else { "park replace 0" }
+      outcome = if is_file {
+        run_command("{command} recorded")
+      } else {
+        run_command(command, input: input)
+      }
+
+      finished = lines[..input.count("\n")].map(line => Int(line.reading))
+      if input == "" or input.ends_with("\n") {
+        expect outcome == CommandResult {}
+        stored = if is_append { stored + finished } else { finished + stored[finished.size..] }
+      } else {
+        expect outcome == cut_short(finished.size + 1)
+      }
+
+      expect run_command("park read") == prints(stored.map(reading => "{reading}\n").join(""))
+    }
+  })
+}
+
 test "mistakes in a command" with scenarios {
   with_series("1\n2\n", () => {
     expect run_command("park create") == refused("that folder already has a series")

@@ -17,8 +17,6 @@ SPEC.md is a short brief. These are the choices made where it's silent.
 - **Must a series survive a disk that spoils a whole sector when the power fails?** It doesn't. Slots
   share sectors, so a neighbor of the one being written would be reported as damaged, and need a
   backup. The alternative is to journal the neighbors too, which makes each commit larger.
-- **Is a last line with no line ending a reading?** Yes, so if a recorder dies partway through
-  writing 412, the series gets 41. To refuse it would also refuse files that some editors save.
 
 ## Rules that must always hold
 1. Every reading and every range total comes back exactly, as a whole number.
@@ -29,9 +27,12 @@ SPEC.md is a short brief. These are the choices made where it's silent.
    and it's there for good once the command has succeeded.
 6. Commands that run at the same time act as if one ran after the other.
 7. Damaged bytes in a file are reported, and never give a wrong number.
+8. A line with no ending is never stored.
 
 ## Other rules that a user would notice
-- One bad or blank line refuses the whole input. Spaces around a number and CR LF are accepted.
+- One bad or blank line refuses the whole input. The first is the one reported, and a line with no
+  ending is reported as that, whatever is in it. Spaces around a number are accepted, and so is a
+  byte-order mark before the first line.
 - Input is read to its end before anything is stored, so a recorder appends in batches.
 - `replace` never lengthens a series, and nothing shortens one. A range past the end is refused.
 - An overview's rows start at `--from`, and the last may be short. A mean is rounded to two places,

@@ -39,6 +39,11 @@ from 0, and a series has up to 2^32. `read`, `total` and `overview` take `--from
 command touched. The exit code is 1 if the request is refused, 2 for a bad command line, 3 if a file
 can't be read or written, and 4 if the series is damaged.
 
+Every line must end in LF or CR LF, the last one too, since a recorder that dies while writing 412
+leaves `41`. A CR alone is no ending. Otherwise `append` and `replace` store nothing, exit with 1 and
+say `levels: line 3: no line ending, so the reading may be cut short`. Input of no bytes is no
+readings.
+
 A year of noisy readings takes 65 MB. Loading it, or printing it all, takes about a second, and a
 total or a short correction takes milliseconds. A commit is held in memory, at about 7 bytes a
 reading, or 16 for the widest numbers, so load decades a few years at a time. Queries stream. To
@@ -66,6 +71,9 @@ Queries, given that the storage gives the series' true differences:
 - A difference is read only if the range or one of its rows starts or ends inside that difference's
   span. The end of the series doesn't count.
 - A range is refused only if it's backwards or goes past the end. A query never commits.
+
+Input is accepted only if it's empty or ends in LF, and then it gives one reading for each LF. Which
+number each line gives, and that good input is accepted, are only tested.
 
 Corrections and appends:
 - They write only differences above or within their stretch. Given true differences to read, those

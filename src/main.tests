@@ -23,7 +23,7 @@ fn refused(message: Str) -> CommandResult {
 
 test "appended readings read back" with scenarios {
   with_series("412\n-3\n", () => {
-    write_file("more", " 2147483647\r\n-2147483648")
+    write_file("more", " 2147483647\r\n-2147483648\n")
     expect run_command("park append more") == CommandResult {}
     expect run_command("park read") == prints("412\n-3\n2147483647\n-2147483648\n")
     expect run_command("park read --from 1 --to 3") == prints("-3\n2147483647\n")
@@ -55,6 +55,30 @@ test "a last line with no line ending is refused" with scenarios {
       == refused("line 2: expected a whole number from -2147483648 to 2147483647")
     expect run_command("park append --at 3", input: "") == CommandResult {}
     expect run_command("park read") == prints("409\n415\n412\n")
+  })
+}
+
+test "a line with no ending is called that, whatever is in it" with scenarios {
+  with_series("", () => {
+    expect run_command("park append", input: "1\n{each("-", " ", "\r", "wind", "2\r3")}")
+      == cut_short(2)
+  })
+}
+
+test "a byte-order mark is dropped, but only before the first line" with scenarios {
+  with_series("\u{feff}1\n", () => {
+    expect run_command("park append", input: "\u{feff}") == cut_short(1)
+    expect run_command("park append", input: "2\n\u{feff}3\n")
+      == refused("line 2: expected a whole number from -2147483648 to 2147483647")
+    expect run_command("park read") == prints("1\n")
+  })
+}
+
+test "a line may be longer than the pieces that input is read in" with scenarios {
+  long_line = " ".repeat(200_000) + "2"
+  with_series("1\n{long_line}\n3\n", () => {
+    expect run_command("park append", input: "4\n{long_line}") == cut_short(2)
+    expect run_command("park read") == prints("1\n2\n3\n")
   })
 }
 
@@ -98,7 +122,7 @@ test "wherever a recorder dies, only what it meant to write is stored" (lines: R
 test "mistakes in a command" with scenarios {
   with_series("1\n2\n", () => {
     expect run_command("park create") == refused("that folder already has a series")
-    expect run_command("prak append", input: "1") == refused("there's no series in that folder")
+    expect run_command("prak append", input: "1\n") == refused("there's no series in that folder")
     expect run_command("park read --to 3")
       == refused("that goes past the end of the series, which is at second 2")
     expect run_command("park read --from 2 --to 1") == refused("the range ends before it starts")

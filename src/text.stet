@@ -1,24 +1,74 @@
 // Readings as people write them, and answers as they read them.
 import io
+import system
 import ./haar { Reading }
 import ./queries { Row }
 
-pub data BadReading { line_number: Int }
+pub data BadReading { line_number: Int, problem: LineProblem }
+pub type LineProblem = not_a_reading | no_ending
 
 pub fn BadReading.message(self) -> Text {
-  "line {@line_number}: expected a whole number from {i32.min_value()} to {i32.max_value()}"
+  "line {@line_number}: " + match @problem {
+    :not_a_reading => "expected a whole number from {i32.min_value()} to {i32.max_value()}"
+    :no_ending => "no line ending, so the reading may be cut short"
+  }
 }
 
+const byte_order_mark: [u8; 3] = [0xef, 0xbb, 0xbf]
+
 // Reads one reading from each line. A blank line is refused, since to skip it would move every
-// later reading to the wrong second.
+// later reading to the wrong second. `each_line` won't do, as it hides whether a line was ended.
 pub fn read_readings(take input: io.Reader) -> List<Reading> {
-  var readings = List<Reading>()
-  input.each_line(line => {
-    reading = parse_reading(line) else fail BadReading { line_number: readings.size + 1 }
-    readings.push(reading)
-  })
+  proved require input.position() == 0 and input.end == system.no_limit
+
+  // Input is accepted only if its last line is ended, and then it gives a reading for each ending.
+  claim never uses files except [files.read]
+  claim every contents: List<u8> {
+    if succeeds and io.holds(old input.name, contents) {
+      is_ended(contents) and result.size == endings_in(contents)
+    }
+  }
+
+  var readings = List<Reading>(), unended = 0  // This many buffered bytes are known to have no LF.
+  while input.fill(unended + 1) > unended {
+    invariant input.name == old input.name and input.end == system.no_limit
+    invariant 0 <= unended <= input.buffered().size
+    invariant every contents: List<u8> {
+      if io.holds(input.name, contents) {
+        input.position() <= contents.size
+          and is_ended(contents[..input.position()])
+          and readings.size == endings_in(contents[..input.position()])
+      }
+    }
+
+    if input.buffered()[unended..].find_last('\n') is some(at) {
+      add_readings(edit readings, input.buffered()[..unended + at])
+      input.skip(unended + at + 1)
+    }
+
+    unended = input.buffered().size
+  }
+
+  if unended > 0 {
+    fail BadReading { line_number: readings.size + 1, problem: :no_ending }
+  }
 
   readings
+}
+
+spec fn is_ended(text: [u8]) -> Bool { text.size == 0 or text[text.size - 1] == '\n' }
+spec fn endings_in(text: [u8]) -> Int { text.count(byte => byte == '\n') }
+
+// `lines` has an LF between each line and the next.
+fn add_readings(edit readings: List<Reading>, lines: [u8]) {
+  claim if succeeds { readings.size == (old readings).size + endings_in(lines) + 1 }
+
+  for line in lines.split('\n') {
+    number = if readings.is_empty() { line.strip_prefix(byte_order_mark) else line } else { line }
+    reading = parse_reading(number)
+      else fail BadReading { line_number: readings.size + 1, problem: :not_a_reading }
+    readings.push(reading)
+  }
 }
 
 fn parse_reading(line: [u8]) -> Reading? { i32.of(try line.trim().to_int()) }

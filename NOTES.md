@@ -1,22 +1,9 @@
 # Notes
 
 ## Open questions about the spec
-SPEC.md is a short brief. These are the choices made where it's silent.
-- **What is a reading?** A signed 32-bit whole number, in a unit that the recordist picks, such as
-  tenths of a decibel. With at most 2^32 seconds (136 years), every total fits in 64 bits.
-- **How is time named?** By seconds since the series began, from 0. There's no calendar.
-- **What about an outage?** A series has no gaps and no mark for "missing". Record zeros, which take
-  no space, and bear in mind that they count in a mean.
-- **Is a total acoustic?** No. It's the plain sum of the readings, so the mean of decibels isn't Leq.
-- **Should a waiting change hold up new queries?** It doesn't, so queries that keep overlapping keep
-  it out for as long as they go on. Four loops of `read` are enough. If it did hold them up, a script
-  that runs one query while it reads another's output would deadlock when a change came between them.
 - **Must files from different backups be told apart?** They aren't always. One old page file among
   newer ones can give readings that were never recorded, and pass `check`. So can a disk that loses
   a synced write. To notice, the directory would keep each page's checksum, in a new file format.
-- **Must a series survive a disk that spoils a whole sector when the power fails?** It doesn't. Slots
-  share sectors, so a neighbor of the one being written would be reported as damaged, and need a
-  backup. The alternative is to journal the neighbors too, which makes each commit larger.
 
 ## Rules that must always hold
 1. Every reading and every range total comes back exactly, as a whole number.
@@ -30,6 +17,12 @@ SPEC.md is a short brief. These are the choices made where it's silent.
 8. A line with no ending is never stored.
 
 ## Other rules that a user would notice
+- A reading is a signed 32-bit whole number, in a unit that the recordist picks, such as tenths of a
+  decibel. With at most 2^32 seconds (136 years), every total fits in 64 bits.
+- Time is seconds since the series began, from 0. There's no calendar.
+- A series has no gaps and no mark for an outage. Record zeros, which take no space, and bear in mind
+  that they count in a mean.
+- A total is the plain sum of the readings, so the mean of decibels isn't Leq.
 - One bad or blank line refuses the whole input. The first is the one reported, and a line with no
   ending is reported as that, whatever is in it. Spaces around a number are accepted, and so is a
   byte-order mark before the first line.
@@ -38,6 +31,8 @@ SPEC.md is a short brief. These are the choices made where it's silent.
 - An overview's rows start at `--from`, and the last may be short. A mean is rounded to two places,
   with ties going to the even digit.
 - Queries run side by side. A change waits for them, even for one whose output nobody is reading.
+- A waiting change doesn't hold up new queries, so queries that keep overlapping keep it out for as
+  long as they go on. In return, a script can run one query while it reads another's output.
 - A change that was killed, or that exited with 3, may have been made in full. `status` shows whether
   an append was, but a power cut can still undo it. `append --at` is safe to repeat, and once the
   repeat succeeds, or says that the series already ends further on, the append is there for good.
@@ -51,4 +46,6 @@ SPEC.md is a short brief. These are the choices made where it's silent.
 - After an interrupted change, the files may have bytes that nothing reads: slots that the journal
   replaces, or that were dropped. `check` doesn't look at them, and the next change clears them up.
 - A series that has lost a file, even its head, exits with 3 and names the file. `create` refuses it.
+- Slots share sectors. If a disk spoils a whole sector when the power fails, a neighbor of the slot
+  being written is reported as damaged, and needs a backup.
 - A damaged page isn't mended by `replace`. Restore the whole folder from a backup.

@@ -532,17 +532,28 @@ test "readings past the end are reported, even if they cancel out" with scenario
 // The first release wrote these files. Don't write them again: recordists have years in this form.
 const first_release_series = embed "golden/"
 
-test "a series that the first release wrote can still be read and changed" with scenarios {
+// It saved this head over theirs, to correct seconds 256 and 257, and never updated the shelves.
+const first_release_journal: [u8] = embed "golden_journal/head"
+
+fn with_first_release_series(scene: fn()) {
   scenarios.run(main, autostart: false, () => {
     for (name, bytes) in first_release_series { write_file("park/{name}", bytes) }
+    scene()
+  })
+}
 
-    // Each stretch of sound has a page on a different shelf.
-    later = "900\n-100\n"
-      + "0\n".repeat(254)
-      + "70000\n3\n"
-      + "0\n".repeat(254)
-      + "2147483647\n-2147483648\n7\n"
+// Each stretch of sound has a page on a different shelf. This is what follows the second stretch.
+fn first_release_ending() -> Text {
+  "0\n".repeat(254) + "70000\n3\n" + "0\n".repeat(254) + "2147483647\n-2147483648\n7\n"
+}
+
+test "a series that the first release wrote can still be read and changed" with scenarios {
+  has_leftover = each(false, true)
+  with_first_release_series(() => {
+    if has_leftover { write_file("park/head", first_release_journal) }
+    later = (if has_leftover { "800\n-50\n" } else { "900\n-100\n" }) + first_release_ending()
     expect run_command("park read") == prints("1\n2\n4\n" + "0\n".repeat(253) + later)
+    expect run_command("park status") == prints("readings 771\npages 14\nbytes 14192\n")
     expect run_command("park check") == prints("ok\n")
 
     expect run_command("park replace 0", input: "0\n0\n0\n") == CommandResult {}

@@ -3,6 +3,7 @@
 // A directory says which slot a page is in. It's a tree of pages too: the entry for a key is in the
 // page whose key is that one without its last byte, and the top has key 0. An entry of zero means
 // that there's no such page, so a directory that lists nothing is released like any page of zeros.
+// Directories are changed in memory, and stored by `flush`, which has to come before a commit.
 //
 // A shelf never has a gap. When a slot is vacated, the shelf's last page moves into it.
 import ./damage { Damage }
@@ -13,7 +14,6 @@ import ./volume { Location, Volume }
 
 const top_key: Key = 0
 
-// Directories never change shelves, so moving one page never makes another move.
 const directory_shelf = Shelf.bits32
 
 // How many pages of coefficients were touched.
@@ -23,6 +23,7 @@ pub type PageStore {
   pub volume: Volume,
   pub readonly traffic: Traffic = Traffic {},
   directories: Map<Key, Page> = Map(),  // These are the ones that have been looked at.
+  changed_directories: Set<Key> = Set(),
 }
 
 pub fn PageStore.new(take volume: Volume) -> PageStore { PageStore { volume } }
@@ -156,7 +157,18 @@ fn PageStore.set_entry(edit self, key: Key, location: Location?) {
   parent = key / page_size
   @load_directory(parent)
   @directories[parent][key % page_size] = if location is some(at) { entry_for(at) } else { 0 }
-  @store(parent, @directories[parent], directory_shelf)
+  @changed_directories.add(parent)
+}
+
+// Stores the directories that have changed. That can change others, such as those above them.
+pub fn PageStore.flush(edit self) {
+  claim if succeeds { @changed_directories.is_empty() }
+
+  while not @changed_directories.is_empty() {
+    for key in replace(edit @changed_directories, Set()) {
+      @store(key, @directories[key], directory_shelf)
+    }
+  }
 }
 
 fn PageStore.load_directory(edit self, key: Key) {

@@ -71,6 +71,7 @@ test "pages read back, and only those that aren't zeros take space" (steps: List
         model[page.key] = 0
       }
       :reopen => {
+        store.flush()
         expect store.volume.commit() == :on_shelves
         _ = take store
         store = open_store()
@@ -90,8 +91,10 @@ test "releasing every page leaves the shelves empty" {
   volume.create("park")
   var store = open_store()
   for page in SomeKey.all { store.put(page.key, page_with(Contents.large.number)) }
+  store.flush()
   first = each(0..SomeKey.all.size)
   for page in SomeKey.all[first..] + SomeKey.all[..first] { store.put(page.key, zero_page) }
+  store.flush()
   expect store.volume.commit() == :on_shelves
   expect bytes_on_shelves() == 0
 }
@@ -118,6 +121,7 @@ test "a slot that the directory doesn't list is reported" {
 
 // Puts a page in the slot that the directory has for its key, with a checksum that's right.
 fn PageStore.plant(edit self, key: Key, page: Page) -> Location {
+  @flush()
   location = @locate(key) else panic("the test has stored this page")
   @volume.write(location, slots.encode(Slot { key, page }, location.shelf))
   @directories.clear()
@@ -146,6 +150,7 @@ test "a top directory that lists itself is reported" {
   volume.create("park")
   var store = open_store()
   store.put(SomeKey.months.key, page_with(1))
+  store.flush()
   var top = copy store.directories[top_key]
   top[0] = entry_for(store.locate(top_key) else panic("a page was stored"))
   _ = store.plant(top_key, top)
@@ -156,6 +161,7 @@ test "a directory that goes deeper than any key is reported" {
   volume.create("park")
   var store = open_store()
   store.store(0x05_00_00_00, page_with(1), directory_shelf)
+  store.flush()
   expect store.verify() fails Damage.bad_directory(0x05_00_00_00)
 }
 

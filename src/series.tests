@@ -204,6 +204,7 @@ test "a check finds a page whose only number is in no span's place" {
   var series = open("park", :to_write), page = pages.zero_page
   page[0] = 2
   series.tiles.store.put(pages.place_of(each(1, 257, 1 << 8, 1 << 16, 1 << 24)).key, page)
+  series.tiles.flush()
   series.tiles.store.volume.header().summary.length = 1000
   expect series.verify() fails Damage.levels_disagree(_)
 }

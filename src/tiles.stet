@@ -132,7 +132,12 @@ pub fn Tiles.flush(edit self) {
     }
   }
 
+  // The store's directories are flushed last.
+  claim if succeeds { PageStore.flush returned _ }
+  claim before PageStore.put(_, _, _) { PageStore.flush never called }
+
   for tier in Tier.all { @flush_tier(tier) }
+  @store.flush()
 }
 
 fn Tiles.flush_tier(edit self, tier: Tier) {

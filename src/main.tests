@@ -1,4 +1,5 @@
 // These tests run the real main on a simulated machine.
+import random
 import sim
 import server/scenarios {
   CommandResult, check_all_or_nothing, check_concurrent, main_host, read_file_bytes, run_command,
@@ -526,6 +527,41 @@ test "readings past the end are reported, even if they cancel out" with scenario
     before = files()
     expect is_damage_report(run_command("park append", input: "7\n"))
     expect files() == before
+  })
+}
+
+fn shelf_file(shelf: Shelf) -> List<u8> { files()[1 + Int(shelf)] }
+
+test "an old page among newer ones is reported" with scenarios {
+  with_series("912\n" + "400\n".repeat(511), () => {
+    backup = shelf_file(:bits16)
+    expect run_command("park replace 0", input: "656\n") == CommandResult {}
+    write_file("park/pages-16", backup)
+    before = files()
+    for command in ["park read", "park check", "park total --to 1", "park replace 1"] {
+      outcome = run_command(command, input: "1\n")
+      expect is_damage_report(outcome) and outcome.stdout == ""
+    }
+
+    expect files() == before
+    expect run_command("park total") == prints("205056\n")
+  })
+}
+
+fn noise(edit rng: random.Rng, seconds: Size) -> Text {
+  var lines = ""
+  for _ in 0..seconds { lines.add("{400 + rng.below(50)}\n") }
+  lines
+}
+
+test "an overview doesn't use the pages from before a correction across the hour" with scenarios {
+  var rng = random.new(u64(each(0..100)))
+  with_series(noise(edit rng, 7200), () => {
+    backup = shelf_file(:bits16)
+    expect run_command("park replace 3540", input: noise(edit rng, 120)) == CommandResult {}
+    right = run_command("park overview 3600").stdout
+    write_file("park/pages-16", backup)
+    expect stopped_early(run_command("park overview 3600"), right)
   })
 }
 

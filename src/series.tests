@@ -1,3 +1,4 @@
+import io
 import random
 import system { FakeDisk }
 import ./pages
@@ -45,20 +46,23 @@ fn recording(sound: Sound, seconds: Size) -> List<Reading> {
 
 data Write { pick: u16, sound: Sound, seconds: u16 }
 
+// Makes a correction, and appends what doesn't fit. Returns what the series should now hold.
+fn Write.make(self, model: [Reading]) -> List<Reading> {
+  start = model.size - Int(@pick) % (model.size + 1)
+  readings = recording(@sound, @seconds % 700)
+  overlap = min(readings.size, model.size - start)
+  _ = write(:stretch(start), readings[..overlap])
+  append(readings[overlap..])
+  model[..start] + readings + model[start + overlap..]
+}
+
 test "every zoom agrees with a plain list, after any writes" (
   writes: List<Write>,
   picks: [u16; 3],
 ) {
   volume.create("park")
   var model = List<Reading>()
-  for change in writes {
-    start = model.size - Int(change.pick) % (model.size + 1)
-    readings = recording(change.sound, change.seconds % 700)
-    overlap = min(readings.size, model.size - start)
-    _ = write(:stretch(start), readings[..overlap])
-    append(readings[overlap..])
-    model = model[..start] + readings + model[start + overlap..]
-  }
+  for change in writes { model = change.make(model) }
 
   start = Int(picks[0]) % (model.size + 1)
   end = model.size - Int(picks[1]) % (model.size - start + 1)
@@ -338,4 +342,153 @@ test "a correction where upper pages meet touches one page on each side, in each
   expect write(:stretch(seam.second - 1), [1, 2]) == Traffic { written: pages }
   expect write(:stretch(seam.second - 1), [3, 5]) == Traffic { read: pages, written: pages }
   expect rows(seam.second - 1, seam.second + 1, 1).1 == Traffic { read: pages }
+}
+
+// A copy of the folder, with the readings that it held.
+data Backup { readings: List<Reading>, head: List<u8>, shelves: List<List<u8>> }
+
+fn back_up(readings: [Reading]) -> Backup {
+  shelves = Shelf.all.map(shelf => io.read("park/{shelf.file_name}"))
+  Backup { readings, head: io.read("park/head"), shelves }
+}
+
+fn Backup.restore(self) {
+  Fs.files["park/head"] = @head
+  for shelf in Shelf.all { Fs.files["park/{shelf.file_name}"] = @shelves[Int(shelf)] }
+}
+
+// Makes a new series, and backs it up after a first recording and after each write.
+fn history(writes: [Write]) -> List<Backup> {
+  io.remove_tree("park")
+  volume.create("park")
+  first = [Sound.birds, :gale, :hum].flat_map(sound => recording(sound, 256))
+  append(first)
+  var backups: List<Backup> = [back_up(first)]
+  for change in writes {
+    var readings = change.make(backups[backups.size - 1].readings)
+    backups.push(back_up(readings))
+
+    // Swapping a pair changes just one difference, so the zoom levels fit with either copy of it.
+    pair = Int(change.pick) % (readings.size / 2) * 2
+    readings.swap(pair, pair + 1)
+    _ = write(:stretch(pair), readings[pair..pair + 2])
+    backups.push(back_up(readings))
+  }
+
+  backups
+}
+
+// Takes a shelf's file from another backup, or just one slot if both have it.
+fn Backup.mix_in(edit self, other: Backup, shelf: Shelf, slot: Size?) {
+  theirs = other.shelves[Int(shelf)]
+  edit ours = @shelves[Int(shelf)]
+  if slot is some(number) {
+    (start, end) = (number * shelf.slot_size(), (number + 1) * shelf.slot_size())
+    if end <= min(ours.size, theirs.size) {
+      ours = ours[..start] + theirs[start..end] + ours[end..]
+    }
+  } else {
+    ours = theirs
+  }
+}
+
+fn is_damaged<E>(query: fn(edit Series) fails E | Damage) -> Bool {
+  var series = open("park", :to_read)
+  query(edit series) catch Damage(_) { return true }
+  false
+}
+
+// Nothing that a query gives is wrong. It may fail if there's a wrong page, and a check has to.
+fn expect_only_true_numbers(readings: [Reading], has_wrong_page: Bool) {
+  for width in [1, 100, 256, 512] {
+    var found = List<Row>()
+    has_failed = is_damaged((edit series) => {
+      series.each_row(0, readings.size, width, row => found.push(row))
+    })
+
+    right = plain_rows(readings, 0, readings.size, width)
+    expect found == if has_failed { right.first_items(found.size) } else { right[..] }
+    expect has_wrong_page or not has_failed
+  }
+
+  for end in [min(1, readings.size), readings.size / 2, readings.size] {
+    var total: Int? = none
+    has_failed = is_damaged((edit series) => { total = series.total(0, end) })
+    expect total == readings[..end].sum(reading => Int(reading)) or (has_failed and has_wrong_page)
+  }
+
+  expect is_damaged((edit series) => series.verify()) == has_wrong_page
+}
+
+// `mixed` has the head of `whole`, and any pages. This tries queries on it, then a change to one
+// page's worth of seconds, and then the queries again.
+fn expect_mixture_is_noticed(whole: Backup, mixed: Backup, page: Size, sound: Sound) {
+  has_wrong_page = Shelf.all.any(shelf => {
+    not mixed.shelves[Int(shelf)].starts_with(whole.shelves[Int(shelf)])
+  })
+
+  mixed.restore()
+  expect_only_true_numbers(whole.readings, has_wrong_page)
+
+  start = page * 256 % (whole.readings.size + 1)
+  end = min(start + 256, whole.readings.size)
+  readings = recording(sound, end - start)
+  _ = write(:stretch(start), readings) catch Damage(_) {
+    expect has_wrong_page and back_up(whole.readings) == mixed
+    return
+  }
+
+  expect_only_true_numbers(
+    whole.readings[..start] + readings + whole.readings[end..],
+    has_wrong_page,
+  )
+}
+
+type Writes = List<Write> where it.size <= 5
+data Mix { backup: u8, shelf: Shelf, slot: u8? }
+type Mixes = List<Mix> where it.size <= 6
+
+test "however backups are mixed, each number is the one that the head's series had" (
+  writes: Writes,
+  other_writes: Writes,
+  head: u8,
+  mixes: Mixes,
+  page: u8,
+  sound: Sound,
+) {
+  backups = history(writes) + history(other_writes)
+  whole = backups[Int(head) % backups.size]
+  var together = copy whole
+  for mix in mixes {
+    other = backups[Int(mix.backup) % backups.size]
+    slot = mix.slot.map(pick => Int(pick) % 8)
+    var alone = copy whole
+    alone.mix_in(other, mix.shelf, slot)
+    expect_mixture_is_noticed(whole, alone, page, sound)
+    together.mix_in(other, mix.shelf, slot)
+  }
+
+  expect_mixture_is_noticed(whole, together, page, sound)
+}
+
+// Every page and directory has older and newer copies here. Some of them swap two readings, so the
+// zoom levels still fit together. The change releases or widens a page, which moves another.
+test "any one slot or file from another moment is noticed" {
+  volume.create("park")
+  var readings = [Sound.birds, :gale, :birds, :extremes, :gale].flat_map(s => recording(s, 256))
+  append(readings)
+  var backups: List<Backup> = [back_up(readings)]
+  for (a, b) in [(512, 1100), (600, 640)] {
+    readings.swap(a, b)
+    _ = write(:stretch(0), readings)
+    backups.push(back_up(readings))
+  }
+
+  (whole, other) = (backups[each(0..3)], backups[each(0..3)])
+  shelf = each(Shelf.all)
+  slot = each(0..=whole.shelves[Int(shelf)].size / shelf.slot_size())
+  var mixed = copy whole
+  is_in_file = slot * shelf.slot_size() < whole.shelves[Int(shelf)].size
+  mixed.mix_in(other, shelf, if is_in_file { slot } else { none })
+  expect_mixture_is_noticed(whole, mixed, each(0, 1, 4), each(Sound.silence, Sound.extremes))
 }

@@ -198,7 +198,7 @@ test "an append that says where it goes isn't made twice" with scenarios {
 
 test "zeros take no space" with scenarios {
   with_series(seven, () => {
-    expect run_command("park status") == prints("readings 7\npages 11\nbytes 9304\n")
+    expect run_command("park status") == prints("readings 7\npages 11\nbytes 16472\n")
     expect run_command("park replace 0 --pages", input: "0\n".repeat(7))
       == CommandResult { stderr: "levels: pages: 4 read, 0 written, 4 released\n" }
     expect run_command("park status") == prints("readings 7\npages 0\nbytes 0\n")
@@ -208,7 +208,7 @@ test "zeros take no space" with scenarios {
 
 test "a changed byte is reported, and never gives a wrong number" (pick: u16) with scenarios {
   with_series(seven, () => {
-    path = "park/{each("head", "pages-16", "pages-32")}"
+    path = "park/{each("head", "pages-16", "pages-64")}"
     expect run_command("park check") == prints("ok\n")
     var bytes = read_file_bytes(path) else panic("the file was just written")
     bytes[Int(pick) % bytes.size] ^= 1
@@ -366,21 +366,21 @@ const journal_warning = "levels: the change is saved, but stays in the journal u
 
 test "a change that doesn't fit on its shelves stands, with a warning" with scenarios {
   with_series("", () => {
-    // There's room for the change's 9,304 bytes in the journal, but not for them twice over.
-    main_host().edit_disk((edit disk) => disk.free_bytes = 12_500)
+    // There's room for the change's 16,472 bytes in the journal, but not for them twice over.
+    main_host().edit_disk((edit disk) => disk.free_bytes = 20_000)
     outcome = run_command("park append", input: seven)
     expect outcome
-      == CommandResult { stderr: "{journal_warning}\"park/pages-32\": the disk is full\n" }
+      == CommandResult { stderr: "{journal_warning}\"park/pages-64\": the disk is full\n" }
     expect run_command("park read") == prints(seven)
   })
 }
 
 test "a leftover journal gets a warning, and stays until the next change" with scenarios {
   change = each(Change.all)
-  changes_before = each(0..36)
+  changes_before = each(0..42)
   with_series(four_pages(), () => {
     outcome = run_on_failing_disk(change.command, change.input(), changes_before)
-    if changes_before == 35 { expect outcome == CommandResult {} }  // So no failure was left out.
+    if changes_before == 41 { expect outcome == CommandResult {} }  // So no failure was left out.
     if outcome.exit_code == 0 and has_journal() {
       expect outcome.stderr.starts_with(journal_warning)
     }
@@ -596,5 +596,30 @@ test "a series that the first release wrote can still be read and changed" with 
     expect run_command("park append", input: "8\n") == CommandResult {}
     expect run_command("park read") == prints("0\n".repeat(256) + later + "8\n")
     expect run_command("park check") == prints("ok\n")
+  })
+}
+
+// This swaps two readings, so only a page of pages-16 changes, and the levels fit with either copy.
+fn correct_first_release_series() {
+  expect run_command("park replace 256", input: "-100\n900\n") == CommandResult {}
+}
+
+test "a page that's written in a folder of the first release is protected" with scenarios {
+  with_first_release_series(() => {
+    before = files()
+    correct_first_release_series()
+    after = files()
+
+    // The head and the directories are from one side of the change, and the page from the other.
+    (most, other) = each((before, after), (after, before))
+    for i, name in file_names { write_file("park/{name}", most[i]) }
+    write_file("park/pages-16", other[1 + Int(Shelf.bits16)])
+    for command in ["park read", "park check", "park total --to 257", "park replace 256"] {
+      expect run_command(command, input: "1\n") == CommandResult {
+        exit_code: 4,
+        stderr: "levels: the series is damaged: slot 0 of pages-16 is from another moment or "
+          + "another series than the head\n",
+      }
+    }
   })
 }

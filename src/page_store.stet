@@ -5,16 +5,37 @@
 // that there's no such page, so a directory that lists nothing is released like any page of zeros.
 // Directories are changed in memory, and stored by `flush`, which has to come before a commit.
 //
+// An entry also has its page's fingerprint, and the head has the top's. So the head settles every
+// page's contents, and a copy from another moment or series is refused. A page that the first
+// release wrote is listed without one, until it's next written or moved.
+//
 // A shelf never has a gap. When a slot is vacated, the shelf's last page moves into it.
 import ./damage { Damage }
 import ./haar { Second }
 import ./pages { Key, Page, page_size, zero_page }
-import ./slots { Shelf, Slot }
+import ./slots { Fingerprint, Shelf, Slot }
 import ./volume { Location, Volume }
 
 const top_key: Key = 0
 
-const directory_shelf = Shelf.bits32
+// The first release's directories are on a narrower shelf, and come here when they're changed.
+const directory_shelf = Shelf.bits64
+
+// A shelf can't have this many slots, since there are fewer pages, directories included.
+const slot_limit = 1 << 25
+
+// What a directory says of a page: where it is, and which copy of it belongs there.
+data Entry { location: Location, fingerprint: Fingerprint }
+
+fn Entry.of_slot(location: Location, stored: [u8]) -> Entry {
+  Entry { location, fingerprint: slots.fingerprint(stored) }
+}
+
+fn Entry.check(self, stored: [u8]) {
+  if slots.fingerprint(stored) != @fingerprint {
+    fail Damage.wrong_page(@location.shelf.file_name, @location.slot)
+  }
+}
 
 // How many pages of coefficients were touched.
 pub data Traffic { read: Int = 0, written: Int = 0, released: Int = 0 }
@@ -31,9 +52,9 @@ pub fn PageStore.new(take volume: Volume) -> PageStore { PageStore { volume } }
 pub fn PageStore.get(edit self, key: Key) -> Page {
   require pages.is_coefficient_key(key)
 
-  location = @locate(key) else return zero_page
+  entry = @locate(key) else return zero_page
   @traffic.read += 1
-  @read_page(key, location)
+  @read_page(key, entry)
 }
 
 pub fn PageStore.put(edit self, key: Key, page: Page) {
@@ -71,15 +92,15 @@ fn PageStore.release(edit self, key: Key, page: Page) {
   claim if succeeds {
     any PageStore.locate(_, found) returned listed {
       found == key
-        and if listed is some(location) {
-          PageStore.vacate(location: location) returned _
-            and PageStore.set_entry(key: key, location: none) returned _
+        and if listed is some(entry) {
+          PageStore.vacate(location: entry.location) returned _
+            and PageStore.set_entry(key: key, entry: none) returned _
         }
     }
   }
 
-  location = @locate(key) else return
-  @vacate(location)
+  entry = @locate(key) else return
+  @vacate(entry.location)
   @set_entry(key, none)
 }
 
@@ -87,76 +108,110 @@ fn PageStore.release(edit self, key: Key, page: Page) {
 fn PageStore.keep(edit self, slot: Slot, shelf: Shelf) {
   proved require any position in 0..page_size { slot.page[position] != 0 }
 
-  // The page is written to a slot that's listed for it, in bytes that decode to the page.
-  claim if succeeds {
-    any Volume.write(_, location, stored) returned _ {
-      slots.decode(stored, location.shelf) == slot
-        and (PageStore.set_entry(key: slot.key, location: location) returned _
-          or any PageStore.locate(_, key) returned listed {
-            key == slot.key and listed == location
-          })
-    }
+  claim if succeeds { was_written(slot) }
+
+  if @locate(slot.key) is some(entry) {
+    if entry.location.shelf == shelf { return @write_page(slot, entry.location) }
+    @vacate(entry.location)
   }
 
   // allow(slow-guard): it costs less than the encoding does.
   stored = slots.encode(slot, shelf)
-  if @locate(slot.key) is some(location) {
-    if location.shelf == shelf { return @volume.write(location, stored) }
-    @vacate(location)
-  }
+  fingerprint = slots.fingerprint(stored)
+  @set_entry(slot.key, Entry { location: @volume.push(shelf, stored), fingerprint })
+}
 
-  @set_entry(slot.key, @volume.push(shelf, stored))
+// The page was written in bytes that decode to it, and listed in that slot with their fingerprint.
+spec fn was_written(slot: Slot) -> Bool {
+  any Volume.write(_, location, stored) returned _ {
+    slots.decode(stored, location.shelf) == slot
+      and slots.fingerprint(stored) != slots.unprotected
+      and PageStore.set_entry(key: slot.key, entry: Entry.of_slot(location, stored)) returned _
+  }
+}
+
+fn PageStore.write_page(edit self, slot: Slot, location: Location) {
+  claim if succeeds { was_written(slot) }
+
+  // allow(slow-guard): it costs less than the encoding does.
+  stored = slots.encode(slot, location.shelf)
+  entry = Entry.of_slot(location, stored)
+  @volume.write(location, stored)
+  @set_entry(slot.key, entry)
 }
 
 fn PageStore.vacate(edit self, location: Location) {
-  // A page is moved only if it's intact, and the directory lists it in the slot that it's read
-  // from. Otherwise an old copy could take the real page's place.
+  // A page is moved only if it's the very one that the directory lists in the slot that it's read
+  // from. Otherwise an old copy could take the real page's place, and get a fingerprint of its own.
   claim if succeeds {
     (any Volume.last_slot returned end { end == location })
-      or any Volume.read(_, from) returned stored {
-        slots.decode(stored, from.shelf) is some(slot)
-          and any PageStore.locate(_, key) returned listed { key == slot.key and listed == from }
-          and Volume.write(location: location, stored: stored) returned _
-          and PageStore.set_entry(key: slot.key, location: location) returned _
+      or any PageStore.read_listed returned slot {
+        PageStore.write_page(slot: slot, location: location) returned _
       }
   }
 
   last = @volume.last_slot(location.shelf)
   if last == location { return @volume.drop_last_slot(location.shelf) }
 
-  stored = @volume.read(last)
-  moved = slots.decode(stored, last.shelf) else fail last.damaged()
-  if @locate(moved.key) != last { fail last.damaged() }
+  moved = @read_listed(last)
   @volume.drop_last_slot(location.shelf)
-  @volume.write(location, stored)
-  @set_entry(moved.key, location)
+  @write_page(moved, location)
 }
 
-fn PageStore.read_page(self, key: Key, location: Location) -> Page {
-  slot = slots.decode(@volume.read(location), location.shelf) else fail location.damaged()
+// Reads whichever page is in a slot.
+fn PageStore.read_listed(edit self, location: Location) -> Slot {
+  // It's intact, and the directory lists it in this slot, with the fingerprint of these bytes.
+  claim if succeeds {
+    any Volume.read(_, from) returned stored {
+      from == location
+        and slots.decode(stored, location.shelf) == result
+        and any PageStore.locate(_, key) returned listed {
+          key == result.key and listed == Entry.of_slot(location, stored)
+        }
+    }
+  }
+
+  stored = @volume.read(location)
+  slot = slots.decode(stored, location.shelf) else fail location.damaged()
+  entry = @locate(slot.key) else fail location.damaged()
+  if entry.location != location { fail location.damaged() }
+  entry.check(stored)
+  slot
+}
+
+fn PageStore.read_page(self, key: Key, entry: Entry) -> Page {
+  location = entry.location
+  stored = @volume.read(location)
+  slot = slots.decode(stored, location.shelf) else fail location.damaged()
   if slot.key != key { fail location.damaged() }
+  entry.check(stored)
   slot.page
 }
 
-fn PageStore.locate(edit self, key: Key) -> Location? {
-  if key == top_key { return @volume.header().top_directory }
+fn PageStore.locate(edit self, key: Key) -> Entry? {
+  if key == top_key {
+    header = @volume.header()
+    return Entry { location: try header.top_directory, fingerprint: header.top_fingerprint }
+  }
 
   parent = key / page_size
   @load_directory(parent)
-  entry = @directories[parent][key % page_size]
-  if entry == 0 { return none }
-  location_of(entry) else fail Damage.bad_directory(parent)
+  number = @directories[parent][key % page_size]
+  if number == 0 { return none }
+  entry_of(number) else fail Damage.bad_directory(parent)
 }
 
-fn PageStore.set_entry(edit self, key: Key, location: Location?) {
+fn PageStore.set_entry(edit self, key: Key, entry: Entry?) {
   if key == top_key {
-    @volume.header().top_directory = location
+    edit header = @volume.header()
+    header.top_directory = entry?.location
+    header.top_fingerprint = entry?.fingerprint else slots.unprotected
     return
   }
 
   parent = key / page_size
   @load_directory(parent)
-  @directories[parent][key % page_size] = if location is some(at) { entry_for(at) } else { 0 }
+  @directories[parent][key % page_size] = if entry is some(listed) { number_for(listed) } else { 0 }
   @changed_directories.add(parent)
 }
 
@@ -173,7 +228,7 @@ pub fn PageStore.flush(edit self) {
 
 fn PageStore.load_directory(edit self, key: Key) {
   if @directories.has(key) { return }
-  page = if @locate(key) is some(location) { @read_page(key, location) } else { zero_page }
+  page = if @locate(key) is some(entry) { @read_page(key, entry) } else { zero_page }
   @directories[key] = page
 }
 
@@ -194,17 +249,17 @@ pub fn PageStore.verify(edit self, length: Second = haar.max_length) {
 }
 
 fn PageStore.count_intact_pages(edit self, key: Key, length: Second) -> Int {
-  location = @locate(key) else return 0
-  page = @read_page(key, location)
-  if is_all_zeros(page) { fail location.damaged() }
+  entry = @locate(key) else return 0
+  page = @read_page(key, entry)
+  if is_all_zeros(page) { fail entry.location.damaged() }
   if pages.is_coefficient_key(key) {
     pages.check_within(length, key, page)
     return 1
   }
 
   var count = 1
-  for position, entry in page {
-    if entry == 0 { continue }
+  for position, number in page {
+    if number == 0 { continue }
     child = Key.of(Int(key) * page_size + position) else fail Damage.bad_directory(key)
     if child == top_key { fail Damage.bad_directory(key) }
     count += @count_intact_pages(child, length)
@@ -213,14 +268,19 @@ fn PageStore.count_intact_pages(edit self, key: Key, length: Second) -> Int {
   count
 }
 
-fn entry_for(location: Location) -> Int {
-  claim result != 0 and location_of(result) == location
+// The fingerprint is above the location, so the first release's entries read as unprotected.
+fn number_for(entry: Entry) -> Int {
+  require entry.location.slot < slot_limit
+  claim result != 0 and entry_of(result) == entry
 
-  1 + Int(location.slot) * Shelf.all.size + Int(location.shelf)
+  upper = entry.fingerprint * slot_limit + entry.location.slot
+  1 + upper * Shelf.all.size + Int(entry.location.shelf)
 }
 
-fn location_of(entry: Int) -> Location? {
-  if entry < 1 { return none }
-  slot = try u32.of((entry - 1) / Shelf.all.size)
-  Location { shelf: Shelf.all[(entry - 1) % Shelf.all.size], slot }
+fn entry_of(number: Int) -> Entry? {
+  if number < 1 { return none }
+  shelf = Shelf.all[(number - 1) % Shelf.all.size]
+  upper = (number - 1) / Shelf.all.size
+  location = Location { shelf, slot: u32(upper % slot_limit) }
+  Entry { location, fingerprint: try Fingerprint.of(upper / slot_limit) }
 }

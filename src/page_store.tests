@@ -54,7 +54,7 @@ fn bytes_needed(numbers: Map<Key, Int>) -> Int {
     directories.extend([key >> 8, key >> 16, key >> 24, 0])
   }
 
-  size + directories.size * (8 + 256 * 4)
+  size + directories.size * (8 + 256 * 8)
 }
 
 test "pages read back, and only those that aren't zeros take space" (steps: List<Step>) {
@@ -119,13 +119,15 @@ test "a slot that the directory doesn't list is reported" {
   expect store.verify() fails Damage.stray_slots
 }
 
-// Puts a page in the slot that the directory has for its key, with a checksum that's right.
+// Puts a page in the slot that the directory has for its key, with the right checksum and
+// fingerprint.
 fn PageStore.plant(edit self, key: Key, page: Page) -> Location {
   @flush()
-  location = @locate(key) else panic("the test has stored this page")
-  @volume.write(location, slots.encode(Slot { key, page }, location.shelf))
+  entry = @locate(key) else panic("the test has stored this page")
+  @write_page(Slot { key, page }, entry.location)
+  @flush()
   @directories.clear()
-  location
+  entry.location
 }
 
 test "a stored page of zeros is reported, even if it's a directory" {
@@ -152,7 +154,7 @@ test "a top directory that lists itself is reported" {
   store.put(SomeKey.months.key, page_with(1))
   store.flush()
   var top = copy store.directories[top_key]
-  top[0] = entry_for(store.locate(top_key) else panic("a page was stored"))
+  top[0] = number_for(store.locate(top_key) else panic("a page was stored"))
   _ = store.plant(top_key, top)
   expect store.verify() fails Damage.bad_directory(top_key)
 }
@@ -194,4 +196,22 @@ test "a damaged page isn't moved" {
   stored[100] ^= 1
   store.volume.write(last, stored)
   expect store.put(SomeKey.first.key, zero_page) fails Damage.bad_slot("pages-8", 2)
+}
+
+// Folders that were written earlier depend on this.
+test "an entry's number" {
+  location = Location { shelf: :bits16, slot: 5 }
+  expect entry_of(22) == Entry { location, fingerprint: slots.unprotected }
+  expect number_for(Entry { location, fingerprint: 3 }) == (3 << 27) + 22
+  expect entry_of(Int.max_value()) is none
+}
+
+test "a page that's intact, but isn't the copy that's listed, is neither read nor moved" {
+  var store = store_with_three_pages()
+  stale = slots.encode(Slot { key: SomeKey.cousin.key, page: page_with(-2) }, :bits8)
+  store.volume.write(Location { shelf: :bits8, slot: 2 }, stale)
+  expect store.get(SomeKey.cousin.key) fails Damage.wrong_page("pages-8", 2)
+
+  page = page_with(each(Contents.zeros, Contents.large).number)
+  expect store.put(SomeKey.first.key, page) fails Damage.wrong_page("pages-8", 2)
 }

@@ -10,7 +10,7 @@ pub const page_size = 256
 // A page's differences are in time order, from position 1. Position 0 stays zero.
 pub type Page = [Int; page_size]
 pub type Position = Int where 0 <= it < page_size
-pub type Key = u32
+pub type Key = u32 where it < 1 << 31  // A slot has a use for the top bit.
 
 pub const zero_page: Page = [0; page_size]
 

@@ -2,7 +2,12 @@
 //
 // Most differences are small, so a page is stored with the narrowest numbers that hold it. Each
 // width has a file of its own, a shelf, in which all the slots are the same size.
+//
+// The checksum shows that a slot is intact, and its fingerprint shows which copy of a page it is.
+// The first release kept no fingerprints. The top bit of the key is set in every slot that has been
+// written since, so that none can pass for one of those.
 import crc
+import xxh
 import ./pages { Key, Page, Position, page_size }
 
 pub table Shelf | width: Int | file_name: Str {
@@ -14,6 +19,15 @@ pub table Shelf | width: Int | file_name: Str {
 
 const key_size = 4
 const checksum_size = 4
+const protected_bit: u32 = 1 << 31
+
+// This is about as many as fit in a directory's entry, beside a location.
+const fingerprint_count = 68_000_000_000
+
+pub type Fingerprint = Int where 0 <= it <= fingerprint_count
+
+// This stands for any slot that the first release wrote.
+pub const unprotected: Fingerprint = 0
 
 pub fn Shelf.slot_size(self) -> Int { key_size + page_size * @width + checksum_size }
 
@@ -42,12 +56,13 @@ pub data Slot { key: Key, page: Page }
 pub fn encode(slot: Slot, shelf: Shelf) -> List<u8> {
   require shelf.holds(slot.page)
   claim decode(result, shelf) == slot
+  claim is_protected(result)
 
   // A commit holds many of these, and growing one for its checksum would double its memory.
   var bytes = List<u8>()
   bytes.reserve(shelf.slot_size())
   bytes.grow_by(key_size + page_size * shelf.width, 0)
-  bytes.store_le32(0, slot.key)
+  bytes.store_le32(0, slot.key + protected_bit)
   for position, number in slot.page {
     invariant every done in 0..position { number_at(bytes, shelf, done) == slot.page[done] }
 
@@ -63,7 +78,17 @@ pub fn decode(stored: [u8], shelf: Shelf) -> Slot? {
   bytes = try without_checksum(stored)
   var page = pages.zero_page
   for position in 0..page_size { page[position] = number_at(bytes, shelf, position) }
-  Slot { key: bytes.load_le32(0), page }
+  Slot { key: bytes.load_le32(0) % protected_bit, page }
+}
+
+pub fn is_protected(stored: [u8]) -> Bool { stored.le32(0) is some(key) and key >= protected_bit }
+
+// The checksum wouldn't do for this. It's shorter, and it's linear, so that some changes to a page
+// would never show in it.
+pub fn fingerprint(stored: [u8]) -> Fingerprint {
+  claim (result != unprotected) == is_protected(stored)
+
+  if is_protected(stored) { 1 + Int(xxh.xxh64(stored) % fingerprint_count) } else { unprotected }
 }
 
 inline fn put_number(edit bytes: [u8], shelf: Shelf, position: Position, number: Int) {

@@ -27,7 +27,8 @@ test "a page goes on the narrowest shelf that holds it, and reads back" {
 test "the stored layout" {
   bytes = encode(Slot { key: 0x0201, page: page_with(0x0403) }, :bits16)
   expect bytes.size == 520
-  expect bytes[..8] == [1, 2, 0, 0, 0, 0, 0xff, 0xff] and bytes[514..516] == [3, 4]
+  expect bytes[..8] == [1, 2, 0, 0x80, 0, 0, 0xff, 0xff] and bytes[514..516] == [3, 4]
+  expect fingerprint(bytes) == 31_649_893_538
 }
 
 test "a changed byte is noticed" (shelf: Shelf, pick: u16, flip: u8) {

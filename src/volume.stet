@@ -12,12 +12,16 @@ import bytes { Bytes }
 import io
 import ./damage { Damage }
 import ./haar { Summary }
-import ./slots { Shelf }
+import ./slots { Fingerprint, Shelf }
 
 pub data Location { shelf: Shelf, slot: u32 }
 
 // What the layers above need in order to find and understand the pages.
-pub data Header { summary: Summary = Summary {}, top_directory: Location? = none }
+pub data Header {
+  summary: Summary = Summary {},
+  top_directory: Location? = none,
+  top_fingerprint: Fingerprint = 0,
+}
 
 data Head {
   header: Header = Header {},

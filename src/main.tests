@@ -599,15 +599,14 @@ test "a series that the first release wrote can still be read and changed" with 
   })
 }
 
-// This swaps two readings, so only a page of pages-16 changes, and the levels fit with either copy.
-fn correct_first_release_series() {
-  expect run_command("park replace 256", input: "-100\n900\n") == CommandResult {}
-}
+const wrong_page_report = "levels: the series is damaged: "
+  + "slot 0 of pages-16 is from another moment or another series than the head\n"
 
 test "a page that's written in a folder of the first release is protected" with scenarios {
   with_first_release_series(() => {
+    // This swaps two readings, so the zoom levels fit with either copy of their page.
     before = files()
-    correct_first_release_series()
+    expect run_command("park replace 256", input: "-100\n900\n") == CommandResult {}
     after = files()
 
     // The head and the directories are from one side of the change, and the page from the other.
@@ -615,11 +614,31 @@ test "a page that's written in a folder of the first release is protected" with 
     for i, name in file_names { write_file("park/{name}", most[i]) }
     write_file("park/pages-16", other[1 + Int(Shelf.bits16)])
     for command in ["park read", "park check", "park total --to 257", "park replace 256"] {
-      expect run_command(command, input: "1\n") == CommandResult {
-        exit_code: 4,
-        stderr: "levels: the series is damaged: slot 0 of pages-16 is from another moment or "
-          + "another series than the head\n",
-      }
+      expect run_command(command, input: "1\n")
+        == CommandResult { exit_code: 4, stderr: wrong_page_report }
     }
+  })
+}
+
+test "the pages in a journal of the first release are protected once they're written"
+    with scenarios {
+  with_first_release_series(() => {
+    backup = shelf_file(:bits16)
+    write_file("park/head", first_release_journal)
+    right = run_command("park read")
+    expect run_command("park append") == CommandResult {}
+    expect run_command("park read") == right and run_command("park check") == prints("ok\n")
+
+    write_file("park/pages-16", backup)
+    expect run_command("park check").stderr == wrong_page_report
+  })
+}
+
+test "whatever fails, a folder of the first release is changed whole or not at all" with scenarios {
+  set_time_limit(120s)
+  has_leftover = each(false, true)
+  with_first_release_series(() => {
+    if has_leftover { write_file("park/head", first_release_journal) }
+    check_all_or_nothing("park replace 0", input: "0\n0\n0\n", reads: every_zoom)
   })
 }

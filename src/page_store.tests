@@ -215,3 +215,74 @@ test "a page that's intact, but isn't the copy that's listed, is neither read no
   page = page_with(each(Contents.zeros, Contents.large).number)
   expect store.put(SomeKey.first.key, page) fails Damage.wrong_page("pages-8", 2)
 }
+
+// Adds a slot as the first release did, and returns the number for its entry.
+fn Volume.push_unprotected(edit self, key: Key, page: Page, shelf: Shelf) -> Int {
+  var stored = slots.encode(Slot { key, page }, shelf)
+  stored.store_le32(0, key)
+  stored.truncate(stored.size - 4)
+  1 + Int(@push(shelf, slots.with_checksum(stored)).slot) * 4 + Int(shelf)
+}
+
+// Stores a page, or a directory and all below it, in the first release's format.
+fn Volume.push_tree(edit self, key: Key, numbers: Map<Key, Int>, is_reversed: Bool) -> Int {
+  if numbers.get(key) is some(number) {
+    return @push_unprotected(key, page_with(number), slots.narrowest_shelf(page_with(number)))
+  }
+
+  var directory = zero_page
+  for step in 0..page_size {
+    position = if is_reversed { page_size - 1 - step } else { step }
+    child = Int(key) * page_size + position
+    if child != top_key
+        and numbers.any((below, _) => [0, 8, 16, 24].any(n => below >> n == child)) {
+      directory[position] = @push_tree(Key(child), numbers, is_reversed)
+    }
+  }
+
+  @push_unprotected(key, directory, :bits32)
+}
+
+// A directory that changes leaves its shelf, which moves another page, which changes its directory.
+test "the first release's pages survive changes, and each that's written is protected" (
+  contents: [Contents; 7],
+  is_reversed: Bool,
+  stays_in_journal: Bool,
+  changes: List<(SomeKey, Contents)>,
+) {
+  var model = Map.of_pairs([(SomeKey.months.key, 1)])
+  for i, page in SomeKey.all {
+    if contents[i] != :zeros { model[page.key] = contents[i].number }
+  }
+
+  volume.create("park")
+  var store = open_store()
+  top = entry_of(store.volume.push_tree(top_key, model, is_reversed))
+  store.volume.header().top_directory = top?.location
+  if not stays_in_journal { expect store.volume.commit() == :on_shelves }
+  store.verify()
+
+  for (changed, now) in changes {
+    before = Shelf.all.map(shelf => io.read("park/{shelf.file_name}"))
+    store.put(changed.key, page_with(now.number))
+    model[changed.key] = now.number
+    store.flush()
+    expect store.volume.commit() == :on_shelves
+    _ = take store
+    store = open_store()
+
+    store.verify()
+    for page in SomeKey.all {
+      expect store.get(page.key) == page_with(model.get(page.key) else 0)
+    }
+
+    for shelf in Shelf.all {
+      var at = 0
+      for stored in io.read("park/{shelf.file_name}").chunks(shelf.slot_size()) {
+        expect slots.is_protected(stored)
+          or before[Int(shelf)].slice(at, at + stored.size) == stored
+        at += stored.size
+      }
+    }
+  }
+}

@@ -141,6 +141,14 @@ pub fn Volume.drop_last_slot(edit self, shelf: Shelf) {
   @head.slot_counts[Int(shelf)] -= 1
 }
 
+pub fn Volume.unprotected_in_journal(self) -> List<Location> {
+  @head.journal.filter_map((location, stored) => if slots.is_protected(stored) {
+    none
+  } else {
+    location
+  })
+}
+
 pub fn Volume.commit(edit self) -> Committed {
   // No shelf is touched until the journal is safe, and success means that it is.
   claim before io.File.write_at(_, _, _) { (old self).was_saved() }

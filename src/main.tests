@@ -548,6 +548,20 @@ test "an old page among newer ones is reported" with scenarios {
   })
 }
 
+test "a check reports a newer page beyond the slots that the head counts" with scenarios {
+  readings = each("", loud(256))
+  with_series(readings, () => {
+    backup = files()
+    expect run_command("park append", input: "1\n2\n") == CommandResult {}
+    for i, name in file_names {
+      if name != "pages-8" { write_file("park/{name}", backup[i]) }
+    }
+
+    expect is_damage_report(run_command("park check"))
+    expect run_command("park read") == prints(readings)
+  })
+}
+
 fn noise(edit rng: random.Rng, seconds: Size) -> Text {
   var lines = ""
   for _ in 0..seconds { lines.add("{400 + rng.below(50)}\n") }

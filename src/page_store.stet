@@ -249,6 +249,11 @@ pub fn PageStore.space(self) -> Space {
 // zeros, and with no detail past the end of the series.
 pub fn PageStore.verify(edit self, length: Second = haar.max_length) {
   if @count_intact_pages(top_key, length) != @space().pages { fail Damage.stray_slots }
+
+  // A commit that's cut short can leave dropped slots in the files. It also leaves a directory in
+  // the journal, unless it was a correction that released every page.
+  may_be_cut_short = @volume.has_journal() or (length > 0 and @space().pages == 0)
+  if not may_be_cut_short and @volume.has_leftovers() { fail Damage.stray_slots }
 }
 
 fn PageStore.count_intact_pages(edit self, key: Key, length: Second) -> Int {

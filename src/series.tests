@@ -398,7 +398,7 @@ fn is_damaged<E>(query: fn(edit Series) fails E | Damage) -> Bool {
   false
 }
 
-// Nothing that a query gives is wrong. It may fail if there's a wrong page, and a check has to.
+// Nothing that a query gives is wrong, and it fails only if there's a wrong page.
 fn expect_only_true_numbers(readings: [Reading], has_wrong_page: Bool) {
   for width in [1, 100, 256, 512] {
     var found = List<Row>()
@@ -416,9 +416,9 @@ fn expect_only_true_numbers(readings: [Reading], has_wrong_page: Bool) {
     has_failed = is_damaged((edit series) => { total = series.total(0, end) })
     expect total == readings[..end].sum(reading => Int(reading)) or (has_failed and has_wrong_page)
   }
-
-  expect is_damaged((edit series) => series.verify()) == has_wrong_page
 }
+
+fn fails_check() -> Bool { is_damaged((edit series) => series.verify()) }
 
 // `mixed` has the head of `whole`, and any pages. This tries queries on it, then a change to one
 // page's worth of seconds, and then the queries again.
@@ -429,6 +429,10 @@ fn expect_mixture_is_noticed(whole: Backup, mixed: Backup, page: Size, sound: So
 
   mixed.restore()
   expect_only_true_numbers(whole.readings, has_wrong_page)
+
+  // A kill can leave any pages behind a series that has just lost its last.
+  is_silent = whole.readings.all(reading => reading == 0)
+  expect fails_check() == (mixed != whole and not is_silent)
 
   start = page * 256 % (whole.readings.size + 1)
   end = min(start + 256, whole.readings.size)
@@ -442,6 +446,8 @@ fn expect_mixture_is_noticed(whole: Backup, mixed: Backup, page: Size, sound: So
     whole.readings[..start] + readings + whole.readings[end..],
     has_wrong_page,
   )
+
+  expect fails_check() == has_wrong_page
 }
 
 type Writes = List<Write> where it.size <= 5

@@ -141,6 +141,13 @@ pub fn Volume.drop_last_slot(edit self, shelf: Shelf) {
   @head.slot_counts[Int(shelf)] -= 1
 }
 
+pub fn Volume.has_journal(self) -> Bool { not @head.journal.is_empty() }
+
+// Whether any shelf's file goes on past its last slot.
+pub fn Volume.has_leftovers(self) -> Bool {
+  Shelf.all.any(shelf => @files[Int(shelf)].size() > Int(@slot_count(shelf)) * shelf.slot_size())
+}
+
 pub fn Volume.unprotected_in_journal(self) -> List<Location> {
   @head.journal.filter_map((location, stored) => if slots.is_protected(stored) {
     none

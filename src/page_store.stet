@@ -51,10 +51,25 @@ pub fn PageStore.new(take volume: Volume) -> PageStore { PageStore { volume } }
 
 pub fn PageStore.get(edit self, key: Key) -> Page {
   require pages.is_coefficient_key(key)
+  claim if succeeds { was_read_as_listed(key, result) }
 
   entry = @locate(key) else return zero_page
   @traffic.read += 1
   @read_page(key, entry)
+}
+
+// The page was read by its key's entry, or else there's no entry, and it's zeros.
+spec fn was_read_as_listed(key: Key, page: Page) -> Bool {
+  any PageStore.locate(_, found) returned listed {
+    found == key
+      and if listed is some(entry) {
+        any PageStore.read_page(_, asked, by) returned given {
+          asked == key and by == entry and given == page
+        }
+      } else {
+        page == zero_page
+      }
+  }
 }
 
 pub fn PageStore.put(edit self, key: Key, page: Page) {
@@ -180,6 +195,14 @@ fn PageStore.read_listed(edit self, location: Location) -> Slot {
 }
 
 fn PageStore.read_page(self, key: Key, entry: Entry) -> Page {
+  // It's intact, and from the entry's slot, in bytes that have the entry's fingerprint.
+  claim if succeeds {
+    any Volume.read(_, from) returned stored {
+      Entry.of_slot(from, stored) == entry
+        and slots.decode(stored, from.shelf) == Slot { key, page: result }
+    }
+  }
+
   location = entry.location
   stored = @volume.read(location)
   slot = slots.decode(stored, location.shelf) else fail location.damaged()
@@ -189,6 +212,8 @@ fn PageStore.read_page(self, key: Key, entry: Entry) -> Page {
 }
 
 fn PageStore.locate(edit self, key: Key) -> Entry? {
+  claim if succeeds { @lists(key, result) }
+
   if key == top_key {
     header = @volume.header()
     return Entry { location: try header.top_directory, fingerprint: header.top_fingerprint }
@@ -201,7 +226,22 @@ fn PageStore.locate(edit self, key: Key) -> Entry? {
   entry_of(number) else fail Damage.bad_directory(parent)
 }
 
+// This is the key's entry in the directory above it, or for the top, in the head.
+spec fn PageStore.lists(self, key: Key, entry: Entry?) -> Bool {
+  if key == top_key {
+    header = @volume.header()
+    entry?.location == header.top_directory
+      and if entry is some(top) { top.fingerprint == header.top_fingerprint }
+  } else {
+    @directories.get(key / page_size) is some(parent) and entry == entry_of(parent[key % page_size])
+  }
+}
+
 fn PageStore.set_entry(edit self, key: Key, entry: Entry?) {
+  // The entry is listed, and its directory will be stored by the next flush.
+  claim if succeeds { @lists(key, entry) }
+  claim if succeeds and key != top_key { @changed_directories.has(key / page_size) }
+
   if key == top_key {
     edit header = @volume.header()
     header.top_directory = entry?.location
@@ -230,6 +270,12 @@ pub fn PageStore.flush(edit self) {
 }
 
 fn PageStore.load_directory(edit self, key: Key) {
+  // A directory is checked like any other page when it's first needed.
+  claim if succeeds {
+    @directories.get(key) is some(page)
+      and ((old @directories).has(key) or was_read_as_listed(key, page))
+  }
+
   if @directories.has(key) { return }
   page = if @locate(key) is some(entry) { @read_page(key, entry) } else { zero_page }
   @directories[key] = page

@@ -1,9 +1,7 @@
 # Notes
 
 ## Open questions about the spec
-- **Must files from different backups be told apart?** They aren't always. One old page file among
-  newer ones can give readings that were never recorded, and pass `check`. So can a disk that loses
-  a synced write. To notice, the directory would keep each page's checksum, in a new file format.
+None.
 
 ## Rules that must always hold
 1. Every reading and every range total comes back exactly, as a whole number.
@@ -11,10 +9,13 @@
 3. A correction changes only the coefficients above and within its stretch.
 4. A page is released only when all its coefficients are zero, and a page of zeros takes no space.
 5. No kill or power cut leaves two zoom levels disagreeing. A change is there whole or not at all,
-   and it's there for good once the command has succeeded.
+   and it's there for good once the command has succeeded. Neither leaves a folder that's taken for
+   damaged.
 6. Commands that run at the same time act as if one ran after the other.
 7. Damaged bytes in a file are reported, and never give a wrong number.
 8. A line with no ending is never stored.
+9. However a folder's protected pages have been mixed, each number that a command prints is the one
+   that the series had when that head was written. No change makes a wrong page pass for a right one.
 
 ## Other rules that a user would notice
 - A reading is a signed 32-bit whole number, in a unit that the recordist picks, such as tenths of a
@@ -45,7 +46,10 @@
 - A query that meets damage stops there. The rows that it has already printed are right.
 - After an interrupted change, the files may have bytes that nothing reads: slots that the journal
   replaces, or that were dropped. `check` doesn't look at them, and the next change clears them up.
+- At other times, `check` reports a file that goes on past its last slot, and the next change cuts
+  that off. The exception is a series whose readings are all zeros, since a kill can leave it so.
+- A page belongs if it has the right contents in the right slot, whichever backup it came from.
 - A series that has lost a file, even its head, exits with 3 and names the file. `create` refuses it.
 - Slots share sectors. If a disk spoils a whole sector when the power fails, a neighbor of the slot
   being written is reported as damaged, and needs a backup.
-- A damaged page isn't mended by `replace`. Restore the whole folder from a backup.
+- A damaged or wrong page isn't mended by `replace`. Restore the whole folder from a backup.

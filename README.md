@@ -49,6 +49,29 @@ total or a short correction takes milliseconds. A commit is held in memory, at a
 reading, or 16 for the widest numbers, so load decades a few years at a time. Queries stream. To
 back up a series that's in use, hold its lock: `flock -s park cp -r park backup`.
 
+## Backups that get mixed
+The head says which moment of the series a folder holds, so a whole folder from an earlier day is a
+good series. A page from another moment or another series is damage, as after a restore that stopped
+halfway. A query that needs it exits with 4 after only right rows, a change that would build on it
+or move it exits with 4 and stores nothing, and `check` reports it.
+
+A page is known by a fingerprint of its bytes, from XXH64. **The chance that a wrong page passes is
+about 1 in 68 billion.** That's against accidents, and not against someone who forges a page.
+
+A folder that the first release wrote still opens, gives the same answers and can be changed, though
+that release can't open it afterward. Each page that's written or moved is protected from then on.
+The others have no fingerprint, so one of that release's copies can still pass for another. To
+protect them all, stop the recorder and copy the series:
+
+    levels park check
+    levels new create
+    levels park read | levels new append
+    levels new status
+
+If `new` has as many readings as `park`, use it in park's place. Copy decades a few years at a time,
+with `--from` and `--to`. The copy has what the folder reads as now, so if it may have been mixed
+already, start from a whole backup.
+
 ## How it works
 Each module in src/ begins with its design. From the top down:
 
@@ -58,8 +81,8 @@ Each module in src/ begins with its design. From the top down:
 | queries | A range's total, and cutting a range into rows |
 | haar | The transform: queries and corrections, in terms of differences |
 | tiles, pages | Which page has each difference. Four tiers of pages cover 32 levels |
-| page_store | The directory of pages, releasing them, and keeping the files free of gaps |
-| slots | A page's bytes, in 8, 16, 32 or 64 bits a number, with a checksum |
+| page_store | The directory of pages and their fingerprints, releasing them, and keeping the files free of gaps |
+| slots | A page's bytes, in 8, 16, 32 or 64 bits a number, with a checksum and a fingerprint |
 | volume | The files, the lock and the journaled commit |
 
 ## What's proved, and what's tested
@@ -89,9 +112,11 @@ Open pages, given that the page store gives back what it was given:
 The page store and the files:
 - A page decodes to what was encoded.
 - A page that's put in the store with any number in it is written to a slot, which is then listed
-  for it if it wasn't already. A page of zeros has its slot vacated and its entry cleared. That
-  nothing else is released on the way is only tested.
-- A page that's moved into a gap is intact, and from the slot that the directory lists for it.
+  for it with the fingerprint of those bytes. A page of zeros has its slot vacated and its entry
+  cleared. That nothing else is released on the way is only tested.
+- A page or directory that's read or moved is intact, and has the slot and the fingerprint that are
+  listed for it, in the directory above or the head. A page that isn't listed reads as zeros. That
+  this tells one moment's pages from another's, and accepts the right ones, is only tested.
 - A commit touches no page file until it has saved a head that reads back with the whole change in
   its journal. It writes only the journal's slots, each in its place, and cuts off no other slot
   that's in use. It lets the journal go only after writing them all and then syncing each file.
@@ -114,10 +139,12 @@ gives back what it was given, or what's printed. Those are tested, with the rest
 - That a changed byte in the head, the journal or any shelf is reported, after only right rows, and
   that `check` finds a wrong difference, anything past the end, a stray slot, a stored page of zeros
   or a bad directory.
-- Reading and printing text, and reading files that the first release wrote (src/golden/).
+- That no mixture of slots and files from other moments and series gives a wrong number, before a
+  change or after it, and that `check` reports it.
+- Reading and printing text. Reading, changing and protecting folders that the first release wrote
+  (src/golden/), also with a change in the journal (src/golden_journal/).
 - Real sizes: a year in test/year.sh, and all 2^32 seconds in slow/longest.sh.
 
-**Checked as it runs:** each page's checksum and key, and that each total and difference split into
-two totals that readings could have. A change that writes the last reading also checks that no total
-lies past the end. That notices damaged bytes, but may miss intact files from different backups that
-were mixed in one folder.
+**Checked as it runs:** each page's checksum, key and fingerprint, and that each total and difference
+split into two totals that readings could have. A change that writes the last reading also checks
+that no total lies past the end.

@@ -656,3 +656,17 @@ test "whatever fails, a folder of the first release is changed whole or not at a
     check_all_or_nothing("park replace 0", input: "0\n0\n0\n", reads: every_zoom)
   })
 }
+
+// README.md tells people to do this.
+test "a copy of a first release's series has every page protected" with scenarios {
+  with_first_release_series(() => {
+    readings = run_command("park read").stdout
+    expect run_command("new create") == CommandResult {}
+    expect run_command("new append", input: readings) == CommandResult {}
+    expect run_command("new read") == prints(readings)
+    for shelf in Shelf.all {
+      file = read_file_bytes("new/{shelf.file_name}") else panic("a series has every file")
+      for stored in file.chunks(shelf.slot_size()) { expect slots.is_protected(stored) }
+    }
+  })
+}

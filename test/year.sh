@@ -14,6 +14,10 @@ test "$("$PROGRAM" park overview 86400 | cut -d ' ' -f 3 | uniq -c | sed "s, *,,
 test "$("$PROGRAM" park overview $((200 * 86400)) | cut -d ' ' -f 1-3 | paste -s -d ' ' -)" = \
   "0 17280000 $((200 * day_total)) 17280000 31536000 $((165 * day_total))"
 
+# Fingerprints may add 2% to the bytes that the first release took.
+bytes() { "$PROGRAM" park status | sed -n 's/^bytes //p'; }
+test "$(bytes)" -le $((64598040 * 102 / 100))
+
 # Ten minutes are corrected in six pages, and a total of most of the year reads seven.
 yes 400 | head -n 600 | "$PROGRAM" park replace 1000000 --pages 2> touched
 test "$(cat touched)" = "levels: pages: 6 read, 5 written, 1 released"
@@ -32,6 +36,11 @@ old_total=$("$PROGRAM" park total --from 1)
 around | cmp - after
 test "$("$PROGRAM" park total --from 1)" = $((old_total - $(sum before) + $(sum after)))
 test "$("$PROGRAM" park check)" = ok
+
+# They weigh most when the noise is slight, and its pages are the narrowest.
+awk 'BEGIN { srand(1); for (t = 0; t < 86400; t++) print int(420 + 3 * rand()) }' > day
+year | "$PROGRAM" park replace 0
+test "$(bytes)" -le $((33281560 * 102 / 100))
 
 # A year of silence leaves nothing on the shelves.
 yes 0 | head -n 31536000 | "$PROGRAM" park replace 0

@@ -49,6 +49,8 @@ None.
 - At other times, `check` reports a file that goes on past its last slot, and the next change cuts
   that off. The exception is a series whose readings are all zeros, since a kill can leave it so.
 - A page belongs if it has the right contents in the right slot, whichever backup it came from.
+- A first release's page is taken as it's found when a change builds on it or moves it, since nothing
+  says which copy belongs. So are the pages in that release's journal, which the next change protects.
 - A series that has lost a file, even its head, exits with 3 and names the file. `create` refuses it.
 - Slots share sectors. If a disk spoils a whole sector when the power fails, a neighbor of the slot
   being written is reported as damaged, and needs a backup.

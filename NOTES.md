@@ -16,13 +16,22 @@ None.
 8. A line with no ending is never stored.
 9. However a folder's protected pages have been mixed, each number that a command prints is the one
    that the series had when that head was written. No change makes a wrong page pass for a right one.
+10. A missing second never counts as a reading, and a recorded one, even a zero, is never taken for
+    missing.
+11. `read`, `gaps`, counts and means agree at every zoom, even after a kill or a power cut.
+12. Damage or a mixed backup never changes which seconds are shown as missing. It's reported, as for
+    readings, and `check` finds it.
 
 ## Other rules that a user would notice
 - A reading is a signed 32-bit whole number, in a unit that the recordist picks, such as tenths of a
   decibel. With at most 2^32 seconds (136 years), every total fits in 64 bits.
 - Time is seconds since the series began, from 0. There's no calendar.
-- A series has no gaps and no mark for an outage. Record zeros, which take no space, and bear in mind
-  that they count in a mean.
+- A zero that was entered for an outage stays a reading, and counts in a mean, until it's erased.
+- A second above 2^32 on the command line is a bad command line, with exit 2, for `erase` and
+  `--skip-to` too.
+- An `erase` of an empty stretch is still refused if it lies past the end.
+- `gaps` cuts a run at the end of the series, so a later skip makes the same run longer.
+- An earlier release refuses a folder by saying that its head isn't valid, with exit 4.
 - A total is the plain sum of the readings, so the mean of decibels isn't Leq.
 - One bad or blank line refuses the whole input. The first is the one reported, and a line with no
   ending is reported as that, whatever is in it. Spaces around a number are accepted, and so is a
@@ -37,7 +46,8 @@ None.
 - A change that was killed, or that exited with 3, may have been made in full. `status` shows whether
   an append was, but a power cut can still undo it. `append --at` is safe to repeat, and once the
   repeat succeeds, or says that the series already ends further on, the append is there for good.
-  That takes a single recorder, since the refusal doesn't say whose readings are there.
+  The same goes for `--skip-to`, whose repeat succeeds again if there's no input and no `--at`.
+  Both take a single recorder, since the refusal doesn't say whose readings are there.
 - If the disk fails after the journal is saved, the change stands. The command warns and exits with 0.
 - Queries never write. After a kill, the next change empties the journal and gives back the space,
   and an `append` of no readings will do. Until then, each query loads the whole journal, which
@@ -47,11 +57,12 @@ None.
 - After an interrupted change, the files may have bytes that nothing reads: slots that the journal
   replaces, or that were dropped. `check` doesn't look at them, and the next change clears them up.
 - At other times, `check` reports a file that goes on past its last slot, and the next change cuts
-  that off. The exception is a series whose readings are all zeros, since a kill can leave it so.
+  that off. The exception is a series that has no pages, such as one of zeros, since a kill can leave
+  it so.
 - A page belongs if it has the right contents in the right slot, whichever backup it came from.
 - A first release's page is taken as it's found when a change builds on it or moves it, since nothing
   says which copy belongs. So are the pages in that release's journal, which the next change protects.
 - A series that has lost a file, even its head, exits with 3 and names the file. `create` refuses it.
 - Slots share sectors. If a disk spoils a whole sector when the power fails, a neighbor of the slot
   being written is reported as damaged, and needs a backup.
-- A damaged or wrong page isn't mended by `replace`. Restore the whole folder from a backup.
+- A damaged or wrong page isn't mended by `replace` or `erase`. Restore the whole folder from a backup.

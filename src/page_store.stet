@@ -22,7 +22,10 @@ const top_key: Key = 0
 const directory_shelf = Shelf.bits64
 
 // A shelf can't have this many slots, since there are fewer pages, directories included.
-const slot_limit = 1 << 25
+const slot_limit = 1 << 26
+
+// Earlier releases never had more slots than this, and their entries have no room for more.
+const low_slots = 1 << 25
 
 // What a directory says of a page: where it is, and which copy of it belongs there.
 data Entry { location: Location, fingerprint: Fingerprint }
@@ -322,19 +325,22 @@ fn PageStore.count_intact_pages(edit self, key: Key, length: Second) -> Int {
   count
 }
 
-// The fingerprint is above the location, so the first release's entries read as unprotected.
+// The fingerprint is above the location, so the first release's entries read as unprotected. That
+// leaves just the sign for the slot's top bit.
 fn number_for(entry: Entry) -> Int {
   require entry.location.slot < slot_limit
   claim result != 0 and entry_of(result) == entry
 
-  upper = entry.fingerprint * slot_limit + entry.location.slot
-  1 + upper * Shelf.all.size + Int(entry.location.shelf)
+  upper = entry.fingerprint * low_slots + entry.location.slot % low_slots
+  number = 1 + upper * Shelf.all.size + Int(entry.location.shelf)
+  if entry.location.slot < low_slots { number } else { Int.min_value() + number }
 }
 
 fn entry_of(number: Int) -> Entry? {
-  if number < 1 { return none }
-  shelf = Shelf.all[(number - 1) % Shelf.all.size]
-  upper = (number - 1) / Shelf.all.size
-  location = Location { shelf, slot: u32(upper % slot_limit) }
-  Entry { location, fingerprint: try Fingerprint.of(upper / slot_limit) }
+  (first_slot, rest) = if number < 0 { (low_slots, number - Int.min_value()) } else { (0, number) }
+  if rest == 0 { return none }
+  shelf = Shelf.all[(rest - 1) % Shelf.all.size]
+  upper = (rest - 1) / Shelf.all.size
+  location = Location { shelf, slot: u32(first_slot + upper % low_slots) }
+  Entry { location, fingerprint: try Fingerprint.of(upper / low_slots) }
 }

@@ -206,6 +206,12 @@ test "an entry's number" {
   expect entry_of(Int.max_value()) is none
 }
 
+test "an entry can name any slot that a shelf can have" (shelf: Shelf, fingerprint: Fingerprint) {
+  slot = u32(each(0, (1 << 25) - 1, 1 << 25, (1 << 26) - 1))
+  entry = Entry { location: Location { shelf, slot }, fingerprint }
+  expect entry_of(number_for(entry)) == entry
+}
+
 test "a page that's intact, but isn't the copy that's listed, is neither read nor moved" {
   var store = store_with_three_pages()
   stale = slots.encode(Slot { key: SomeKey.cousin.key, page: page_with(-2) }, :bits8)

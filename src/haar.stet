@@ -4,6 +4,10 @@
 // total of all the readings, and for each span its left half's total minus its right half's. A
 // span's total and its difference give back both halves' totals exactly. Seconds past the end of
 // the series count as zeros, so a series grows without its tree changing shape.
+//
+// A series has two layers, and each has such a transform. One is the readings, with 0 for a missing
+// second. The other is 1 for a missing second and 0 for a recorded one, so its totals are counts.
+// It has differences only above the edges of a gap, and none at all if nothing is missing.
 import io
 import ./damage { Damage }
 
@@ -13,8 +17,17 @@ pub const max_length = 1 << 32
 pub type Reading = i32
 pub type Second = Int where 0 <= it <= max_length
 
+pub type Layer = readings | missing
+
 // What's known of a series without reading any difference.
-pub data Summary { length: Second = 0, total: Int = 0 }
+pub data Summary { length: Second = 0, total: Int = 0, missing: Second = 0 }
+
+pub fn Summary.total_in(self, layer: Layer) -> Int {
+  match layer {
+    :readings => @total
+    :missing => @missing
+  }
+}
 
 // The seconds from `start` up to, but not including, `end`.
 pub data Span { start: Second, end: Second } where start < end
@@ -34,44 +47,56 @@ fn Span.right(self) -> Span { Span { start: @middle(), end: @end } }
 
 fn Span.overlaps(self, other: Span) -> Bool { @start < other.end and other.start < @end }
 
-fn Span.can_total(self, total: Int) -> Bool {
+fn Span.can_total(self, layer: Layer, total: Int) -> Bool {
   seconds = @end - @start
-  seconds * -2_147_483_648 <= total <= seconds * 2_147_483_647
+  match layer {
+    :readings => seconds * -2_147_483_648 <= total <= seconds * 2_147_483_647
+    :missing => 0 <= total <= seconds
+  }
 }
 
 // Where the differences are kept. One that was never set is zero.
 pub port Differences {
-  get(span: Span) -> Int fails io.Error | Damage
-  set(span: Span, difference: Int) fails io.Error | Damage
+  get(layer: Layer, span: Span) -> Int fails io.Error | Damage
+  set(layer: Layer, span: Span, difference: Int) fails io.Error | Damage
 }
 
-// The true total of some seconds of a series. The claims are stated in these terms.
-pub spec fn total_of(series: [Reading], start: Int, end: Int) -> Int {
+// The true total of some seconds of a series, in which a missing second is none. The claims are
+// stated in these terms.
+pub spec fn total_of(layer: Layer, series: [Reading?], start: Int, end: Int) -> Int {
   claim if start <= end {
     (end - start) * -(1 << 31) <= result <= (end - start) * ((1 << 31) - 1)
   }
 
+  claim if start <= end and layer == :missing { 0 <= result <= end - start }
   claim if series.size <= start { result == 0 }
 
-  range_list(start, end).sum(second => reading_at(series, second))
+  range_list(start, end).sum(second => value_at(layer, series, second))
 }
 
-spec fn reading_at(series: [Reading], second: Int) -> Int { series.get(second) else 0 }
+pub spec fn value_at(layer: Layer, series: [Reading?], second: Int) -> Int {
+  if second < 0 or second >= series.size { return 0 }
+  match layer {
+    :readings => series[second] else 0
+    :missing => if series[second] is none { 1 } else { 0 }
+  }
+}
 
-spec fn difference_of(series: [Reading], span: Span) -> Int {
-  total_of(series, span.start, span.middle()) - total_of(series, span.middle(), span.end)
+spec fn difference_of(layer: Layer, series: [Reading?], span: Span) -> Int {
+  total_of(layer, series, span.start, span.middle())
+    - total_of(layer, series, span.middle(), span.end)
 }
 
 // Each read worked, and gave the difference of `series`. This is all that's assumed of the storage.
-pub spec fn was_read_from(series: [Reading]) -> Bool {
+pub spec fn was_read_from(series: [Reading?]) -> Bool {
   Differences.get never failed
-    and every Differences.get(span) returned difference {
-      difference == difference_of(series, span)
+    and every Differences.get(layer, span) returned difference {
+      difference == difference_of(layer, series, span)
     }
 }
 
-// Returns the totals of a span's halves, or none if no readings have this total and difference.
-fn halves(span: Span, total: Int, difference: Int) -> (Int, Int)? {
+// Returns the totals of a span's halves, or none if no series has this total and difference.
+fn halves(layer: Layer, span: Span, total: Int, difference: Int) -> (Int, Int)? {
   proved require span.end - span.start > 1
   claim if result is some((left, right)) { left + right == total and left - right == difference }
 
@@ -79,73 +104,87 @@ fn halves(span: Span, total: Int, difference: Int) -> (Int, Int)? {
   left = twice_left / 2
   right = try total.checked_sub(left)
   if twice_left % 2 != 0 { return none }
-  if not span.left().can_total(left) or not span.right().can_total(right) { return none }
+  if not span.left().can_total(layer, left) or not span.right().can_total(layer, right) {
+    return none
+  }
+
   (left, right)
 }
 
-fn read_halves(span: Span, total: Int) -> (Int, Int) {
+fn read_halves(layer: Layer, span: Span, total: Int) -> (Int, Int) {
   proved require span.end - span.start > 1
 
-  halves(span, total, Differences.get(span)) else fail Damage.levels_disagree(span.middle())
+  halves(layer, span, total, Differences.get(layer, span))
+    else fail Damage.levels_disagree(span.middle())
 }
 
-// Sets each of `totals` to the total of all the readings before its mark. `earlier` is the total of
+// Sets each of `totals` to the total of all the seconds before its mark. `earlier` is the total of
 // those before the span.
-fn total_up_to(span: Span, total: Int, earlier: Int, marks: [Second], edit totals: [Int]) {
+fn total_up_to(
+  layer: Layer,
+  span: Span,
+  total: Int,
+  earlier: Int,
+  marks: [Second],
+  edit totals: [Int],
+) {
   proved require marks.size == totals.size and marks.is_sorted()
   proved require every mark in marks { span.start <= mark < span.end }
-  claim before Differences.get(opened) { is_halved_within(opened, span) }
-  claim before Differences.get(opened) {
+  claim before Differences.get(read, opened) { read == layer and is_halved_within(opened, span) }
+  claim before Differences.get(_, opened) {
     any mark in marks { opened.start < mark < opened.end }
   }
 
-  claim every series: List<Reading> {
+  claim every series: List<Reading?> {
     if was_read_from(series)
-        and total == total_of(series, span.start, span.end)
-        and earlier == total_of(series, 0, span.start) {
-      succeeds and every i in 0..marks.size { totals[i] == total_of(series, 0, marks[i]) }
+        and total == total_of(layer, series, span.start, span.end)
+        and earlier == total_of(layer, series, 0, span.start) {
+      succeeds and every i in 0..marks.size { totals[i] == total_of(layer, series, 0, marks[i]) }
     }
   }
 
   last = marks.last() else return
-  if last == span.start {
+
+  // Where nothing is missing, that needn't be counted any further.
+  if last == span.start or (layer is :missing and total == 0) {
     totals.fill(earlier)
     return
   }
 
-  (left, right) = read_halves(span, total)
+  (left, right) = read_halves(layer, span, total)
   cut = marks.partition_point(mark => mark < span.middle())
-  total_up_to(span.left(), left, earlier, marks[..cut], edit totals[..cut])
-  total_up_to(span.right(), right, earlier + left, marks[cut..], edit totals[cut..])
+  total_up_to(layer, span.left(), left, earlier, marks[..cut], edit totals[..cut])
+  total_up_to(layer, span.right(), right, earlier + left, marks[cut..], edit totals[cut..])
 }
 
 // Returns the total between each edge and the next. Edges one second apart give the readings.
-pub fn totals_between(summary: Summary, edges: [Second]) -> List<Int> {
+pub fn totals_between(layer: Layer, summary: Summary, edges: [Second]) -> List<Int> {
   require edges.size > 0, edges.is_sorted()
   claim if succeeds { result.size == edges.size - 1 }
 
   // Every total is exact.
-  claim every series: List<Reading> {
+  claim every series: List<Reading?> {
     if summarizes(summary, series) and was_read_from(series) {
-      succeeds
-        and every i in 0..edges.size - 1 { result[i] == total_of(series, edges[i], edges[i + 1]) }
+      succeeds and every i in 0..edges.size - 1 {
+        result[i] == total_of(layer, series, edges[i], edges[i + 1])
+      }
     }
   }
 
   // A difference is read only if an edge falls inside its span, and isn't the series' end.
-  claim before Differences.get(span) {
+  claim before Differences.get(_, span) {
     any edge in edges { span.start < edge < span.end and edge < summary.length }
   }
 
-  claim before Differences.get(span) { is_halved_within(span, all_time) }
+  claim before Differences.get(read, span) { read == layer and is_halved_within(span, all_time) }
 
   // The total up to the series' end is in the summary, however oddly that end falls.
-  var running = List.filled(edges.size, summary.total)
+  var running = List.filled(edges.size, summary.total_in(layer))
   inside = edges.partition_point(edge => edge < summary.length)
-  total_up_to(all_time, summary.total, 0, edges[..inside], edit running[..inside])
-  prove every series: List<Reading> {
+  total_up_to(layer, all_time, summary.total_in(layer), 0, edges[..inside], edit running[..inside])
+  prove every series: List<Reading?> {
     if summarizes(summary, series) and was_read_from(series) {
-      every i in 0..edges.size { running[i] == total_of(series, 0, edges[i]) }
+      every i in 0..edges.size { running[i] == total_of(layer, series, 0, edges[i]) }
     }
   }
 
@@ -154,22 +193,22 @@ pub fn totals_between(summary: Summary, edges: [Second]) -> List<Int> {
 
 // A query takes it on trust that all of the total lies before the series' end. This follows the
 // end down the tree, and fails if any half that's past it has a total.
-pub fn check_end(summary: Summary) {
+pub fn check_end(layer: Layer, summary: Summary) {
   // A sound series always passes.
-  claim every series: List<Reading> {
+  claim every series: List<Reading?> {
     if summarizes(summary, series) and was_read_from(series) { succeeds }
   }
 
-  var span = all_time, total = summary.total
+  var span = all_time, total = summary.total_in(layer)
   if summary.length == 0 and total != 0 { fail Damage.levels_disagree(0) }
   while span.start < summary.length < span.end {
-    invariant every series: List<Reading> {
+    invariant every series: List<Reading?> {
       if summarizes(summary, series) and was_read_from(series) {
-        total == total_of(series, span.start, span.end)
+        total == total_of(layer, series, span.start, span.end)
       }
     }
 
-    (left, right) = read_halves(span, total)
+    (left, right) = read_halves(layer, span, total)
     if span.middle() >= summary.length and right != 0 {
       fail Damage.levels_disagree(summary.length)
     }
@@ -182,97 +221,104 @@ pub fn check_end(summary: Summary) {
   }
 }
 
-// Puts `readings` in the seconds of `stretch` that fall in the span, and returns its new total.
-fn rewrite(span: Span, total: Int, stretch: Span, readings: [Reading]) -> Int {
-  proved require stretch.end == stretch.start + readings.size
-  claim before Differences.get(opened) { is_halved_within(opened, span) }
-  claim before Differences.set(changed, _) { is_halved_within(changed, span) }
-  claim before Differences.set(changed, _) { changed.overlaps(stretch) }
-  claim every Differences.set(changed, _) returned _ { changed.end <= span.end }
-  claim before Differences.get(opened) {
+// Puts `values` in the seconds of `stretch` that fall in the span, and returns its new total.
+fn rewrite(layer: Layer, span: Span, total: Int, stretch: Span, values: [Reading]) -> Int {
+  proved require stretch.end == stretch.start + values.size
+  claim before Differences.get(_, opened) { is_halved_within(opened, span) }
+  claim before Differences.set(_, changed, _) { is_halved_within(changed, span) }
+  claim before Differences.set(_, changed, _) { changed.overlaps(stretch) }
+  claim every Differences.set(_, changed, _) returned _ { changed.end <= span.end }
+  claim before Differences.get(_, opened) {
     span.start <= opened.start
-      and every Differences.set(changed, _) returned _ { changed.end <= opened.start }
+      and every Differences.set(_, changed, _) returned _ { changed.end <= opened.start }
   }
 
-  claim every was: List<Reading>, now: List<Reading> {
-    if is_corrected(was, now, stretch.start, readings)
-        and total == total_of(was, span.start, span.end)
+  claim every was: List<Reading?>, now: List<Reading?> {
+    if is_corrected(layer, was, now, stretch.start, values)
+        and total == total_of(layer, was, span.start, span.end)
         and was_read_from(was)
         and Differences.set never failed {
-      succeeds and result == total_of(now, span.start, span.end) and was_written_from(now)
+      succeeds and result == total_of(layer, now, span.start, span.end) and was_written_from(now)
     }
   }
 
   claim every part: Span {
     if succeeds and is_halved_within(part, span) and part.overlaps(stretch) {
-      Differences.set(span: part) returned _
+      Differences.set(layer: layer, span: part) returned _
     }
   }
 
   if not span.overlaps(stretch) { return total }
-  if span.end - span.start == 1 { return readings[span.start - stretch.start] }
+  if span.end - span.start == 1 { return values[span.start - stretch.start] }
 
-  (old_left, old_right) = read_halves(span, total)
-  left = rewrite(span.left(), old_left, stretch, readings)
-  right = rewrite(span.right(), old_right, stretch, readings)
-  Differences.set(span, left - right)
+  (old_left, old_right) = read_halves(layer, span, total)
+  left = rewrite(layer, span.left(), old_left, stretch, values)
+  right = rewrite(layer, span.right(), old_right, stretch, values)
+  Differences.set(layer, span, left - right)
   left + right
 }
 
-// Puts `readings` in the series from `start` on, which may lengthen it, and returns its new
-// summary.
-pub fn write(summary: Summary, start: Second, readings: [Reading]) -> Summary {
-  require start <= summary.length, start + readings.size <= max_length
+// Puts `values` in a layer from `start` on, which may lengthen it, and returns its new total.
+pub fn write(layer: Layer, summary: Summary, start: Second, values: [Reading]) -> Int {
+  require start <= summary.length, start + values.size <= max_length
 
   // Only the differences above and within the stretch are written.
-  claim before Differences.set(span, _) { span.start < start + readings.size and start < span.end }
+  claim before Differences.set(_, span, _) { span.start < start + values.size and start < span.end }
 
   // Only spans of the tree are used, so the storage can tell them apart by their middles.
-  claim before Differences.get(span) { is_halved_within(span, all_time) }
-  claim before Differences.set(span, _) { is_halved_within(span, all_time) }
+  claim before Differences.get(_, span) { is_halved_within(span, all_time) }
+  claim before Differences.set(_, span, _) { is_halved_within(span, all_time) }
 
   // Nothing is read back once it's written, so all that's read is the old series'.
-  claim before Differences.get(span) {
-    every Differences.set(changed, _) returned _ { changed != span }
+  claim before Differences.get(_, span) {
+    every Differences.set(_, changed, _) returned _ { changed != span }
   }
 
   // What's written is the corrected series' transform, and every difference that changes is
   // written.
-  claim every was: List<Reading>, now: List<Reading> {
-    if is_corrected(was, now, start, readings)
+  claim every was: List<Reading?>, now: List<Reading?> {
+    if is_corrected(layer, was, now, start, values)
         and summarizes(summary, was)
         and was_read_from(was)
         and Differences.set never failed {
-      succeeds and summarizes(result, now) and was_written_from(now)
+      succeeds and result == total_of(layer, now, 0, max_length) and was_written_from(now)
     }
   }
 
-  claim every was: List<Reading>, now: List<Reading>, span: Span {
-    if succeeds and is_corrected(was, now, start, readings) and is_halved_within(span, all_time) {
-      difference_of(now, span) == difference_of(was, span) or Differences.set(span: span) returned _
+  claim every was: List<Reading?>, now: List<Reading?>, span: Span {
+    if succeeds
+        and is_corrected(layer, was, now, start, values)
+        and is_halved_within(span, all_time) {
+      difference_of(layer, now, span) == difference_of(layer, was, span)
+        or Differences.set(layer: layer, span: span) returned _
     }
   }
 
-  if readings.is_empty() { return summary }
-  stretch = Span { start, end: start + readings.size }
-  Summary {
-    length: max(summary.length, stretch.end),
-    total: rewrite(all_time, summary.total, stretch, readings),
+  if values.is_empty() { return summary.total_in(layer) }
+  stretch = Span { start, end: start + values.size }
+  rewrite(layer, all_time, summary.total_in(layer), stretch, values)
+}
+
+spec fn was_written_from(series: [Reading?]) -> Bool {
+  every Differences.set(layer, span, difference) returned _ {
+    difference == difference_of(layer, series, span)
   }
 }
 
-spec fn was_written_from(series: [Reading]) -> Bool {
-  every Differences.set(span, difference) returned _ { difference == difference_of(series, span) }
-}
-
-// `now` has `readings` from `start` on, and is the same as `was` everywhere else.
-spec fn is_corrected(was: [Reading], now: [Reading], start: Int, readings: [Reading]) -> Bool {
-  now.size == max(was.size, start + readings.size) and every second in 0..now.size {
-    now[second]
-      == if start <= second < start + readings.size {
-        reading_at(readings, second - start)
+// In this layer, `now` has `values` from `start` on, and is the same as `was` everywhere else.
+spec fn is_corrected(
+  layer: Layer,
+  was: [Reading?],
+  now: [Reading?],
+  start: Int,
+  values: [Reading],
+) -> Bool {
+  every second in 0..max_length {
+    value_at(layer, now, second)
+      == if start <= second < start + values.size {
+        Int(values[second - start])
       } else {
-        reading_at(was, second)
+        value_at(layer, was, second)
       }
   }
 }
@@ -304,27 +350,33 @@ pub proof fn spans_never_share_a_middle(a: Span, b: Span, whole: Span) {
 }
 
 proof fn other_totals_stay(
-  was: [Reading],
-  now: [Reading],
+  layer: Layer,
+  was: [Reading?],
+  now: [Reading?],
   start: Int,
-  readings: [Reading],
+  values: [Reading],
   from: Int,
   to: Int,
 ) {
-  about is_corrected(was, now, start, readings), total_of(now, from, to)
-  claim if is_corrected(was, now, start, readings)
-      and (to <= start or start + readings.size <= from or readings.is_empty()) {
-    total_of(now, from, to) == total_of(was, from, to)
+  about is_corrected(layer, was, now, start, values), total_of(layer, now, from, to)
+  claim if is_corrected(layer, was, now, start, values)
+      and 0 <= from
+      and to <= max_length
+      and (to <= start or start + values.size <= from or values.is_empty()) {
+    total_of(layer, now, from, to) == total_of(layer, was, from, to)
   }
 }
 
-pub spec fn summarizes(summary: Summary, series: [Reading]) -> Bool {
-  summary.length == series.size and summary.total == total_of(series, 0, max_length)
+pub spec fn summarizes(summary: Summary, series: [Reading?]) -> Bool {
+  summary.length == series.size
+    and summary.total == total_of(:readings, series, 0, max_length)
+    and summary.missing == total_of(:missing, series, 0, max_length)
 }
 
-proof fn totals_add_up(series: [Reading], start: Int, middle: Int, end: Int) {
-  about total_of(series, start, middle), total_of(series, start, end)
+proof fn totals_add_up(layer: Layer, series: [Reading?], start: Int, middle: Int, end: Int) {
+  about total_of(layer, series, start, middle), total_of(layer, series, start, end)
   claim if start <= middle <= end {
-    total_of(series, start, middle) + total_of(series, middle, end) == total_of(series, start, end)
+    total_of(layer, series, start, middle) + total_of(layer, series, middle, end)
+      == total_of(layer, series, start, end)
   }
 }

@@ -13,19 +13,19 @@ pub fn total(summary: Summary, start: Second, end: Second) -> Int {
   proved require start <= end
 
   // The total is exact.
-  claim every series: List<Reading> {
+  claim every series: List<Reading?> {
     if summarizes(summary, series) and was_read_from(series) {
-      succeeds and result == total_of(series, start, end)
+      succeeds and result == total_of(:readings, series, start, end)
     }
   }
 
   // A difference is read only if the range covers some of its span's readings, and not all.
-  claim before Differences.get(span) {
+  claim before Differences.get(_, span) {
     start < end
       and (span.start < start < span.end or (span.start < end < span.end and end < summary.length))
   }
 
-  if start == end { 0 } else { haar.totals_between(summary, [start, end])[0] }
+  if start == end { 0 } else { haar.totals_between(:readings, summary, [start, end])[0] }
 }
 
 // Cuts a range into rows of `width` seconds, of which the last may be shorter. At a width of 1,
@@ -50,20 +50,20 @@ pub fn each_row<E>(
 
   // Each row is exact when it's given, whatever goes wrong later.
   claim before give(row, _) {
-    every series: List<Reading> {
+    every series: List<Reading?> {
       if summarizes(summary, series) and was_read_from(series) {
-        row.total == total_of(series, row.start, row.end)
+        row.total == total_of(:readings, series, row.start, row.end)
       }
     }
   }
 
   // It stops early only if the storage or `visit` lets it down.
-  claim every series: List<Reading> {
+  claim every series: List<Reading?> {
     if summarizes(summary, series) and was_read_from(series) and give never failed { succeeds }
   }
 
   // A difference is read only if a row starts or ends inside its span, short of the series' end.
-  claim before Differences.get(span) {
+  claim before Differences.get(_, span) {
     any edge in start..=end {
       is_edge(edge, start, end, width) and span.start < edge < span.end and edge < summary.length
     }
@@ -79,7 +79,7 @@ pub fn each_row<E>(
       prove edge == min(start + (given + i) * width, end)
     }
 
-    for i, total in haar.totals_between(summary, edges) {
+    for i, total in haar.totals_between(:readings, summary, edges) {
       invariant give.calls.size == given + i
 
       give(Row { start: edges[i], end: edges[i + 1], total }, visit)

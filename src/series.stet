@@ -26,7 +26,7 @@ pub fn open(folder: Path, access: Access) -> Series {
   Series { tiles: Tiles(PageStore(volume.open(folder, access))) }
 }
 
-fn Series.summary(self) -> Summary { @tiles.store.volume.header().summary }
+fn Series.summary(self) -> Summary { @tiles.store.volume.summary() }
 
 pub fn Series.length(self) -> Second { @summary().length }
 
@@ -105,7 +105,7 @@ fn start_of(target: Target, count: Size, length: Second) -> Second {
 // Puts readings in the series, in one commit. If that fails, open the series again to use it.
 pub fn Series.write(edit self, target: Target, take readings: List<Reading>) -> Committed {
   // The transform is given the series' own summary, the target's second and these readings.
-  claim before haar.write(summary, start, given) {
+  claim before haar.write(_, summary, start, given) {
     summary == (old self).summary() and given == readings and match target {
       :the_end(_) => start == summary.length
       :stretch(second) => start == second
@@ -117,8 +117,8 @@ pub fn Series.write(edit self, target: Target, take readings: List<Reading>) -> 
 
   // There's one commit, and it has every zoom level: all the pages, and the summary above them.
   claim before Volume.commit(committed) {
-    last haar.write returned summary
-      and committed.header().summary == summary
+    last haar.write returned total
+      and committed.summary().total == total
       and after haar.write returned _ { Tiles.flush returned _ }
   }
 
@@ -132,7 +132,8 @@ pub fn Series.write(edit self, target: Target, take readings: List<Reading>) -> 
   }
 
   before = @summary()
-  after = with Differences = edit @tiles { haar.write(before, start, readings) }
+  total = with Differences = edit @tiles { haar.write(:readings, before, start, readings) }
+  after = Summary { length: max(before.length, start + readings.size), total }
 
   // The last reading is what's left of the total, so it's right only if nothing lies past the end.
   // The pages that show this are open already.
@@ -140,7 +141,7 @@ pub fn Series.write(edit self, target: Target, take readings: List<Reading>) -> 
 
   _ = take readings  // A large commit can use the memory.
   @tiles.flush()
-  @tiles.store.volume.header().summary = after
+  @tiles.store.volume.set_summary(after)
   @tiles.store.volume.commit()
 }
 
@@ -153,5 +154,5 @@ pub fn Series.verify(edit self) {
 }
 
 fn Series.check_end(edit self, summary: Summary) {
-  with Differences = edit @tiles { haar.check_end(summary) }
+  with Differences = edit @tiles { haar.check_end(:readings, summary) }
 }

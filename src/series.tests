@@ -130,10 +130,12 @@ test "a summary that doesn't go with the pages is reported" {
   volume.create("park")
   append([1, 2, 3])
   var series = open("park", :to_read)
-  series.tiles.store.volume.header().summary = each(
-    Summary { length: 3, total: 7 },
-    Summary { length: 3, total: 6 + (1 << 32) },
-    Summary { length: 2, total: 6 },
+  series.tiles.store.volume.set_summary(
+    each(
+      Summary { length: 3, total: 7 },
+      Summary { length: 3, total: 6 + (1 << 32) },
+      Summary { length: 2, total: 6 },
+    )
   )
 
   expect series.verify() fails Damage.levels_disagree(_)
@@ -178,7 +180,7 @@ test "a check finds a difference past the end at any level, however far away it 
   seconds = 1 << each(1..=31)
   start = each(length.round_up(seconds), haar.max_length - seconds)
   span = haar.Span { start, end: start + seconds }
-  with Differences = edit series.tiles { Differences.set(span, seconds) }
+  with Differences = edit series.tiles { Differences.set(:readings, span, seconds) }
   series.tiles.flush()
 
   expect series.verify() fails Damage.levels_disagree(_)
@@ -207,7 +209,10 @@ test "a check finds a page whose only number is in no span's place" {
   create_with_end([], 0)
   var series = open("park", :to_write), page = pages.zero_page
   page[0] = 2
-  series.tiles.store.put(pages.place_of(each(1, 257, 1 << 8, 1 << 16, 1 << 24)).key, page)
+  series.tiles.store.put(
+    pages.place_of(:readings, each(1, 257, 1 << 8, 1 << 16, 1 << 24)).key,
+    page,
+  )
   series.tiles.flush()
   series.tiles.store.volume.header().summary.length = 1000
   expect series.verify() fails Damage.levels_disagree(_)
@@ -223,7 +228,10 @@ test "a check finds one wrong difference at any level, wherever it is" {
   seconds = 1 << each(1..=10)
   start = each(0, 512 / seconds * seconds, 1024 - seconds)
   span = haar.Span { start, end: start + seconds }
-  with Differences = edit series.tiles { Differences.set(span, Differences.get(span) + 1) }
+  with Differences = edit series.tiles {
+    Differences.set(:readings, span, Differences.get(:readings, span) + 1)
+  }
+
   series.tiles.flush()
 
   expect series.verify() fails Damage.levels_disagree(span.middle())

@@ -5,7 +5,7 @@
 //
 // The claims say that keeping pages open can't be noticed, in whatever order they're used. In them,
 // `was` and `now` are what the store holds before and after a call.
-import ./haar { Differences, Span }
+import ./haar { Differences, Layer, Span }
 import ./page_store { PageStore }
 import ./pages { Key, Page, Place, Tier }
 
@@ -45,62 +45,62 @@ spec fn Tiles.page(self, stored: Stored, tier: Tier, key: Key) -> Page {
   if open.key == key { open.page } else { page_in(stored, key) }
 }
 
-spec fn Tiles.difference(self, stored: Stored, span: Span) -> Int {
-  place = pages.place_of(span.middle())
+spec fn Tiles.difference(self, stored: Stored, layer: Layer, span: Span) -> Int {
+  place = pages.place_of(layer, span.middle())
   @page(stored, place.tier, place.key)[place.position]
 }
 
-spec fn stored_difference(stored: Stored, span: Span) -> Int {
-  place = pages.place_of(span.middle())
+spec fn stored_difference(stored: Stored, layer: Layer, span: Span) -> Int {
+  place = pages.place_of(layer, span.middle())
   page_in(stored, place.key)[place.position]
 }
 
 pub fn Tiles.new(take store: PageStore) -> Tiles {
   // It starts with the differences that are stored.
-  claim every stored: Stored, span: Span {
+  claim every stored: Stored, layer: Layer, span: Span {
     result.agrees_with(stored)
-      and result.difference(stored, span) == stored_difference(stored, span)
+      and result.difference(stored, layer, span) == stored_difference(stored, layer, span)
   }
 
   Tiles { store, by_tier: List.filled(Tier.all.size, OpenPage {}) }
 }
 
 pub Tiles is Differences {
-  fn get(edit self, span: Span) -> Int {
+  fn get(edit self, layer: Layer, span: Span) -> Int {
     // The only page that's read is the one that has this difference.
-    claim before PageStore.get(_, key) { key == pages.place_of(span.middle()).key }
+    claim before PageStore.get(_, key) { key == pages.place_of(layer, span.middle()).key }
 
     // It gives the span's latest difference, and changes none.
-    claim every was: Stored, now: Stored, other: Span {
+    claim every was: Stored, now: Stored, other_layer: Layer, other: Span {
       if succeeds and (old self).agrees_with(was) and store_went(was, now) {
         @agrees_with(now)
-          and result == (old self).difference(was, span)
-          and @difference(now, other) == (old self).difference(was, other)
+          and result == (old self).difference(was, layer, span)
+          and @difference(now, other_layer, other) == (old self).difference(was, other_layer, other)
       }
     }
 
-    place = pages.place_of(span.middle())
+    place = pages.place_of(layer, span.middle())
     @open(place)
     @by_tier[Int(place.tier)].page[place.position]
   }
 
-  fn set(edit self, span: Span, difference: Int) {
-    claim before PageStore.get(_, key) { key == pages.place_of(span.middle()).key }
+  fn set(edit self, layer: Layer, span: Span, difference: Int) {
+    claim before PageStore.get(_, key) { key == pages.place_of(layer, span.middle()).key }
 
     // It changes the span's difference, and no other.
-    claim every was: Stored, now: Stored, other: Span {
+    claim every was: Stored, now: Stored, other_layer: Layer, other: Span {
       if succeeds and (old self).agrees_with(was) and store_went(was, now) {
         @agrees_with(now)
-          and @difference(now, other)
-            == if other.middle() == span.middle() {
+          and @difference(now, other_layer, other)
+            == if other_layer == layer and other.middle() == span.middle() {
               difference
             } else {
-              (old self).difference(was, other)
+              (old self).difference(was, other_layer, other)
             }
       }
     }
 
-    place = pages.place_of(span.middle())
+    place = pages.place_of(layer, span.middle())
     @open(place)
     edit open = @by_tier[Int(place.tier)]
     if open.page[place.position] != difference {
@@ -124,11 +124,11 @@ fn Tiles.open(edit self, place: Place) {
 // Puts the open pages that have changed back in the store.
 pub fn Tiles.flush(edit self) {
   // Afterward, the store itself has every latest difference.
-  claim every was: Stored, now: Stored, span: Span {
+  claim every was: Stored, now: Stored, layer: Layer, span: Span {
     if succeeds and (old self).agrees_with(was) and store_went(was, now) {
       @agrees_with(now)
-        and stored_difference(now, span) == (old self).difference(was, span)
-        and @difference(now, span) == stored_difference(now, span)
+        and stored_difference(now, layer, span) == (old self).difference(was, layer, span)
+        and @difference(now, layer, span) == stored_difference(now, layer, span)
     }
   }
 

@@ -11,14 +11,17 @@
 import bytes { Bytes }
 import io
 import ./damage { Damage }
-import ./haar { Summary }
+import ./haar { Second, Summary }
 import ./slots { Fingerprint, Shelf }
 
 pub data Location { shelf: Shelf, slot: u32 }
 
+// The part of a summary that every release has saved.
+pub data Extent { length: Second = 0, total: Int = 0 }
+
 // What the layers above need in order to find and understand the pages.
 pub data Header {
-  summary: Summary = Summary {},
+  summary: Extent = Extent {},
   top_directory: Location? = none,
   top_fingerprint: Fingerprint = 0,
 }
@@ -106,6 +109,14 @@ pub fn Location.damaged(self) -> Damage { :bad_slot(@shelf.file_name, @slot) }
 fn Location.offset(self) -> Int { Int(@slot) * @shelf.slot_size() }
 
 pub fn Volume.header(self) -> edit Header { @head.header }
+
+pub fn Volume.summary(self) -> Summary {
+  Summary { length: @head.header.summary.length, total: @head.header.summary.total }
+}
+
+pub fn Volume.set_summary(edit self, summary: Summary) {
+  @head.header.summary = Extent { length: summary.length, total: summary.total }
+}
 
 pub fn Volume.slot_count(self, shelf: Shelf) -> u32 { @head.slot_counts[Int(shelf)] }
 

@@ -47,6 +47,8 @@ fn Span.right(self) -> Span { Span { start: @middle(), end: @end } }
 
 fn Span.overlaps(self, other: Span) -> Bool { @start < other.end and other.start < @end }
 
+fn Span.covers(self, other: Span) -> Bool { @start <= other.start and other.end <= @end }
+
 fn Span.can_total(self, layer: Layer, total: Int) -> Bool {
   seconds = @end - @start
   match layer {
@@ -59,6 +61,10 @@ fn Span.can_total(self, layer: Layer, total: Int) -> Bool {
 pub port Differences {
   get(layer: Layer, span: Span) -> Int fails io.Error | Damage
   set(layer: Layer, span: Span, difference: Int) fails io.Error | Damage
+
+  // This is false only if every difference within the span is zero. The span's own can't tell,
+  // since detail can cancel out.
+  may_have_detail(layer: Layer, span: Span) -> Bool fails io.Error | Damage
 }
 
 // The true total of some seconds of a series, in which a missing second is none. The claims are
@@ -297,6 +303,28 @@ pub fn write(layer: Layer, summary: Summary, start: Second, values: [Reading]) -
   if values.is_empty() { return summary.total_in(layer) }
   stretch = Span { start, end: start + values.size }
   rewrite(layer, all_time, summary.total_in(layer), stretch, values)
+}
+
+// Puts `value` in the seconds of `stretch` that fall in the span, and returns its new total.
+fn refill(layer: Layer, span: Span, total: Int, stretch: Span, value: Reading) -> Int {
+  if not span.overlaps(stretch) { return total }
+  seconds = span.end - span.start
+  if seconds == 1 { return value }
+  if stretch.covers(span) and not Differences.may_have_detail(layer, span) {
+    return seconds * value
+  }
+
+  (old_left, old_right) = read_halves(layer, span, total)
+  left = refill(layer, span.left(), old_left, stretch, value)
+  right = refill(layer, span.right(), old_right, stretch, value)
+  Differences.set(layer, span, left - right)
+  left + right
+}
+
+// Gives every second of a stretch the same value in a layer, and returns its new total. The time
+// that it takes depends on the detail that's there, and not on the stretch's length.
+pub fn fill(layer: Layer, summary: Summary, stretch: Span, value: Reading) -> Int {
+  refill(layer, all_time, summary.total_in(layer), stretch, value)
 }
 
 spec fn was_written_from(series: [Reading?]) -> Bool {

@@ -16,6 +16,8 @@ PlainSeries is Differences {
   }
 
   fn set(self, _layer: Layer, _span: Span, _difference: Int) { panic("a query wrote a difference") }
+
+  fn may_have_detail(self, _layer: Layer, _span: Span) -> Bool { true }
 }
 
 test "totals between any edges are the plain sums" (readings: List<Reading>, picks: List<u8>) {
@@ -62,8 +64,15 @@ type Transform { by_middle: Map<(Layer, Int), Int> = Map() }
 
 Transform is Differences {
   fn get(self, layer: Layer, span: Span) -> Int { @by_middle.get((layer, span.middle())) else 0 }
+
   fn set(edit self, layer: Layer, span: Span, difference: Int) {
     @by_middle[(layer, span.middle())] = difference
+  }
+
+  fn may_have_detail(self, layer: Layer, span: Span) -> Bool {
+    @by_middle.any(((of, middle), difference) => {
+      of == layer and span.start < middle < span.end and difference != 0
+    })
   }
 }
 
@@ -110,4 +119,25 @@ test "no half has more missing seconds than seconds, or fewer than none" {
   four_seconds = Span { start: 0, end: 4 }
   expect halves(:missing, four_seconds, 3, 1) == (2, 1)
   expect halves(:missing, four_seconds, each(0, 4), each(2, -2)) is none
+}
+
+test "a filled stretch reads back, and so does the rest" (
+  readings: List<Reading>,
+  picks: [u8; 2],
+  value: Reading,
+) with Differences = Transform {} {
+  _ = write(:readings, Summary {}, 0, readings)
+  start = Int(picks[0]) % (readings.size + 1)
+  end = start + 1 + picks[1]
+  model = readings[..start] + List.filled(end - start, value) + readings[min(end, readings.size)..]
+  total = fill(:readings, plain_summary(readings), Span { start, end }, value)
+  expect total == plain_summary(model).total
+
+  edges = List.filled_by(model.size + 1, second => Second(second))
+  expect totals_between(:readings, plain_summary(model), edges) == model.map(each => Int(each))
+}
+
+test "filling a long stretch writes only above its edges" with Differences = Transform {} {
+  expect fill(:missing, Summary {}, Span { start: 1, end: max_length - 1 }, 1) == max_length - 2
+  expect Differences.set.calls.size == 63
 }

@@ -61,6 +61,15 @@ pub fn PageStore.get(edit self, key: Key) -> Page {
   @read_page(key, entry)
 }
 
+// This is false only if there's no page from `first` to `last`, which are keys of one tier. It
+// reads nothing but directories.
+pub fn PageStore.may_have(edit self, first: Key, last: Key) -> Bool {
+  if first != last { return @may_have(first / page_size, last / page_size) }
+
+  // A new directory isn't listed until the next flush.
+  @directories.has(first) or @locate(first) is not none
+}
+
 // The page was read by its key's entry, or else there's no entry, and it's zeros.
 spec fn was_read_as_listed(key: Key, page: Page) -> Bool {
   any PageStore.locate(_, found) returned listed {

@@ -34,6 +34,9 @@ pub spec fn Tier.has(self, key: Key) -> Bool {
   @first_key <= key and (key - @first_key) << (@shift + 8) < haar.max_length
 }
 
+// The key of the tier's page that covers a second.
+pub fn Tier.key_at(self, second: Second) -> Key { Key(@first_key + (second >> @shift) / page_size) }
+
 pub data Place { tier: Tier, key: Key, position: Position }
 
 // Says where to keep the difference of the span that has this middle.
@@ -47,8 +50,7 @@ pub fn place_of(layer: Layer, middle: Second) -> Place {
   claim middle == 0 or middle % (1 << (result.tier.shift + 8)) != 0
 
   tier = tier_of(layer, middle)
-  steps = middle >> tier.shift
-  Place { tier, key: Key(tier.first_key + steps / page_size), position: steps % page_size }
+  Place { tier, key: tier.key_at(middle), position: (middle >> tier.shift) % page_size }
 }
 
 fn tier_of(layer: Layer, middle: Second) -> Tier {

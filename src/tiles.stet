@@ -108,6 +108,23 @@ pub Tiles is Differences {
       open.is_changed = true
     }
   }
+
+  fn may_have_detail(edit self, layer: Layer, span: Span) -> Bool {
+    for tier in Tier.all {
+      if tier.layer == layer and @tier_may_have_detail(tier, span) { return true }
+    }
+
+    false
+  }
+}
+
+fn Tiles.tier_may_have_detail(edit self, tier: Tier, span: Span) -> Bool {
+  // The span is too short to have any of this tier's differences.
+  if span.start >> tier.shift == (span.end - 1) >> tier.shift { return false }
+
+  (first, last) = (tier.key_at(span.start), tier.key_at(span.end - 1))
+  if @by_tier[Int(tier)].key is some(key) and first <= key <= last { return true }
+  @store.may_have(first, last)
 }
 
 fn Tiles.open(edit self, place: Place) {

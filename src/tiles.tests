@@ -20,7 +20,8 @@ const middles: List<Int> = [
 
 // A pick is one of those in one of the layers.
 type Pick = Int where 0 <= it < 22
-type Step = get(Pick) | set(Pick, Int) | clear(Pick) | flush | reopen
+type Level = Int where 1 <= it <= 32
+type Step = get(Pick) | set(Pick, Int) | clear(Pick) | look(Pick, Level) | flush | reopen
 
 fn layer_at(pick: Pick) -> Layer { Layer.all[pick % 2] }
 
@@ -45,6 +46,16 @@ test "differences read back, in whatever order their pages are opened" (steps: L
         tiles.set(layer_at(pick), span_at(pick), 0)
         model[pick] = 0
       }
+      :look(pick, level) => {
+        start = middles[pick / 2] >> level << level
+        span = Span { start, end: start + (1 << level) }
+        may_have_detail = tiles.may_have_detail(layer_at(pick), span)
+        for other, difference in model {
+          if layer_at(other) == layer_at(pick) and span.start < middles[other / 2] < span.end {
+            expect may_have_detail or difference == 0
+          }
+        }
+      }
       :flush => tiles.flush()
       :reopen => {
         tiles.flush()
@@ -60,4 +71,34 @@ test "differences read back, in whatever order their pages are opened" (steps: L
   }
 
   tiles.store.verify()
+}
+
+test "detail is found under any span, whether its page is open, put back or stored" {
+  volume.create("park")
+  var tiles = open_tiles()
+  (layer, other_layer) = each((Layer.readings, Layer.missing), (Layer.missing, Layer.readings))
+  tiles.set(layer, Span { start: 0, end: 2 }, 5)
+  stage = each(0..3)
+  if stage > 0 {
+    _ = tiles.get(layer, Span { start: 1 << 31, end: (1 << 31) + 2 })
+  }
+
+  if stage > 1 {
+    tiles.flush()
+    expect tiles.store.volume.commit() == :on_shelves
+    _ = take tiles
+    tiles = open_tiles()
+  }
+
+  // A place that has been looked into may be taken to have detail, so these go from the top down.
+  for level in reverse 1..33 {
+    expect tiles.may_have_detail(layer, Span { start: 0, end: 1 << level })
+    expect not tiles.may_have_detail(other_layer, Span { start: 0, end: 1 << level })
+  }
+
+  for seconds in [1 << 24, 1 << 16, 1 << 8] {
+    expect not tiles.may_have_detail(layer, Span { start: seconds, end: 2 * seconds })
+  }
+
+  expect tiles.store.traffic.read == 0
 }

@@ -8,6 +8,9 @@
 // A slot in the head's journal always takes the place of the one on its shelf, so it doesn't matter
 // where step 2 was stopped. Recovery has no code of its own: a reader sees the journal's slots, and
 // a writer starts with them among its own changes, and so finishes the work when it commits.
+//
+// If any seconds are missing, their number follows the head in its file. Earlier releases refuse a
+// head that has anything after it, so they refuse just the folders that they would misread.
 import bytes { Bytes }
 import io
 import ./damage { Damage }
@@ -44,7 +47,7 @@ pub table FolderProblem | message: Str {
 // Once the head is saved a change has been made, even if the shelves can't be brought up to date.
 pub type Committed = on_shelves | in_journal(io.Error)
 
-pub type Volume { folder: Path, lock: io.Lock, files: List<io.File>, head: Head }
+pub type Volume { folder: Path, lock: io.Lock, files: List<io.File>, head: Head, missing: Second }
 
 // The lock is on the folder, since one on the head would be left behind by the next save.
 fn lock_path(folder: Path) -> Path { "{folder}/" }
@@ -69,7 +72,7 @@ pub fn create(folder: Path) {
   _lock = io.lock(lock_path(folder))
   if has_series(folder) { fail FolderProblem.has_series }
   for shelf in Shelf.all { _ = io.open_to_write(shelf_path(folder, shelf)) }
-  save_head(folder, Head {})
+  save_head(folder, Head {}, 0)
 }
 
 // Waits for its turn, which lasts until the volume is dropped. Readers share theirs.
@@ -81,27 +84,43 @@ pub fn open(folder: Path, access: Access) -> Volume {
 
   if not has_series(folder) { fail FolderProblem.no_series }
   lock = io.lock(lock_path(folder), shared: access is :to_read)
-  head = read_head(folder)
+  (head, missing) = read_head(folder)
   files = Shelf.all.map(shelf => match access {
     :to_read => io.open(shelf_path(folder, shelf))
     :to_write => io.open_to_write(shelf_path(folder, shelf), create: false)
   })
 
-  Volume { folder, lock, files, head }
+  Volume { folder, lock, files, head, missing }
 }
 
 spec fn was_locked(folder: Path) -> Bool {
   any io.lock(path, _, _) returned _ { path.bytes == lock_path(folder).bytes }
 }
 
-fn read_head(folder: Path) -> Head {
+fn read_head(folder: Path) -> (Head, Second) {
   stored = io.read(head_path(folder))
   encoded = slots.without_checksum(stored) else fail Damage.bad_head
-  bytes.try_decode<Head>(encoded) else fail Damage.bad_head
+  decode_head(encoded) else fail Damage.bad_head
 }
 
-fn save_head(folder: Path, head: Head) {
-  io.save(head_path(folder), slots.with_checksum(bytes.encode(head)))
+fn save_head(folder: Path, head: Head, missing: Second) {
+  io.save(head_path(folder), slots.with_checksum(encode_head(head, missing)))
+}
+
+const count_size = 8
+
+fn encode_head(head: Head, missing: Second) -> List<u8> {
+  var encoded = bytes.encode(head)
+  if missing > 0 { encoded.put_le64(u64(missing)) }
+  encoded
+}
+
+fn decode_head(encoded: [u8]) -> (Head, Second)? {
+  var end = 0
+  head = try bytes.try_decode_at<Head>(encoded, edit end)
+  if end == encoded.size { return (head, 0) }
+  if end != encoded.size - count_size { return none }
+  (head, try Second.of(encoded.load_le64(end)))
 }
 
 pub fn Location.damaged(self) -> Damage { :bad_slot(@shelf.file_name, @slot) }
@@ -111,11 +130,13 @@ fn Location.offset(self) -> Int { Int(@slot) * @shelf.slot_size() }
 pub fn Volume.header(self) -> edit Header { @head.header }
 
 pub fn Volume.summary(self) -> Summary {
-  Summary { length: @head.header.summary.length, total: @head.header.summary.total }
+  extent = @head.header.summary
+  Summary { length: extent.length, total: extent.total, missing: @missing }
 }
 
 pub fn Volume.set_summary(edit self, summary: Summary) {
   @head.header.summary = Extent { length: summary.length, total: summary.total }
+  @missing = summary.missing
 }
 
 pub fn Volume.slot_count(self, shelf: Shelf) -> u32 { @head.slot_counts[Int(shelf)] }
@@ -175,14 +196,15 @@ pub fn Volume.commit(edit self) -> Committed {
 
   // The head loses nothing but its journal, and that only once every shelf has had all of it.
   claim before Volume.update_shelf(updated, _) { updated.head == old @head }
-  claim before save_head(_, head) {
-    head.header == (old @head).header
+  claim before save_head(_, head, missing) {
+    missing == old @missing
+      and head.header == (old @head).header
       and head.slot_counts == (old @head).slot_counts
       and (head.journal == (old @head).journal
         or every shelf in Shelf.all { Volume.update_shelf(shelf: shelf) returned _ })
   }
 
-  save_head(@folder, @head)
+  save_head(@folder, @head, @missing)
   @empty_journal() catch e { return :in_journal(e) }
   :on_shelves
 }
@@ -193,7 +215,19 @@ spec fn Volume.was_saved(self) -> Bool {
     is_durable
       and path.bytes == head_path(@folder).bytes
       and slots.without_checksum(stored) is some(encoded)
-      and bytes.spells(encoded, @head)
+      and spells_head(encoded, @head, @missing)
+  }
+}
+
+spec fn spells_head(encoded: [u8], head: Head, missing: Int) -> Bool {
+  end = encoded.size - count_size
+  if missing == 0 {
+    bytes.spells(encoded, head)
+  } else {
+    end >= 0
+      and bytes.spells(encoded[..end], head)
+      and encoded.le64(end) is some(count)
+      and count == missing
   }
 }
 
@@ -209,7 +243,7 @@ fn Volume.empty_journal(edit self) {
 
   for shelf in Shelf.all { @update_shelf(shelf) }
   @head.journal.clear()
-  save_head(@folder, @head)
+  save_head(@folder, @head, @missing)
 }
 
 fn Volume.update_shelf(self, shelf: Shelf) {

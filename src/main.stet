@@ -2,8 +2,9 @@
 import cli
 import io
 import system
+import ./changes { Recording }
 import ./damage { Damage }
-import ./haar { Reading, Second }
+import ./haar { Second }
 import ./page_store { PageStore, Traffic }
 import ./queries { Row, Width }
 import ./series { Refusal, Series, Target }
@@ -36,7 +37,8 @@ data Options {
 
 type Command =
   | create  // start an empty series
-  | append(file: cli.File?, Append)  // add readings at the end, one from each line
+  // add readings at the end, one from each line, or NA if it's missing
+  | append(file: cli.File?, Append)
   | replace(start: Second, file: cli.File?)  // correct the readings from second START on
   | read(Range)  // print the readings
   | total(Range)  // print their total
@@ -61,13 +63,13 @@ fn Range.end(self, levels: Series) -> Second { @to else levels.length() }
 
 // Input is read to its end before the series is opened, so a slow source holds nobody up, and it
 // can be a pipe from a query of the same series.
-fn read_input(file: cli.File?) -> List<Reading> {
-  text.read_readings(io.reader_or_stdin(file?.path()))
+fn read_input(file: cli.File?) -> Recording {
+  text.read_recording(io.reader_or_stdin(file?.path()))
 }
 
-fn write(folder: Path, target: Target, take readings: List<Reading>) -> Traffic {
+fn write(folder: Path, target: Target, take recording: Recording) -> Traffic {
   var levels = series.open(folder, :to_write)
-  if levels.write(target, readings) is :in_journal(e) {
+  if levels.write(target, recording) is :in_journal(e) {
     tell("the change is saved, but stays in the journal until the next one: {e}")
   }
 

@@ -83,15 +83,15 @@ test "a line may be longer than the pieces that input is read in" with scenarios
   })
 }
 
-data RecordedLine { reading: Reading, is_padded: Bool, has_cr: Bool }
-type Recording = List<RecordedLine> where it.size <= 3
+data RecordedLine { reading: haar.Reading, is_padded: Bool, has_cr: Bool }
+type RecordedLines = List<RecordedLine> where it.size <= 3
 
 fn RecordedLine.text(self) -> Text {
   padding = if @is_padded { " " } else { "" }
   "{padding}{@reading}{padding}{if @has_cr { "\r" } else { "" }}\n"
 }
 
-test "wherever a recorder dies, only what it meant to write is stored" (lines: Recording)
+test "wherever a recorder dies, only what it meant to write is stored" (lines: RecordedLines)
     with scenarios {
   (is_append, is_file) = (each(true, false), each(true, false))
   whole = lines.map(line => line.text()).join("")
@@ -668,5 +668,40 @@ test "a copy of a first release's series has every page protected" with scenario
       file = read_file_bytes("new/{shelf.file_name}") else panic("a series has every file")
       for stored in file.chunks(shelf.slot_size()) { expect slots.is_protected(stored) }
     }
+  })
+}
+
+test "a line of NA is a missing second, and a zero isn't" with scenarios {
+  with_series("\u{feff}NA\n401\n NA \r\n0\n410\n", () => {
+    expect run_command("park read") == prints("NA\n401\nNA\n0\n410\n")
+    expect run_command("park total") == prints("811\n")
+    expect run_command("park total --to 1") == prints("0\n")
+    expect run_command("park overview 9") == prints("0 5 811 270.33\n")
+    expect run_command("park overview 1 --from 2 --to 4") == prints("2 3 0 NA\n3 4 0 0.00\n")
+    expect run_command("park status").stdout.starts_with("readings 5\n")
+  })
+}
+
+test "only a whole line of NA, in capitals, is a missing second" with scenarios {
+  with_series("1\n", () => {
+    line = each("na", "Na", "N A", "NAN", "N", "-NA", "NA 0", "\u{feff}NA")
+    expect run_command("park append", input: "NA\n{line}\n")
+      == refused("line 2: expected a whole number from -2147483648 to 2147483647")
+    expect run_command("park append", input: "NA\nNA{each("", "\r")}") == cut_short(2)
+    expect run_command("park read") == prints("1\n")
+  })
+}
+
+test "a correction can drop a reading, and fill a missing second" with scenarios {
+  with_series(seven, () => {
+    before = run_command("park status")
+    expect run_command("park replace 3", input: "NA\nNA\n") == CommandResult {}
+    expect run_command("park replace 2", input: "NA\n0\n") == CommandResult {}
+    expect run_command("park read") == prints("412\n415\nNA\n0\nNA\n411\n408\n")
+
+    // With the last of them filled, nothing is left of the missing seconds' pages.
+    expect run_command("park replace 2", input: "409\n780\n795\n") == CommandResult {}
+    expect run_command("park read") == prints(seven)
+    expect run_command("park status") == before
   })
 }

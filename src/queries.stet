@@ -6,8 +6,10 @@ const rows_per_batch = 4096
 
 pub type Width = Int where it >= 1
 
-// The total of the readings from `start` up to, but not including, `end`.
-pub data Row { start: Second, end: Second, total: Int }
+// The total of the readings from `start` up to, but not including, `end`, and how many are missing.
+pub data Row { start: Second, end: Second, total: Int, missing: Int = 0 }
+
+pub fn Row.recorded(self) -> Int { @end - @start - @missing }
 
 pub fn total(summary: Summary, start: Second, end: Second) -> Int {
   proved require start <= end
@@ -53,6 +55,7 @@ pub fn each_row<E>(
     every series: List<Reading?> {
       if summarizes(summary, series) and was_read_from(series) {
         row.total == total_of(:readings, series, row.start, row.end)
+          and row.missing == total_of(:missing, series, row.start, row.end)
       }
     }
   }
@@ -79,10 +82,11 @@ pub fn each_row<E>(
       prove edge == min(start + (given + i) * width, end)
     }
 
+    missing = haar.totals_between(:missing, summary, edges)
     for i, total in haar.totals_between(:readings, summary, edges) {
       invariant give.calls.size == given + i
 
-      give(Row { start: edges[i], end: edges[i + 1], total }, visit)
+      give(Row { start: edges[i], end: edges[i + 1], total, missing: missing[i] }, visit)
     }
 
     next = edges[edges.size - 1]

@@ -1,6 +1,7 @@
 // The engine's front: a series of readings in a folder, to query or to change.
+import ./changes { Recording }
 import ./damage { Damage }
-import ./haar { Differences, Reading, Second, Summary }
+import ./haar { Differences, Second, Summary }
 import ./page_store { PageStore, Space, Traffic }
 import ./queries { Row, Width }
 import ./tiles { Tiles }
@@ -102,44 +103,43 @@ fn start_of(target: Target, count: Size, length: Second) -> Second {
   }
 }
 
-// Puts readings in the series, in one commit. If that fails, open the series again to use it.
-pub fn Series.write(edit self, target: Target, take readings: List<Reading>) -> Committed {
-  // The transform is given the series' own summary, the target's second and these readings.
-  claim before haar.write(_, summary, start, given) {
-    summary == (old self).summary() and given == readings and match target {
+// Puts a recording in the series, in one commit. If that fails, open the series again to use it.
+pub fn Series.write(edit self, target: Target, take recording: Recording) -> Committed {
+  // The transform is given the series' own summary, the target's second and this recording.
+  claim before changes.record(summary, start, given) {
+    summary == (old self).summary() and given == recording and match target {
       :the_end(_) => start == summary.length
       :stretch(second) => start == second
     }
   }
 
-  claim haar.write.calls.size <= 1
-  claim never uses Tiles.set except [haar.write]
+  claim changes.record.calls.size <= 1
+  claim never uses Tiles.set except [changes.record]
 
   // There's one commit, and it has every zoom level: all the pages, and the summary above them.
   claim before Volume.commit(committed) {
-    last haar.write returned total
-      and committed.summary().total == total
-      and after haar.write returned _ { Tiles.flush returned _ }
+    last changes.record returned summary
+      and committed.summary() == summary
+      and after changes.record returned _ { Tiles.flush returned _ }
   }
 
   claim Volume.commit.calls.size <= 1
   claim if succeeds { last Volume.commit returned outcome and outcome == result }
 
-  start = start_of(target, readings.size, @length()) catch refusal {
+  start = start_of(target, recording.size(), @length()) catch refusal {
     // To someone who's retrying an append, this says that their first try was saved.
     if refusal is :ends_elsewhere(_) { @tiles.store.volume.sync_head() }
     fail refusal
   }
 
   before = @summary()
-  total = with Differences = edit @tiles { haar.write(:readings, before, start, readings) }
-  after = Summary { length: max(before.length, start + readings.size), total }
+  after = with Differences = edit @tiles { changes.record(before, start, recording) }
 
   // The last reading is what's left of the total, so it's right only if nothing lies past the end.
   // The pages that show this are open already.
-  if not readings.is_empty() and start + readings.size == after.length { @check_end(after) }
+  if recording.size() > 0 and start + recording.size() == after.length { @check_end(after) }
 
-  _ = take readings  // A large commit can use the memory.
+  _ = take recording  // A large commit can use the memory.
   @tiles.flush()
   @tiles.store.volume.set_summary(after)
   @tiles.store.volume.commit()

@@ -1,14 +1,25 @@
 import io
 import random
 import system { FakeDisk }
+import ./haar { Reading }
 import ./pages
 import ./slots { Shelf }
 
 with Fs, Disk, FileInfo, FileControl = FakeDisk.new()
 
+fn recording_of(seconds: [Reading?]) -> Recording {
+  var made = Recording()
+  for second in seconds { made.push(second) }
+  made
+}
+
 fn write(target: Target, readings: [Reading]) -> Traffic {
+  write_seconds(target, readings.map(reading => some(reading)))
+}
+
+fn write_seconds(target: Target, seconds: [Reading?]) -> Traffic {
   var series = open("park", :to_write)
-  committed = series.write(target, readings)
+  committed = series.write(target, recording_of(seconds))
   expect committed == :on_shelves
   series.traffic()
 }
@@ -112,8 +123,8 @@ test "a series fills up to its last second, and no further" {
   var series = open("park", :to_write)
   last = haar.max_length - 1
   series.tiles.store.volume.header().summary.length = last
-  expect series.write(:the_end(last), [1, 2]) fails Refusal.too_long
-  expect series.write(:the_end(last), [-9]) == :on_shelves
+  expect series.write(:the_end(last), recording_of([1, 2])) fails Refusal.too_long
+  expect series.write(:the_end(last), recording_of([-9])) == :on_shelves
   _ = take series
   expect rows(last - 1, last + 1, 1).0.map(row => row.total) == [0, -9]
 }

@@ -41,8 +41,8 @@ type Command =
   | append(file: cli.File?, Append)
   | replace(start: Second, file: cli.File?)  // correct the readings from second START on
   | read(Range)  // print the readings
-  | total(Range)  // print their total
-  | overview(width: Width, Range)  // print the total and mean of every WIDTH seconds
+  | total(Range, Columns)  // print their total
+  | overview(width: Width, Range, Columns)  // print the total and mean of every WIDTH seconds
   | status  // print the series' length, and the space that it takes
   | check  // read everything, and report any damage
 
@@ -53,6 +53,10 @@ data Append {
 data Range {
   from: Second = 0,  // the first second, counted from 0
   to: Second?,       // the second after the last (default: the end of the series)
+}
+
+data Columns {
+  count: Bool,  // end each line with the number of recorded seconds
 }
 
 Options is cli.Cli { folder as "FOLDER", command as "COMMAND" }
@@ -96,12 +100,14 @@ fn print_rows(edit levels: Series, range: Range, width: Width, line: fn(Row) -> 
 // Unlike `Console.print`, this fails if the line can't be written.
 fn print_line(line: Str) { io.with_stdout(add => add("{line}\n")) }
 
-fn print_total(edit levels: Series, range: Range) {
-  claim before Series.total(asked, start, end) {
+fn print_total(edit levels: Series, range: Range, columns: Columns) {
+  claim before Series.total(asked, start, end, _) {
     start == range.from and end == (range.to else asked.length())
   }
 
-  print_line("{levels.total(range.from, range.end(levels))}")
+  end = range.end(levels)
+  total = levels.total(range.from, end)
+  print_line(if columns.count { "{total} {levels.count(range.from, end)}" } else { "{total}" })
 }
 
 fn print_status(levels: Series) {
@@ -129,9 +135,11 @@ fn run(folder: Path, command: Command) -> Traffic {
     :replace(start, file) => write(folder, :stretch(start), read_input(file))
     :read(range) =>
       query(folder, (edit levels) => print_rows(edit levels, range, 1, text.reading_line))
-    :total(range) => query(folder, (edit levels) => print_total(edit levels, range))
-    :overview(width, range) =>
-      query(folder, (edit levels) => print_rows(edit levels, range, width, text.overview_line))
+    :total(range, columns) =>
+      query(folder, (edit levels) => print_total(edit levels, range, columns))
+    :overview(width, range, columns) => query(folder, (edit levels) => {
+      print_rows(edit levels, range, width, row => text.overview_line(row, columns.count))
+    })
     :status => query(folder, (edit levels) => print_status(levels))
     :check => query(folder, (edit levels) => check(edit levels))
   }

@@ -705,3 +705,23 @@ test "a correction can drop a reading, and fill a missing second" with scenarios
     expect run_command("park status") == before
   })
 }
+
+test "--count ends each line with the number of recorded seconds" with scenarios {
+  with_series("401\nNA\n0\nNA\nNA\nNA\n-3\n", () => {
+    expect run_command("park total --count") == prints("398 3\n")
+    expect run_command("park total --count --from 1 --to 3") == prints("0 1\n")
+    expect run_command("park total --count --from 3 --to {each(3, 6)}") == prints("0 0\n")
+    expect run_command("park overview 3 --count")
+      == prints("0 3 401 200.50 2\n3 6 0 NA 0\n6 7 -3 -3.00 1\n")
+    expect run_command("park total --count --to 8").exit_code == 1
+    expect run_command("park read --count").exit_code == 2
+  })
+}
+
+test "a total reads the missing seconds' pages only to count them" with scenarios {
+  with_series("401\nNA\n7\n", () => {
+    (options, pages) = each(("--to 1", 4), ("--to 1 --count", 8), ("--count", 0))
+    expect run_command("park total {options} --pages").stderr
+      == "levels: pages: {pages} read, 0 written, 0 released\n"
+  })
+}

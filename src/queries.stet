@@ -1,5 +1,5 @@
 // Totals and rows over a range of seconds, in terms of the transform's totals between edges.
-import ./haar { Differences, Reading, Second, Summary, summarizes, total_of, was_read_from }
+import ./haar { Differences, Layer, Reading, Second, Summary, summarizes, total_of, was_read_from }
 
 // A long query is answered this many rows at a time, so that it needs little memory.
 const rows_per_batch = 4096
@@ -11,23 +11,24 @@ pub data Row { start: Second, end: Second, total: Int, missing: Int = 0 }
 
 pub fn Row.recorded(self) -> Int { @end - @start - @missing }
 
-pub fn total(summary: Summary, start: Second, end: Second) -> Int {
+pub fn total(layer: Layer, summary: Summary, start: Second, end: Second) -> Int {
   proved require start <= end
 
   // The total is exact.
   claim every series: List<Reading?> {
     if summarizes(summary, series) and was_read_from(series) {
-      succeeds and result == total_of(:readings, series, start, end)
+      succeeds and result == total_of(layer, series, start, end)
     }
   }
 
-  // A difference is read only if the range covers some of its span's readings, and not all.
-  claim before Differences.get(_, span) {
-    start < end
+  // A difference is read only if the range covers some of its span's seconds, and not all.
+  claim before Differences.get(read, span) {
+    read == layer
+      and start < end
       and (span.start < start < span.end or (span.start < end < span.end and end < summary.length))
   }
 
-  if start == end { 0 } else { haar.totals_between(:readings, summary, [start, end])[0] }
+  if start == end { 0 } else { haar.totals_between(layer, summary, [start, end])[0] }
 }
 
 // Cuts a range into rows of `width` seconds, of which the last may be shorter. At a width of 1,

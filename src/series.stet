@@ -1,7 +1,7 @@
 // The engine's front: a series of readings in a folder, to query or to change.
 import ./changes { Recording }
 import ./damage { Damage }
-import ./haar { Differences, Second, Summary }
+import ./haar { Differences, Layer, Second, Summary }
 import ./page_store { PageStore, Space, Traffic }
 import ./queries { Row, Width }
 import ./tiles { Tiles }
@@ -40,10 +40,10 @@ fn Series.check_range(self, start: Second, end: Second) {
   if start > end { fail Refusal.backwards }
 }
 
-pub fn Series.total(edit self, start: Second, end: Second) -> Int {
+pub fn Series.total(edit self, start: Second, end: Second, layer: Layer = :readings) -> Int {
   // A range within the series is answered by `queries.total`, and nothing else reads a page.
-  claim before queries.total(summary, from, to) {
-    summary == (old self).summary() and from == start and to == end
+  claim before queries.total(asked, summary, from, to) {
+    asked == layer and summary == (old self).summary() and from == start and to == end
   }
 
   claim if succeeds { last queries.total returned total and total == result }
@@ -52,7 +52,20 @@ pub fn Series.total(edit self, start: Second, end: Second) -> Int {
 
   @check_range(start, end)
   summary = @summary()
-  with Differences = edit @tiles { queries.total(summary, start, end) }
+  with Differences = edit @tiles { queries.total(layer, summary, start, end) }
+}
+
+// The number of recorded seconds in a range.
+pub fn Series.count(edit self, start: Second, end: Second) -> Int {
+  claim before Series.total(_, from, to, layer) {
+    from == start and to == end and layer == :missing
+  }
+
+  claim if succeeds {
+    last Series.total returned missing and result == end - start - missing
+  }
+
+  end - start - @total(start, end, :missing)
 }
 
 // Cuts a range into rows of `width` seconds, of which the last may be shorter.

@@ -86,7 +86,13 @@ pub fn reading_line(row: Row) -> Text {
   if row.missing > 0 { "{missing_word}\n" } else { "{row.total}\n" }
 }
 
-pub fn overview_line(row: Row) -> Text { "{row.start} {row.end} {row.total} {mean_text(row)}\n" }
+pub fn overview_line(row: Row, with_count: Bool) -> Text {
+  if with_count {
+    "{row.start} {row.end} {row.total} {mean_text(row)} {row.recorded()}\n"
+  } else {
+    "{row.start} {row.end} {row.total} {mean_text(row)}\n"
+  }
+}
 
 // Rounds to two places without a float, which couldn't hold every total.
 fn mean_text(row: Row) -> Text {

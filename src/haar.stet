@@ -32,20 +32,20 @@ pub fn Summary.total_in(self, layer: Layer) -> Int {
 // The seconds from `start` up to, but not including, `end`.
 pub data Span { start: Second, end: Second } where start < end
 
-const all_time = Span { start: 0, end: max_length }
+pub const all_time = Span { start: 0, end: max_length }
 
 // No two spans that are halved have the same middle, so it identifies a span's difference.
 pub fn Span.middle(self) -> Second { @start + (@end - @start) / 2 }
 
-fn Span.left(self) -> Span {
+pub fn Span.left(self) -> Span {
   proved require @end - @start > 1
 
   Span { start: @start, end: @middle() }
 }
 
-fn Span.right(self) -> Span { Span { start: @middle(), end: @end } }
+pub fn Span.right(self) -> Span { Span { start: @middle(), end: @end } }
 
-fn Span.overlaps(self, other: Span) -> Bool { @start < other.end and other.start < @end }
+pub fn Span.overlaps(self, other: Span) -> Bool { @start < other.end and other.start < @end }
 
 fn Span.covers(self, other: Span) -> Bool { @start <= other.start and other.end <= @end }
 
@@ -117,7 +117,7 @@ fn halves(layer: Layer, span: Span, total: Int, difference: Int) -> (Int, Int)? 
   (left, right)
 }
 
-fn read_halves(layer: Layer, span: Span, total: Int) -> (Int, Int) {
+pub fn read_halves(layer: Layer, span: Span, total: Int) -> (Int, Int) {
   proved require span.end - span.start > 1
 
   halves(layer, span, total, Differences.get(layer, span))

@@ -43,6 +43,7 @@ type Command =
   | read(Range)  // print the readings
   | total(Range, Columns)  // print their total
   | overview(width: Width, Range, Columns)  // print the total and mean of every WIDTH seconds
+  | gaps(Range)  // print the start and end of each run of missing seconds
   | status  // print the series' length, and the space that it takes
   | check  // read everything, and report any damage
 
@@ -97,6 +98,16 @@ fn print_rows(edit levels: Series, range: Range, width: Width, line: fn(Row) -> 
   })
 }
 
+fn print_gaps(edit levels: Series, range: Range) {
+  claim before Series.each_gap(asked, start, end, _) {
+    start == range.from and end == (range.to else asked.length())
+  }
+
+  io.with_stdout(add => {
+    levels.each_gap(range.from, range.end(levels), gap => add(text.gap_line(gap)))
+  })
+}
+
 // Unlike `Console.print`, this fails if the line can't be written.
 fn print_line(line: Str) { io.with_stdout(add => add("{line}\n")) }
 
@@ -140,6 +151,7 @@ fn run(folder: Path, command: Command) -> Traffic {
     :overview(width, range, columns) => query(folder, (edit levels) => {
       print_rows(edit levels, range, width, row => text.overview_line(row, columns.count))
     })
+    :gaps(range) => query(folder, (edit levels) => print_gaps(edit levels, range))
     :status => query(folder, (edit levels) => print_status(levels))
     :check => query(folder, (edit levels) => check(edit levels))
   }

@@ -725,3 +725,23 @@ test "a total reads the missing seconds' pages only to count them" with scenario
       == "levels: pages: {pages} read, 0 written, 0 released\n"
   })
 }
+
+test "gaps lists each run of missing seconds, cut at the range" with scenarios {
+  with_series("NA\n0\nNA\n", () => {
+    expect run_command("park append", input: "NA\nNA\n5\n6\nNA\n") == CommandResult {}
+    expect run_command("park gaps") == prints("0 1\n2 5\n7 8\n")
+    expect run_command("park gaps --from 3 --to 4") == prints("3 4\n")
+    expect run_command("park gaps --from 4") == prints("4 5\n7 8\n")
+    expect run_command("park gaps --from {each("5 --to 7", "3 --to 3", "8")}") == prints("")
+    expect run_command("park gaps --to 9")
+      == refused("that goes past the end of the series, which is at second 8")
+    expect run_command("park gaps --from 3 --to 2") == refused("the range ends before it starts")
+  })
+}
+
+test "a series with nothing missing has no gaps, and reads no page to say so" with scenarios {
+  with_series(each("", "0\n0\n", seven), () => {
+    expect run_command("park gaps --pages")
+      == CommandResult { stderr: "levels: pages: 0 read, 0 written, 0 released\n" }
+  })
+}

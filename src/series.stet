@@ -1,7 +1,8 @@
 // The engine's front: a series of readings in a folder, to query or to change.
 import ./changes { Recording }
 import ./damage { Damage }
-import ./haar { Differences, Layer, Second, Summary }
+import ./gaps
+import ./haar { Differences, Layer, Second, Span, Summary }
 import ./page_store { PageStore, Space, Traffic }
 import ./queries { Row, Width }
 import ./tiles { Tiles }
@@ -89,6 +90,23 @@ pub fn Series.each_row<E>(
   @check_range(start, end)
   summary = @summary()
   with Differences = edit @tiles { queries.each_row(summary, start, end, width, visit) }
+}
+
+// Gives each run of missing seconds in a range.
+pub fn Series.each_gap<E>(edit self, start: Second, end: Second, visit: fn(Span) fails E) {
+  // A range within the series is answered by `gaps.each_gap`, and nothing else reads a page.
+  claim before gaps.each_gap(summary, from, to, _) {
+    summary == (old self).summary() and from == start and to == end
+  }
+
+  claim gaps.each_gap.calls.size <= 1
+  claim if succeeds { gaps.each_gap returned _ }
+  claim (fails Refusal) == not (start <= end <= (old self).length())
+  claim never uses PageStore.get except [gaps.each_gap]
+
+  @check_range(start, end)
+  summary = @summary()
+  with Differences = edit @tiles { gaps.each_gap(summary, start, end, visit) }
 }
 
 // Returns the second at which `count` new readings start, in a series of this length.

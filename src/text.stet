@@ -2,7 +2,7 @@
 import io
 import system
 import ./changes { Recording }
-import ./haar { Reading }
+import ./haar { Reading, Span }
 import ./queries { Row }
 
 pub data BadReading { line_number: Int, problem: LineProblem }
@@ -93,6 +93,8 @@ pub fn overview_line(row: Row, with_count: Bool) -> Text {
     "{row.start} {row.end} {row.total} {mean_text(row)}\n"
   }
 }
+
+pub fn gap_line(gap: Span) -> Text { "{gap.start} {gap.end}\n" }
 
 // Rounds to two places without a float, which couldn't hold every total.
 fn mean_text(row: Row) -> Text {

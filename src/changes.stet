@@ -45,3 +45,16 @@ pub fn record(summary: Summary, start: Second, recording: Recording) -> Summary 
 
   Summary { length: max(summary.length, stretch.end), total, missing }
 }
+
+// Makes some seconds missing, which may lengthen the series, and returns the new summary.
+pub fn erase(summary: Summary, start: Second, end: Second) -> Summary {
+  require start <= summary.length, start <= end
+
+  if start == end { return summary }
+  stretch = Span { start, end }
+  Summary {
+    length: max(summary.length, end),
+    total: haar.fill(:readings, summary, stretch, 0),
+    missing: haar.fill(:missing, summary, stretch, 1),
+  }
+}

@@ -10,7 +10,7 @@ import ./queries { Row, Width }
 import ./series { Refusal, Series, Target }
 import ./text { BadReading }
 import ./tiles { Tiles }
-import ./volume { FolderProblem, Volume }
+import ./volume { Committed, FolderProblem, Volume }
 
 // These have no other way in, so the claims on their callers cover every command.
 claim never uses files except [
@@ -21,7 +21,7 @@ claim never uses files except [
   Volume.sync_head,
 ]
 
-claim never uses Volume.commit except [Series.write]
+claim never uses Volume.commit except [Series.write, Series.erase]
 claim never uses PageStore.put except [Tiles.flush_tier]
 claim never uses PageStore.vacate except [PageStore.release, PageStore.keep]
 claim never uses Volume.drop_last_slot except [PageStore.vacate]
@@ -40,6 +40,7 @@ type Command =
   // add readings at the end, one from each line, or NA if it's missing
   | append(file: cli.File?, Append)
   | replace(start: Second, file: cli.File?)  // correct the readings from second START on
+  | erase(start: Second, end: Second)  // make the seconds from START up to END missing, for good
   | read(Range)  // print the readings
   | total(Range, Columns)  // print their total
   | overview(width: Width, Range, Columns)  // print the total and mean of every WIDTH seconds
@@ -74,11 +75,20 @@ fn read_input(file: cli.File?) -> Recording {
 
 fn write(folder: Path, target: Target, take recording: Recording) -> Traffic {
   var levels = series.open(folder, :to_write)
-  if levels.write(target, recording) is :in_journal(e) {
+  warn_of_journal(levels.write(target, recording))
+  levels.traffic()
+}
+
+fn erase(folder: Path, start: Second, end: Second) -> Traffic {
+  var levels = series.open(folder, :to_write)
+  warn_of_journal(levels.erase(start, end))
+  levels.traffic()
+}
+
+fn warn_of_journal(committed: Committed) {
+  if committed is :in_journal(e) {
     tell("the change is saved, but stays in the journal until the next one: {e}")
   }
-
-  levels.traffic()
 }
 
 fn query<E>(folder: Path, answer: fn(edit Series) fails E) -> Traffic {
@@ -133,7 +143,7 @@ fn check(edit levels: Series) {
 
 fn run(folder: Path, command: Command) -> Traffic {
   // A series is opened to write by the commands that change it, and no other commits.
-  spec is_change = command is :append(_, _) | :replace(_, _)
+  spec is_change = command is :append(_, _) | :replace(_, _) | :erase(_, _)
   claim before volume.open(_, access) { (access == :to_write) == is_change }
   claim before Volume.commit(_) { is_change }
 
@@ -144,6 +154,7 @@ fn run(folder: Path, command: Command) -> Traffic {
     }
     :append(file, append) => write(folder, :the_end(append.at), read_input(file))
     :replace(start, file) => write(folder, :stretch(start), read_input(file))
+    :erase(start, end) => erase(folder, start, end)
     :read(range) =>
       query(folder, (edit levels) => print_rows(edit levels, range, 1, text.reading_line))
     :total(range, columns) =>

@@ -745,3 +745,25 @@ test "a series with nothing missing has no gaps, and reads no page to say so" wi
       == CommandResult { stderr: "levels: pages: 0 read, 0 written, 0 released\n" }
   })
 }
+
+test "an erased stretch is missing at every zoom" with scenarios {
+  with_series(seven, () => {
+    expect run_command("park erase 3 5") == CommandResult {}
+    expect run_command("park read") == prints("412\n415\n409\nNA\nNA\n411\n408\n")
+    expect run_command("park overview 4 --count") == prints("0 4 1236 412.00 3\n4 7 819 409.50 2\n")
+    expect run_command("park total --count") == prints("2055 5\n")
+    expect run_command("park erase 5 7") == CommandResult {}
+    expect run_command("park gaps") == prints("3 7\n")
+  })
+}
+
+test "an erasure that's refused, empty or already made changes nothing" with scenarios {
+  with_series(seven + "NA\nNA\nNA\n", () => {
+    before = files()
+    expect run_command("park erase {each("0 11", "11 11")}")
+      == refused("that goes past the end of the series, which is at second 10")
+    expect run_command("park erase 5 4") == refused("the range ends before it starts")
+    expect run_command("park erase {each("2 2", "10 10", "7 10", "8 9")}") == CommandResult {}
+    expect files() == before
+  })
+}

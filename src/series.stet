@@ -165,12 +165,44 @@ pub fn Series.write(edit self, target: Target, take recording: Recording) -> Com
 
   before = @summary()
   after = with Differences = edit @tiles { changes.record(before, start, recording) }
+  has_new_end = recording.size() > 0 and start + recording.size() == after.length
+  _ = take recording  // A large commit can use the memory.
+  @commit(after, has_new_end)
+}
 
+// Makes a range's seconds missing, in one commit. If that fails, open the series again to use it.
+pub fn Series.erase(edit self, start: Second, end: Second) -> Committed {
+  // A range within the series is erased, and nothing else is changed.
+  claim before changes.erase(summary, from, to) {
+    summary == (old self).summary() and from == start and to == end
+  }
+
+  claim changes.erase.calls.size <= 1
+  claim (fails Refusal) == not (start <= end <= (old self).length())
+  claim never uses Tiles.set except [changes.erase]
+
+  // There's one commit, and it has every zoom level of both layers.
+  claim before Volume.commit(committed) {
+    last changes.erase returned summary
+      and committed.summary() == summary
+      and after changes.erase returned _ { Tiles.flush returned _ }
+  }
+
+  claim Volume.commit.calls.size <= 1
+  claim if succeeds { last Volume.commit returned outcome and outcome == result }
+
+  @check_range(start, end)
+  before = @summary()
+  after = with Differences = edit @tiles { changes.erase(before, start, end) }
+  @commit(after, has_new_end: start < end and end == after.length)
+}
+
+// `has_new_end` says whether the change wrote the series' last second.
+fn Series.commit(edit self, after: Summary, has_new_end: Bool) -> Committed {
   // The last reading is what's left of the total, so it's right only if nothing lies past the end.
   // The pages that show this are open already.
-  if recording.size() > 0 and start + recording.size() == after.length { @check_end(after) }
+  if has_new_end { @check_end(after) }
 
-  _ = take recording  // A large commit can use the memory.
   @tiles.flush()
   @tiles.store.volume.set_summary(after)
   @tiles.store.volume.commit()

@@ -517,3 +517,34 @@ test "any one slot or file from another moment is noticed" {
   mixed.mix_in(other, shelf, if is_in_file { slot } else { none })
   expect_mixture_is_noticed(whole, mixed, each(0, 1, 4), each(Sound.silence, Sound.extremes))
 }
+
+fn erase(start: Second, end: Second) -> Traffic {
+  var series = open("park", :to_write)
+  committed = series.erase(start, end)
+  expect committed == :on_shelves
+  series.traffic()
+}
+
+fn gaps_in(start: Second, end: Second) -> (List<Span>, Traffic) {
+  var series = open("park", :to_read), found = List<Span>()
+  series.each_gap(start, end, gap => found.push(gap))
+  (found, series.traffic())
+}
+
+test "erasing gives back the pages inside the stretch, and takes some only for its edges" {
+  volume.create("park")
+  append(recording(:gale, two_days))
+
+  // This covers 412 pages of the finest tier, and one of the next.
+  expect erase(100 * 256, 512 * 256 + 1) == Traffic { read: 418, written: 10, released: 413 }
+  expect gaps_in(0, two_days).0 == [Span { start: 100 * 256, end: 512 * 256 + 1 }]
+}
+
+test "erasing finds detail under pages of zeros" {
+  create_silent(haar.max_length)
+  _ = write(:stretch(each(Seam.all).second + 512), [5, -5])
+  expect erase(0, haar.max_length) == Traffic { read: 1, released: 1 }
+  expect open("park", :to_read).space() == Space { pages: 0, bytes: 0 }
+  expect open("park", :to_read).summary()
+    == Summary { length: haar.max_length, missing: haar.max_length }
+}

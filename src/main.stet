@@ -49,7 +49,12 @@ type Command =
   | check  // read everything, and report any damage
 
 data Append {
-  at: Second?,  // refuse unless the series ends here, so that a retry is safe
+  at: Second?,       // refuse unless the series ends here, so that a retry is safe
+  skip_to: Second?,  // start here, and make the seconds from the series' end up to here missing
+}
+
+fn Append.target(self) -> Target {
+  if @skip_to is some(start) { :after_outage(@at, start) } else { :the_end(@at) }
 }
 
 data Range {
@@ -62,7 +67,7 @@ data Columns {
 }
 
 Options is cli.Cli { folder as "FOLDER", command as "COMMAND" }
-Append is cli.Cli { at as "--at SECOND" }
+Append is cli.Cli { at as "--at SECOND", skip_to as "--skip-to SECOND" }
 Range is cli.Cli { from as "--from SECOND", to as "--to SECOND" }
 
 fn Range.end(self, levels: Series) -> Second { @to else levels.length() }
@@ -152,7 +157,7 @@ fn run(folder: Path, command: Command) -> Traffic {
       volume.create(folder)
       Traffic {}
     }
-    :append(file, append) => write(folder, :the_end(append.at), read_input(file))
+    :append(file, append) => write(folder, append.target(), read_input(file))
     :replace(start, file) => write(folder, :stretch(start), read_input(file))
     :erase(start, end) => erase(folder, start, end)
     :read(range) =>

@@ -767,3 +767,60 @@ test "an erasure that's refused, empty or already made changes nothing" with sce
     expect files() == before
   })
 }
+
+fn ends_at(second: Int) -> CommandResult {
+  refused("the series ends at second {second}, not where it was expected to")
+}
+
+test "a skip, an erasure and a correction make runs that join up" with scenarios {
+  with_series("401\n NA \r\n0\n410\n", () => {
+    expect run_command("park append --skip-to 9", input: "300\n305\n-3\n") == CommandResult {}
+    expect run_command("park erase 3 5") == CommandResult {}
+    expect run_command("park replace 8", input: "290\nNA\n") == CommandResult {}
+    expect run_command("park overview 4 --count")
+      == prints("0 4 401 200.50 2\n4 8 0 NA 0\n8 12 592 197.33 3\n")
+    expect run_command("park gaps --to 7") == prints("1 2\n3 7\n")
+    expect run_command("park read") == prints("401\nNA\n0\nNA\nNA\nNA\nNA\nNA\n290\nNA\n305\n-3\n")
+  })
+}
+
+test "a skip isn't made twice" with scenarios {
+  with_series("1\n", () => {
+    expect run_command("park append --skip-to 3") == CommandResult {}
+    expect run_command("park append --skip-to 3") == CommandResult {}
+    expect run_command("park append --skip-to 3", input: "2\n") == CommandResult {}
+    expect run_command("park append --skip-to 3", input: each("", "2\n")) == ends_at(4)
+    expect run_command("park read") == prints("1\nNA\nNA\n2\n")
+  })
+}
+
+test "--at checks the end before the skip" with scenarios {
+  with_series("1\n", () => {
+    expect run_command("park append --at 3 --skip-to 3") == ends_at(1)
+    expect run_command("park append --at 1 --skip-to 0") == ends_at(1)
+    expect run_command("park append --at 1 --skip-to 3") == CommandResult {}
+    expect run_command("park append --at 1 --skip-to 3") == ends_at(3)
+  })
+}
+
+test "refused input skips nothing" with scenarios {
+  with_series("1\n", () => {
+    before = files()
+    expect run_command("park append --skip-to 9", input: each("2\nwind\n", "2")).exit_code == 1
+    expect files() == before
+  })
+}
+
+test "missing seconds count toward the limit" with scenarios {
+  with_series("", () => {
+    too_long = refused("a series can't have more than 4294967296 readings")
+    expect run_command("park append --skip-to 4294967295", input: "1\nNA\n") == too_long
+    expect run_command("park append --skip-to 4294967296") == CommandResult {}
+    expect run_command("park append", input: "NA\n") == too_long
+    expect run_command("park status") == prints("readings 4294967296\npages 0\nbytes 0\n")
+    expect run_command("park gaps") == prints("0 4294967296\n")
+
+    expect run_command("park replace 4294967295", input: "0\n") == CommandResult {}
+    expect run_command("park overview 4294967296 --count") == prints("0 4294967296 0 0.00 1\n")
+  })
+}

@@ -8,8 +8,11 @@ import ./queries { Row, Width }
 import ./tiles { Tiles }
 import ./volume { Access, Committed, Volume }
 
-// Where new readings go: at the end, which may have to be an expected second, or over old readings.
-pub type Target = the_end(expected: Second?) | stretch(start: Second)
+// Where new readings go. For an append, the series may have to end at an expected second.
+pub type Target =
+  | the_end(expected: Second?)
+  | after_outage(expected: Second?, start: Second)  // The seconds before `start` become missing.
+  | stretch(start: Second)                          // These replace old readings.
 
 pub type Refusal = past_the_end(length: Int) | ends_elsewhere(length: Int) | backwards | too_long
 
@@ -113,20 +116,20 @@ pub fn Series.each_gap<E>(edit self, start: Second, end: Second, visit: fn(Span)
 fn start_of(target: Target, count: Size, length: Second) -> Second {
   // An append never covers an old reading, and a correction never lengthens the series.
   claim if succeeds and target is :the_end(_) { result == length }
+  claim if succeeds and target is :after_outage(_, start) { result == start and start >= length }
   claim if succeeds and target is :stretch(start) { result == start and start + count <= length }
 
   // Nothing else is refused, and a retry of an append that was made always is.
   claim succeeds == match target {
     :the_end(expected) => (expected else length) == length and length + count <= 1 << 32
+    :after_outage(expected, start) =>
+      (expected else length) == length and length <= start and start + count <= 1 << 32
     :stretch(start) => start + count <= length
   }
 
   match target {
-    :the_end(expected) => {
-      if expected is some(end) and end != length { fail Refusal.ends_elsewhere(length) }
-      if length + count > haar.max_length { fail Refusal.too_long }
-      length
-    }
+    :the_end(expected) => start_of_append(expected, length, count, length)
+    :after_outage(expected, start) => start_of_append(expected, start, count, length)
     :stretch(start) => {
       if start + count > length { fail Refusal.past_the_end(length) }
       start
@@ -134,18 +137,35 @@ fn start_of(target: Target, count: Size, length: Second) -> Second {
   }
 }
 
+fn start_of_append(expected: Second?, start: Second, count: Size, length: Second) -> Second {
+  if (expected else length) != length or length > start { fail Refusal.ends_elsewhere(length) }
+  if start + count > haar.max_length { fail Refusal.too_long }
+  start
+}
+
 // Puts a recording in the series, in one commit. If that fails, open the series again to use it.
 pub fn Series.write(edit self, target: Target, take recording: Recording) -> Committed {
+  // No reading is erased. Just the seconds that are skipped become missing.
+  claim before changes.erase(summary, from, to) {
+    summary == (old self).summary()
+      and from == summary.length
+      and target is :after_outage(_, start)
+      and to == start
+      and changes.record never called
+  }
+
   // The transform is given the series' own summary, the target's second and this recording.
   claim before changes.record(summary, start, given) {
-    summary == (old self).summary() and given == recording and match target {
-      :the_end(_) => start == summary.length
-      :stretch(second) => start == second
+    given == recording and match target {
+      :the_end(_) => summary == (old self).summary() and start == summary.length
+      :after_outage(_, second) =>
+        start == second and last changes.erase returned skipped and summary == skipped
+      :stretch(second) => summary == (old self).summary() and start == second
     }
   }
 
-  claim changes.record.calls.size <= 1
-  claim never uses Tiles.set except [changes.record]
+  claim changes.erase.calls.size <= 1 and changes.record.calls.size <= 1
+  claim never uses Tiles.set except [changes.erase, changes.record]
 
   // There's one commit, and it has every zoom level: all the pages, and the summary above them.
   claim before Volume.commit(committed) {
@@ -164,8 +184,18 @@ pub fn Series.write(edit self, target: Target, take recording: Recording) -> Com
   }
 
   before = @summary()
-  after = with Differences = edit @tiles { changes.record(before, start, recording) }
-  has_new_end = recording.size() > 0 and start + recording.size() == after.length
+  after = with Differences = edit @tiles {
+    skipped = if target is :after_outage(_, _) {
+      changes.erase(before, before.length, start)
+    } else {
+      before
+    }
+
+    changes.record(skipped, start, recording)
+  }
+
+  end = start + recording.size()
+  has_new_end = min(start, before.length) < end and end == after.length
   _ = take recording  // A large commit can use the memory.
   @commit(after, has_new_end)
 }

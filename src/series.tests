@@ -204,6 +204,8 @@ test "whatever lies past the end, a change that succeeds reads back" {
     (Target.the_end(2), recording(:hum, 1), 304),
     (Target.the_end(2), recording(:hum, 2), 604),
     (Target.the_end(2), recording(:hum, 3), 904),
+    (Target.after_outage(2, 3), recording(:hum, 0), 4),
+    (Target.after_outage(2, 4), recording(:hum, 1), 304),
   )
 
   before = open("park", :to_read).summary()
@@ -547,4 +549,21 @@ test "erasing finds detail under pages of zeros" {
   expect open("park", :to_read).space() == Space { pages: 0, bytes: 0 }
   expect open("park", :to_read).summary()
     == Summary { length: haar.max_length, missing: haar.max_length }
+}
+
+const century = 100 * 31_536_000
+
+test "a missing century touches only the pages at its edges" {
+  volume.create("park")
+  append([412, 415, 409])
+
+  // Each layer has seven pages above the two edges. Three of the readings' stay as they were.
+  expect write(:after_outage(3, century + 3), [7]) == Traffic { read: 4, written: 11 }
+  expect erase(3, century + 3) == Traffic { read: 14 }
+  expect gaps_in(0, century + 4) == ([Span { start: 3, end: century + 3 }], Traffic { read: 7 })
+  expect gaps_in(1 << 24, 1 << 31).1 == Traffic { read: 1 }
+
+  (years, traffic) = rows(0, century + 4, century / 100)
+  expect years.map(row => row.recorded()) == [3] + List.filled(99, 0) + [1]
+  expect traffic == Traffic { read: 6 }  // No year starts inside a page of the finest tier.
 }

@@ -93,11 +93,22 @@ spec fn difference_of(layer: Layer, series: [Reading?], span: Span) -> Int {
     - total_of(layer, series, span.middle(), span.end)
 }
 
-// Each read worked, and gave the difference of `series`. This is all that's assumed of the storage.
+// Each read worked, and gave the difference of `series`. This and the next are all that's assumed
+// of the storage.
 pub spec fn was_read_from(series: [Reading?]) -> Bool {
   Differences.get never failed
     and every Differences.get(layer, span) returned difference {
       difference == difference_of(layer, series, span)
+    }
+}
+
+// Each look for detail worked, and missed none that `series` has.
+pub spec fn was_told_of(series: [Reading?]) -> Bool {
+  Differences.may_have_detail never failed
+    and every Differences.may_have_detail(layer, whole) returned answer {
+      answer or every span: Span {
+        if is_halved_within(span, whole) { difference_of(layer, series, span) == 0 }
+      }
     }
 }
 
@@ -225,6 +236,44 @@ pub fn check_end(layer: Layer, summary: Summary) {
       (span.left(), left)
     }
   }
+}
+
+// Fails unless both layers can be halved all the way down, and no missing second has a reading.
+pub fn check_levels(summary: Summary) {
+  // A sound series always passes.
+  claim every series: List<Reading?> {
+    if summarizes(summary, series) and was_read_from(series) and was_told_of(series) { succeeds }
+  }
+
+  check_span(all_time, summary.total, summary.missing, summary.length)
+}
+
+fn check_span(span: Span, total: Int, missing: Int, length: Second) {
+  claim every series: List<Reading?> {
+    if total == total_of(:readings, series, span.start, span.end)
+        and missing == total_of(:missing, series, span.start, span.end)
+        and was_read_from(series)
+        and was_told_of(series) {
+      succeeds
+    }
+  }
+
+  if span.start >= length { return }
+  seconds = span.end - span.start
+  if missing == seconds and total != 0 { fail Damage.levels_disagree(span.start) }
+  if seconds == 1 { return }
+
+  // A long gap has no pages, and needn't be gone through a second at a time.
+  if missing == seconds
+      and not Differences.may_have_detail(:readings, span)
+      and not Differences.may_have_detail(:missing, span) {
+    return
+  }
+
+  (left, right) = read_halves(:readings, span, total)
+  (left_missing, right_missing) = read_halves(:missing, span, missing)
+  check_span(span.left(), left, left_missing, length)
+  check_span(span.right(), right, right_missing, length)
 }
 
 // Puts `values` in the seconds of `stretch` that fall in the span, and returns its new total.

@@ -231,7 +231,9 @@ pub fn Series.erase(edit self, start: Second, end: Second) -> Committed {
 fn Series.commit(edit self, after: Summary, has_new_end: Bool) -> Committed {
   // The last reading is what's left of the total, so it's right only if nothing lies past the end.
   // The pages that show this are open already.
-  if has_new_end { @check_end(after) }
+  if has_new_end {
+    with Differences = edit @tiles { haar.check_end(:readings, after) }
+  }
 
   @tiles.flush()
   @tiles.store.volume.set_summary(after)
@@ -240,12 +242,11 @@ fn Series.commit(edit self, after: Summary, has_new_end: Bool) -> Committed {
 
 // Fails if any page is damaged, or if the zoom levels don't fit together.
 pub fn Series.verify(edit self) {
-  // Every span is checked as it's halved on the way to the readings.
-  @each_row(0, @length(), 1, _ => {})
-  @check_end(@summary())
-  @tiles.store.verify(@length())
-}
+  summary = @summary()
+  with Differences = edit @tiles {
+    haar.check_levels(summary)
+    for layer in Layer.all { haar.check_end(layer, summary) }
+  }
 
-fn Series.check_end(edit self, summary: Summary) {
-  with Differences = edit @tiles { haar.check_end(:readings, summary) }
+  @tiles.store.verify(@length())
 }

@@ -567,3 +567,70 @@ test "a missing century touches only the pages at its edges" {
   expect years.map(row => row.recorded()) == [3] + List.filled(99, 0) + [1]
   expect traffic == Traffic { read: 6 }  // No year starts inside a page of the finest tier.
 }
+
+// Makes a series of 1,024 readings, a century that's missing, and 1,024 more.
+fn create_with_outage() {
+  volume.create("park")
+  append(recording(:gale, 1024))
+  _ = write(:after_outage(none, century), recording(:gale, 1024))
+}
+
+test "a check finds a wrong difference in either layer, even deep inside a gap" {
+  create_with_outage()
+  var series = open("park", :to_write)
+  series.verify()
+
+  // This keeps the totals whole, and leaves every span above it as it was.
+  (start, seconds) = each(
+    (1 << 31, 2),
+    (1 << 31, 1 << 9),
+    (1 << 31, 1 << 20),
+    (1 << 31, 1 << 28),
+    (1024, 2),
+    (century - 2, 2),
+  )
+
+  layer = each(Layer.all)
+  with Differences = edit series.tiles {
+    Differences.set(layer, Span { start, end: start + seconds }, seconds)
+  }
+
+  series.tiles.flush()
+  expect series.verify() fails Damage.levels_disagree(_)
+}
+
+test "a check finds a difference in the count of a span that's all recorded, or past the end" {
+  create_with_outage()
+  var series = open("park", :to_write)
+  (start, seconds) = (each(0, century, century + 1024, 255 << 24), each(2, 512))
+  with Differences = edit series.tiles {
+    Differences.set(:missing, Span { start, end: start + seconds }, 2)
+  }
+
+  series.tiles.flush()
+  expect series.verify() fails Damage.levels_disagree(_)
+}
+
+test "a check finds a missing second that has a reading, or lies past the end" {
+  volume.create("park")
+  append([5, -5, 0, 0])
+  var series = open("park", :to_write)
+  before = series.summary()
+  (start, end) = each((0, 1), (0, 2), (0, 4), (4, 5), (3, 8), (8, 16))
+  missing = with Differences = edit series.tiles {
+    haar.fill(:missing, before, Span { start, end }, 1)
+  }
+
+  series.tiles.flush()
+  series.tiles.store.volume.set_summary(Summary { ..before, missing })
+  expect series.verify() fails Damage.levels_disagree(_)
+}
+
+test "a check finds a count in the head that doesn't go with the pages" {
+  create_with_outage()
+  var series = open("park", :to_read)
+  right = series.summary()
+  missing = each(0, right.missing - 1, right.missing + 2, haar.max_length)
+  series.tiles.store.volume.set_summary(Summary { ..right, missing })
+  expect series.verify() fails Damage.levels_disagree(_)
+}

@@ -13,18 +13,14 @@ fn recording_of(seconds: [Reading?]) -> Recording {
   made
 }
 
-fn write(target: Target, readings: [Reading]) -> Traffic {
-  write_seconds(target, readings.map(reading => some(reading)))
-}
-
-fn write_seconds(target: Target, seconds: [Reading?]) -> Traffic {
+fn write(target: Target, readings: [Reading?]) -> Traffic {
   var series = open("park", :to_write)
-  committed = series.write(target, recording_of(seconds))
+  committed = series.write(target, recording_of(readings))
   expect committed == :on_shelves
   series.traffic()
 }
 
-fn append(readings: [Reading]) { _ = write(:the_end(none), readings) }
+fn append(readings: [Reading?]) { _ = write(:the_end(none), readings) }
 
 fn rows(start: Second, end: Second, width: Width) -> (List<Row>, Traffic) {
   var series = open("park", :to_read), found = List<Row>()
@@ -32,19 +28,49 @@ fn rows(start: Second, end: Second, width: Width) -> (List<Row>, Traffic) {
   (found, series.traffic())
 }
 
-fn plain_rows(readings: [Reading], start: Second, end: Second, width: Width) -> List<Row> {
+fn erase(start: Second, end: Second) -> Traffic {
+  var series = open("park", :to_write)
+  committed = series.erase(start, end)
+  expect committed == :on_shelves
+  series.traffic()
+}
+
+fn gaps_in(start: Second, end: Second) -> (List<Span>, Traffic) {
+  var series = open("park", :to_read), found = List<Span>()
+  series.each_gap(start, end, gap => found.push(gap))
+  (found, series.traffic())
+}
+
+fn plain_gaps(readings: [Reading?], start: Second, end: Second) -> List<Span> {
+  var found = List<Span>(), at = start
+  for run in readings[start..end].chunks_by(reading => reading is none) {
+    if run[0] is none { found.push(Span { start: at, end: at + run.size }) }
+    at += run.size
+  }
+
+  found
+}
+
+fn plain_rows(readings: [Reading?], start: Second, end: Second, width: Width) -> List<Row> {
   var found = List<Row>(), at = start
   for chunk in readings[start..end].chunks(width) {
-    found.push(Row { start: at, end: at + chunk.size, total: chunk.sum(reading => Int(reading)) })
+    total = chunk.sum(reading => Int(reading else 0))
+    found.push(Row {
+      start: at,
+      end: at + chunk.size,
+      total,
+      missing: chunk.count(reading => reading is none),
+    })
+
     at += chunk.size
   }
 
   found
 }
 
-type Sound = silence | hum | birds | gale | extremes
+type Sound = silence | hum | birds | gale | extremes | dropouts | outage
 
-fn recording(sound: Sound, seconds: Size) -> List<Reading> {
+fn recording(sound: Sound, seconds: Size) -> List<Reading?> {
   var rng = random.new(u64(seconds))
   List.filled_by(seconds, _ => match sound {
     :silence => 0
@@ -52,18 +78,27 @@ fn recording(sound: Sound, seconds: Size) -> List<Reading> {
     :birds => i32(300 + rng.below(5))
     :gale => i32(rng.below(100_000) - 50_000)
     :extremes => if rng.below(2) == 0 { i32.min_value() } else { i32.max_value() }
+    :dropouts => if rng.below(3) == 0 { none } else { i32(rng.below(3)) }
+    :outage => none
   })
 }
 
 data Write { pick: u16, sound: Sound, seconds: u16 }
 
-// Makes a correction, and appends what doesn't fit. Returns what the series should now hold.
-fn Write.make(self, model: [Reading]) -> List<Reading> {
+// Makes a correction, and appends what doesn't fit. Most outages are made by erasing and skipping.
+// Returns what the series should now hold.
+fn Write.make(self, model: [Reading?]) -> List<Reading?> {
   start = model.size - Int(@pick) % (model.size + 1)
   readings = recording(@sound, @seconds % 700)
   overlap = min(readings.size, model.size - start)
-  _ = write(:stretch(start), readings[..overlap])
-  append(readings[overlap..])
+  if @sound is :outage and @pick % 4 != 0 {
+    _ = erase(start, start + overlap)
+    _ = write(:after_outage(none, model.size + readings.size - overlap), [])
+  } else {
+    _ = write(:stretch(start), readings[..overlap])
+    append(readings[overlap..])
+  }
+
   model[..start] + readings + model[start + overlap..]
 }
 
@@ -72,7 +107,7 @@ test "every zoom agrees with a plain list, after any writes" (
   picks: [u16; 3],
 ) {
   volume.create("park")
-  var model = List<Reading>()
+  var model = List<Reading?>()
   for change in writes { model = change.make(model) }
 
   start = Int(picks[0]) % (model.size + 1)
@@ -80,9 +115,12 @@ test "every zoom agrees with a plain list, after any writes" (
   width = 1 + Int(picks[2]) % 600
   expect rows(0, model.size, 1).0 == plain_rows(model, 0, model.size, 1)
   expect rows(start, end, width).0 == plain_rows(model, start, end, width)
+  expect gaps_in(0, model.size).0 == plain_gaps(model, 0, model.size)
+  expect gaps_in(start, end).0 == plain_gaps(model, start, end)
 
   var series = open("park", :to_read)
-  expect series.total(start, end) == model[start..end].sum(reading => Int(reading))
+  expect series.total(start, end) == model[start..end].sum(reading => Int(reading else 0))
+  expect series.count(start, end) == model[start..end].count(reading => reading is not none)
   series.verify()
 }
 
@@ -161,7 +199,7 @@ test "a check finds a reading past the end of the series" {
 }
 
 // Stores the readings, and then says that the series ends after `length` of them.
-fn create_with_end(readings: [Reading], length: Second) {
+fn create_with_end(readings: [Reading?], length: Second) {
   volume.create("park")
   append(readings)
   var series = open("park", :to_write)
@@ -170,7 +208,7 @@ fn create_with_end(readings: [Reading], length: Second) {
 }
 
 test "a check passes just if every reading past the end is zero" {
-  readings: List<Reading> = [3, each(0, 2), each(-1, 0, 1), each(-1, 0, 1)]
+  readings: List<Reading?> = [3, each(0, 2), each(-1, 0, 1), each(-1, 0, 1)]
   length = each(0..=4)
   create_with_end(readings, length)
   var series = open("park", :to_read)
@@ -278,20 +316,26 @@ fn create_silent(length: Second) {
 }
 
 // A plain version of a long series, in which any second that isn't listed is zero.
-fn sparse_total(readings: Map<Int, Reading>, start: Int, end: Int) -> Int {
+fn sparse_total(readings: Map<Int, Reading?>, start: Int, end: Int) -> Int {
   var total = 0
   for second, reading in readings {
-    if start <= second < end { total += reading }
+    if start <= second < end { total += reading else 0 }
   }
 
   total
 }
 
-fn expect_sparse_rows(readings: Map<Int, Reading>, start: Second, end: Second, width: Width) {
+fn expect_sparse_rows(readings: Map<Int, Reading?>, start: Second, end: Second, width: Width) {
   var expected = List<Row>()
   for at in start..end by width {
     row_end = min(at + width, end)
-    expected.push(Row { start: at, end: row_end, total: sparse_total(readings, at, row_end) })
+    missing = readings.count((second, reading) => at <= second < row_end and reading is none)
+    expected.push(Row {
+      start: at,
+      end: row_end,
+      total: sparse_total(readings, at, row_end),
+      missing,
+    })
   }
 
   expect rows(start, end, width).0 == expected
@@ -305,7 +349,7 @@ test "every zoom agrees with a plain map, after corrections where upper pages me
   shift: u8,
 ) {
   create_silent(haar.max_length)
-  var model = Map<Int, Reading>()
+  var model = Map<Int, Reading?>()
   for change in writes {
     start = change.seam.second - change.before
     readings = recording(change.sound, Int(change.before) + change.after)
@@ -366,9 +410,9 @@ test "a correction where upper pages meet touches one page on each side, in each
 }
 
 // A copy of the folder, with the readings that it held.
-data Backup { readings: List<Reading>, head: List<u8>, shelves: List<List<u8>> }
+data Backup { readings: List<Reading?>, head: List<u8>, shelves: List<List<u8>> }
 
-fn back_up(readings: [Reading]) -> Backup {
+fn back_up(readings: [Reading?]) -> Backup {
   shelves = Shelf.all.map(shelf => io.read("park/{shelf.file_name}"))
   Backup { readings, head: io.read("park/head"), shelves }
 }
@@ -420,7 +464,7 @@ fn is_damaged<E>(query: fn(edit Series) fails E | Damage) -> Bool {
 }
 
 // Nothing that a query gives is wrong, and it fails only if there's a wrong page.
-fn expect_only_true_numbers(readings: [Reading], has_wrong_page: Bool) {
+fn expect_only_true_numbers(readings: [Reading?], has_wrong_page: Bool) {
   for width in [1, 100, 256, 512] {
     var found = List<Row>()
     has_failed = is_damaged((edit series) => {
@@ -432,10 +476,25 @@ fn expect_only_true_numbers(readings: [Reading], has_wrong_page: Bool) {
     expect has_wrong_page or not has_failed
   }
 
+  var found_gaps = List<Span>()
+  has_stopped = is_damaged((edit series) => {
+    series.each_gap(0, readings.size, gap => found_gaps.push(gap))
+  })
+
+  true_gaps = plain_gaps(readings, 0, readings.size)
+  expect found_gaps
+    == if has_stopped { true_gaps.first_items(found_gaps.size) } else { true_gaps[..] }
+  expect has_wrong_page or not has_stopped
+
   for end in [min(1, readings.size), readings.size / 2, readings.size] {
-    var total: Int? = none
+    var total: Int? = none, count: Int? = none
+    has_no_count = is_damaged((edit series) => { count = series.count(0, end) })
+    expect count == readings[..end].count(reading => reading is not none)
+      or (has_no_count and has_wrong_page)
+
     has_failed = is_damaged((edit series) => { total = series.total(0, end) })
-    expect total == readings[..end].sum(reading => Int(reading)) or (has_failed and has_wrong_page)
+    expect total == readings[..end].sum(reading => Int(reading else 0))
+      or (has_failed and has_wrong_page)
   }
 }
 
@@ -458,7 +517,11 @@ fn expect_mixture_is_noticed(whole: Backup, mixed: Backup, page: Size, sound: So
   start = page * 256 % (whole.readings.size + 1)
   end = min(start + 256, whole.readings.size)
   readings = recording(sound, end - start)
-  _ = write(:stretch(start), readings) catch Damage(_) {
+  _ = (if sound is :outage {
+    erase(start, end)
+  } else {
+    write(:stretch(start), readings)
+  }) catch Damage(_) {
     expect has_wrong_page and back_up(whole.readings) == mixed
     return
   }
@@ -498,6 +561,30 @@ test "however backups are mixed, each number is the one that the head's series h
   expect_mixture_is_noticed(whole, together, page, sound)
 }
 
+// The moments differ only in which seconds are missing and which are zeros, so nothing but a
+// fingerprint tells their pages apart. The change releases one of those pages, which moves another.
+test "any one slot or file with other missing seconds is noticed" {
+  volume.create("park")
+  var readings =
+    [Sound.silence, :birds, :dropouts, :silence, :outage].flat_map(s => recording(s, 256))
+  readings[2] = none
+  append(readings)
+  var backups: List<Backup> = [back_up(readings)]
+  for (a, b) in [(2, 3), (800, 1100)] {
+    readings.swap(a, b)
+    _ = write(:stretch(0), readings)
+    backups.push(back_up(readings))
+  }
+
+  (whole, other) = (backups[each(0..3)], backups[each(0..3)])
+  shelf = each(Shelf.all)
+  slot = each(0..=whole.shelves[Int(shelf)].size / shelf.slot_size())
+  var mixed = copy whole
+  is_in_file = slot * shelf.slot_size() < whole.shelves[Int(shelf)].size
+  mixed.mix_in(other, shelf, if is_in_file { slot } else { none })
+  expect_mixture_is_noticed(whole, mixed, 0, each(Sound.silence, Sound.outage))
+}
+
 // Every page and directory has older and newer copies here. Some of them swap two readings, so the
 // zoom levels still fit together. The change releases or widens a page, which moves another.
 test "any one slot or file from another moment is noticed" {
@@ -518,19 +605,6 @@ test "any one slot or file from another moment is noticed" {
   is_in_file = slot * shelf.slot_size() < whole.shelves[Int(shelf)].size
   mixed.mix_in(other, shelf, if is_in_file { slot } else { none })
   expect_mixture_is_noticed(whole, mixed, each(0, 1, 4), each(Sound.silence, Sound.extremes))
-}
-
-fn erase(start: Second, end: Second) -> Traffic {
-  var series = open("park", :to_write)
-  committed = series.erase(start, end)
-  expect committed == :on_shelves
-  series.traffic()
-}
-
-fn gaps_in(start: Second, end: Second) -> (List<Span>, Traffic) {
-  var series = open("park", :to_read), found = List<Span>()
-  series.each_gap(start, end, gap => found.push(gap))
-  (found, series.traffic())
 }
 
 test "erasing gives back the pages inside the stretch, and takes some only for its edges" {
@@ -633,4 +707,79 @@ test "a check finds a count in the head that doesn't go with the pages" {
   missing = each(0, right.missing - 1, right.missing + 2, haar.max_length)
   series.tiles.store.volume.set_summary(Summary { ..right, missing })
   expect series.verify() fails Damage.levels_disagree(_)
+}
+
+// Erases the time between two seams, or else records a few seconds at the first.
+data LongChange { from: Seam, to: Seam, before: u8, after: u8, sound: Sound? }
+type LongChanges = List<LongChange> where it.size <= 6
+
+// A plain version of a long series, as runs of equal seconds. Later ones cover earlier ones.
+data Run { start: Int, end: Int, reading: Reading? }
+
+fn visible_runs(runs: [Run]) -> List<Run> {
+  var edges = runs.flat_map(run => [run.start, run.end]).sorted()
+  edges.dedup()
+  List.filled_by(edges.size - 1, i => {
+    top = runs.last_where(run => run.start <= edges[i] < run.end) else panic("the first covers all")
+    Run { start: edges[i], end: edges[i + 1], reading: top.reading }
+  })
+}
+
+fn row_of_runs(runs: [Run], start: Second, end: Second) -> Row {
+  var row = Row { start, end, total: 0 }
+  for run in runs {
+    seconds = max(min(run.end, end) - max(run.start, start), 0)
+    if run.reading is some(reading) {
+      row.total += seconds * reading
+    } else {
+      row.missing += seconds
+    }
+  }
+
+  row
+}
+
+test "every zoom agrees with plain runs, after erasing years at a time" (
+  long_changes: LongChanges,
+  is_skipped: Bool,
+) {
+  var runs: List<Run> = [
+    Run { start: 0, end: haar.max_length, reading: if is_skipped { none } else { 0 } },
+  ]
+  if is_skipped {
+    volume.create("park")
+    _ = write(:after_outage(0, haar.max_length), [])
+  } else {
+    create_silent(haar.max_length)
+  }
+
+  for change in long_changes {
+    start = min(change.from.second, change.to.second) - change.before
+    if change.sound is some(sound) {
+      readings = recording(sound, Int(change.after))
+      _ = write(:stretch(start), readings)
+      for i, reading in readings {
+        runs.push(Run { start: start + i, end: start + i + 1, reading })
+      }
+    } else {
+      end = max(change.from.second, change.to.second) + change.after
+      _ = erase(start, end)
+      runs.push(Run { start, end, reading: none })
+    }
+  }
+
+  visible = visible_runs(runs)
+  expect gaps_in(0, haar.max_length).0
+    == visible
+      .chunks_by(run => run.reading is none)
+      .filter(joined => joined[0].reading is none)
+      .map(joined => Span { start: joined[0].start, end: joined[joined.size - 1].end })
+
+  var found = rows(0, haar.max_length, century / 100).0
+  for seam in Seam.all { found += rows(seam.second - 260, seam.second + 260, 7).0 }
+  for row in found { expect row == row_of_runs(visible, row.start, row.end) }
+
+  // Once it's all missing, no page is left.
+  _ = erase(0, haar.max_length)
+  expect open("park", :to_read).space() == Space { pages: 0, bytes: 0 }
 }

@@ -246,7 +246,7 @@ fn Change.input(self) -> Text {
 }
 
 const every_zoom: List<Text> = [
-  "park read", "park overview 256", "park total", "park status", "park check",
+  "park read", "park overview 256", "park total", "park status", "park check", "park gaps",
 ]
 
 test "whatever fails, every zoom shows the old series or the new one" with scenarios {
@@ -266,6 +266,7 @@ test "whatever fails, a series is created or it isn't" with scenarios {
 table Concurrent | command: Str {
   append         | "park append"
   replace        | "park replace 6"
+  erase          | "park erase 5 7"
   read           | "park read"
   check          | "park check"
 }
@@ -822,5 +823,141 @@ test "missing seconds count toward the limit" with scenarios {
 
     expect run_command("park replace 4294967295", input: "0\n") == CommandResult {}
     expect run_command("park overview 4294967296 --count") == prints("0 4294967296 0 0.00 1\n")
+  })
+}
+
+// This has a gap inside a page, and one that covers a page.
+fn with_gaps() -> Text {
+  loud(100) + "NA\n0\n" + loud(100) + "NA\n".repeat(400) + loud(200)
+}
+
+const every_count: List<Text> = [
+  "park read",
+  "park gaps",
+  "park overview 256 --count",
+  "park total --count",
+  "park check",
+]
+
+// Between them, these make a series' first gap, join two, and fill the last.
+table Outage | command: Str                 | had_gaps: Bool {
+  first      | "park erase 200 800"         | false
+  joined     | "park erase 90 300"          | true
+  marked     | "park replace 600"           | true
+  filled     | "park replace 0"             | true
+  skipped    | "park append --skip-to 1300" | false
+}
+
+fn Outage.input(self) -> Text {
+  match self {
+    :first | :joined => ""
+    :marked | :skipped => "0\nNA\n7\n"
+    :filled => loud(602)
+  }
+}
+
+test "whatever fails, readings, gaps and counts are all old or all new" with scenarios {
+  set_time_limit(240s)
+  change = each(Outage.all)
+  with_series(if change.had_gaps { with_gaps() } else { four_pages() }, () => {
+    check_all_or_nothing(change.command, input: change.input(), reads: every_count)
+  })
+}
+
+test "an erasure that stays in the journal stands, with a warning" with scenarios {
+  with_series(four_pages(), () => {
+    expect run_on_failing_disk("park erase 200 800", "", 6).stderr.starts_with(journal_warning)
+    expect has_journal() and run_command("park gaps") == prints("200 800\n")
+    answered = every_count.map(command => run_command(command))
+    expect run_command("park erase 0 0") == CommandResult {}
+    expect not has_journal() and every_count.map(command => run_command(command)) == answered
+  })
+}
+
+test "a skip survives a power cut once a retry has made it or found it" with scenarios {
+  with_series("1\n", () => {
+    input = each("2\n", "")
+    _ = simulate(only: [:crash, :error], () => run_command("park append --skip-to 3", input: input))
+    retry = run_command("park append --skip-to 3", input: input)
+    expect retry == CommandResult {} or (input != "" and retry == ends_at(4))
+
+    main_host().edit_disk((edit disk) => disk.restart(0))
+    expect run_command("park read") == prints("1\nNA\nNA\n{input}")
+  })
+}
+
+test "a changed byte never changes which seconds are missing" (pick: u16, bit: u8) with scenarios {
+  with_series(with_gaps(), () => {
+    queries = every_count.filter(command => command != "park check")
+    right = queries.map(query => run_command(query).stdout)
+    for shelf in Shelf.all {
+      for slot in 0..shelf_file(shelf).size / shelf.slot_size() {
+        at = slot * shelf.slot_size() + Int(pick) % shelf.slot_size()
+        flip_bit("park/{shelf.file_name}", at, bit % 8)
+        expect is_damage_report(run_command("park check"))
+        for i, query in queries {
+          outcome = run_command(query)
+          expect outcome == prints(right[i]) or stopped_early(outcome, right[i])
+        }
+
+        flip_bit("park/{shelf.file_name}", at, bit % 8)
+      }
+    }
+  })
+}
+
+test "a changed byte in the number of missing seconds is reported" with scenarios {
+  with_series(with_gaps(), () => {
+    flip_bit("park/head", files()[0].size - each(5..=12))
+    for command in every_count + ["park erase 0 1"] {
+      outcome = run_command(command)
+      expect is_damage_report(outcome) and outcome.stdout == ""
+    }
+  })
+}
+
+test "a series that the first release wrote has no gaps, and can be given some" with scenarios {
+  has_leftover = each(false, true)
+  with_first_release_series(() => {
+    if has_leftover { write_file("park/head", first_release_journal) }
+    expect run_command("park gaps") == prints("")
+    expect run_command("park total --count --to 256") == prints("7 256\n")
+
+    expect run_command("park erase 2 258") == CommandResult {}
+    expect run_command("park replace 0", input: "NA\n") == CommandResult {}
+    expect run_command("park append --skip-to 773", input: "8\n") == CommandResult {}
+    expect run_command("park read")
+      == prints("NA\n2\n" + "NA\n".repeat(256) + first_release_ending() + "NA\nNA\n8\n")
+    expect run_command("park check") == prints("ok\n")
+  })
+}
+
+// The second release wrote these files, from `with_zeros`. Don't write them again either.
+const second_release_series = embed "golden_second/"
+const with_zeros = "412\n0\n0\n0\n795\n411\n408\n"
+
+test "a series with nothing missing is stored just as the second release stored it" with scenarios {
+  with_series(with_zeros, () => {
+    for (name, bytes) in second_release_series { expect read_file_bytes("park/{name}") == bytes }
+    expect run_command("park overview 4 --count") == prints("0 4 412 103.00 4\n4 7 1614 538.00 3\n")
+  })
+}
+
+test "a copy by read and append has the same gaps" with scenarios {
+  with_series(with_gaps(), () => {
+    expect run_command("park append --skip-to 900") == CommandResult {}
+    expect run_command("new create") == CommandResult {}
+    expect run_command("new append", input: run_command("park read").stdout) == CommandResult {}
+    for query in ["read", "gaps", "status"] {
+      expect run_command("new {query}") == run_command("park {query}")
+    }
+  })
+}
+
+test "a skip and any other command at once act as if one ran after the other" with scenarios {
+  skip = "park append --skip-to 9"
+  other = each(skip, "park append", "park erase 5 9", "park gaps")
+  with_series(seven, () => {
+    check_concurrent(skip, other, reads: every_count, first_input: "3\n", second_input: "-5\n")
   })
 }

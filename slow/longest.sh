@@ -1,6 +1,7 @@
 #!/bin/sh
 # Fills a series to its limit of 2^32 readings, each nearly the lowest there is, so that the total
-# only just fits. It takes about three minutes and 5 GB of disk. Set PROGRAM to the built program.
+# only just fits. It takes about six minutes, 5 GB of disk and 3 GB of memory.
+# Set PROGRAM to the built program.
 set -eu
 
 work=$(mktemp -d)
@@ -22,3 +23,10 @@ echo 2147483647 | "$PROGRAM" "$work/park" replace 4294967295
 test "$("$PROGRAM" "$work/park" total)" = -9223372031486066689
 test "$("$PROGRAM" "$work/park" check)" = ok
 "$PROGRAM" "$work/park" status
+
+# Erasing all but the first reading and the last gives back nearly all of the space.
+"$PROGRAM" "$work/park" erase 1 4294967295
+test "$("$PROGRAM" "$work/park" total --count)" = "0 2"
+test "$("$PROGRAM" "$work/park" gaps)" = "1 4294967295"
+test "$("$PROGRAM" "$work/park" check)" = ok
+test "$(cat "$work"/park/pages-* | wc -c)" -le 65536

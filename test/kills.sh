@@ -31,6 +31,27 @@ for milliseconds in $(seq 10 2 90); do
   test "$("$PROGRAM" park check)" = ok
 done
 
+# The same goes for an erasure, and the gaps and counts have to go with the readings.
+awk '{ print (NR > 1000 && NR <= 900000 ? "NA" : $1) }' loud > erased
+for milliseconds in $(seq 10 4 90); do
+  "$PROGRAM" park replace 0 loud
+  code=0
+  timeout -s KILL "0.0$milliseconds" "$PROGRAM" park erase 1000 900000 || code=$?
+  test $code = 0 || test $code = 137
+
+  "$PROGRAM" park read > found
+  counted="$("$PROGRAM" park gaps)/$("$PROGRAM" park total --count | cut -d ' ' -f 2)"
+  if cmp -s found erased; then
+    test "$counted" = "1000 900000/101000"
+  else
+    test $code != 0
+    cmp found loud
+    test "$counted" = /1000000
+  fi
+
+  test "$("$PROGRAM" park check)" = ok
+done
+
 # The next change clears up after them all.
 "$PROGRAM" park append < /dev/null
 test "$(ls -A park | wc -l)" -eq 5

@@ -1,5 +1,7 @@
 // Changes to a series, in terms of writes to its two layers.
-import ./haar { Differences, Reading, Second, Span, Summary }
+//
+// In the claims, `was` and `now` are the series before and after a change.
+import ./haar { Differences, Layer, Reading, Second, Span, Summary, summarizes }
 
 // Some seconds in a row, as the two layers hold them.
 pub type Recording { pub readonly readings: List<Reading> = [], marks: List<Reading> = [] }
@@ -32,15 +34,47 @@ pub fn Recording.push(edit self, second: Reading?) {
 pub fn record(summary: Summary, start: Second, recording: Recording) -> Summary {
   require start <= summary.length, start + recording.size() <= haar.max_length
 
+  // Only the differences above and within the stretch are written.
+  claim before Differences.set(_, span, _) {
+    span.start < start + recording.size() and start < span.end
+  }
+
+  claim before Differences.get(layer, span) { is_unwritten(layer, span) }
+
+  // Each second becomes the recording's, whether that's a reading or missing, and no other changes.
+  claim every was: List<Reading?>, now: List<Reading?> {
+    if is_recorded(was, now, start, recording) and storage_held(summary, was) {
+      succeeds and summarizes(result, now) and haar.was_written_from(now)
+    }
+  }
+
+  claim every was: List<Reading?>, now: List<Reading?>, layer: Layer, span: Span {
+    if succeeds and is_recorded(was, now, start, recording) and storage_held(summary, was) {
+      is_up_to_date(was, now, layer, span)
+    }
+  }
+
+  prove every was: List<Reading?>, now: List<Reading?> {
+    if is_recorded(was, now, start, recording) and summary.length == was.size {
+      haar.is_corrected(:readings, was, now, start, recording.readings)
+        and if recording.marks.is_empty() and start < summary.length {
+          recording.size() == 0
+            or haar.is_filled(:missing, was, now, Span { start, end: start + recording.size() }, 0)
+        } else {
+          haar.is_corrected(:missing, was, now, start, recording.marks)
+        }
+    }
+  }
+
   if recording.size() == 0 { return summary }
   stretch = Span { start, end: start + recording.size() }
   total = haar.write(:readings, summary, start, recording.readings)
-  missing = if not recording.marks.is_empty() {
-    haar.write(:missing, summary, start, recording.marks)
-  } else if start < summary.length and summary.missing > 0 {
+
+  // A recording with no marks still has to clear any that it covers.
+  missing = if recording.marks.is_empty() and start < summary.length {
     haar.fill(:missing, summary, stretch, 0)
   } else {
-    summary.missing  // No second of the stretch is marked, or is to be.
+    haar.write(:missing, summary, start, recording.marks)
   }
 
   Summary { length: max(summary.length, stretch.end), total, missing }
@@ -50,11 +84,76 @@ pub fn record(summary: Summary, start: Second, recording: Recording) -> Summary 
 pub fn erase(summary: Summary, start: Second, end: Second) -> Summary {
   require start <= summary.length, start <= end
 
+  // Only the differences above and within the stretch are written.
+  claim before Differences.set(_, span, _) { span.start < end and start < span.end and start < end }
+  claim before Differences.get(layer, span) { is_unwritten(layer, span) }
+
+  // Each second of the stretch becomes missing, and no other changes.
+  claim every was: List<Reading?>, now: List<Reading?> {
+    if is_erased(was, now, start, end) and storage_held(summary, was) {
+      succeeds and summarizes(result, now) and haar.was_written_from(now)
+    }
+  }
+
+  claim every was: List<Reading?>, now: List<Reading?>, layer: Layer, span: Span {
+    if succeeds and is_erased(was, now, start, end) and storage_held(summary, was) {
+      is_up_to_date(was, now, layer, span)
+    }
+  }
+
   if start == end { return summary }
   stretch = Span { start, end }
+  prove every was: List<Reading?>, now: List<Reading?> {
+    if is_erased(was, now, start, end) and summary.length == was.size {
+      haar.is_filled(:readings, was, now, stretch, 0)
+        and haar.is_filled(:missing, was, now, stretch, 1)
+    }
+  }
+
   Summary {
     length: max(summary.length, end),
     total: haar.fill(:readings, summary, stretch, 0),
     missing: haar.fill(:missing, summary, stretch, 1),
   }
+}
+
+spec fn is_recorded(was: [Reading?], now: [Reading?], start: Int, recording: Recording) -> Bool {
+  end = start + recording.size()
+  now.size == max(was.size, end) and every second in 0..now.size {
+    if start <= second < end {
+      now[second] == recording.at(second - start)
+    } else {
+      is_kept(was, now, second)
+    }
+  }
+}
+
+spec fn is_erased(was: [Reading?], now: [Reading?], start: Int, end: Int) -> Bool {
+  now.size == max(was.size, end) and every second in 0..now.size {
+    if start <= second < end { now[second] is none } else { is_kept(was, now, second) }
+  }
+}
+
+spec fn is_kept(was: [Reading?], now: [Reading?], second: Int) -> Bool {
+  0 <= second < min(was.size, now.size) and now[second] == was[second]
+}
+
+// All that was read is the old series', and no write failed.
+spec fn storage_held(summary: Summary, was: [Reading?]) -> Bool {
+  summarizes(summary, was)
+    and haar.was_read_from(was)
+    and haar.was_told_of(was)
+    and Differences.set never failed
+}
+
+// Nothing is read back once it's written, so the storage does give the old series' differences.
+spec fn is_unwritten(layer: Layer, span: Span) -> Bool {
+  every Differences.set(written, changed, _) returned _ { written != layer or changed != span }
+}
+
+// If the span is one of the tree's, and the change alters its difference, that has been written.
+spec fn is_up_to_date(was: [Reading?], now: [Reading?], layer: Layer, span: Span) -> Bool {
+  not haar.is_halved_within(span, haar.all_time)
+    or haar.difference_of(layer, now, span) == haar.difference_of(layer, was, span)
+    or Differences.set(layer: layer, span: span) returned _
 }

@@ -88,7 +88,7 @@ pub spec fn value_at(layer: Layer, series: [Reading?], second: Int) -> Int {
   }
 }
 
-spec fn difference_of(layer: Layer, series: [Reading?], span: Span) -> Int {
+pub spec fn difference_of(layer: Layer, series: [Reading?], span: Span) -> Int {
   total_of(layer, series, span.start, span.middle())
     - total_of(layer, series, span.middle(), span.end)
 }
@@ -258,6 +258,13 @@ fn check_span(span: Span, total: Int, missing: Int, length: Second) {
     }
   }
 
+  prove every series: List<Reading?> {
+    total_of(:missing, series, span.start, span.end) != span.end - span.start
+      or total_of(:readings, series, span.start, span.end) == 0
+  } by {
+    counts_settle_seconds(series, span.start, span.end)
+  }
+
   if span.start >= length { return }
   seconds = span.end - span.start
   if missing == seconds and total != 0 { fail Damage.levels_disagree(span.start) }
@@ -279,10 +286,16 @@ fn check_span(span: Span, total: Int, missing: Int, length: Second) {
 // Puts `values` in the seconds of `stretch` that fall in the span, and returns its new total.
 fn rewrite(layer: Layer, span: Span, total: Int, stretch: Span, values: [Reading]) -> Int {
   proved require stretch.end == stretch.start + values.size
-  claim before Differences.get(_, opened) { is_halved_within(opened, span) }
-  claim before Differences.set(_, changed, _) { is_halved_within(changed, span) }
+  claim before Differences.get(read, opened) { read == layer and is_halved_within(opened, span) }
+  claim before Differences.set(written, changed, _) {
+    written == layer and is_halved_within(changed, span)
+  }
+
   claim before Differences.set(_, changed, _) { changed.overlaps(stretch) }
-  claim every Differences.set(_, changed, _) returned _ { changed.end <= span.end }
+  claim every Differences.set(written, changed, _) returned _ {
+    written == layer and changed.end <= span.end
+  }
+
   claim before Differences.get(_, opened) {
     span.start <= opened.start
       and every Differences.set(_, changed, _) returned _ { changed.end <= opened.start }
@@ -321,8 +334,12 @@ pub fn write(layer: Layer, summary: Summary, start: Second, values: [Reading]) -
   claim before Differences.set(_, span, _) { span.start < start + values.size and start < span.end }
 
   // Only spans of the tree are used, so the storage can tell them apart by their middles.
-  claim before Differences.get(_, span) { is_halved_within(span, all_time) }
-  claim before Differences.set(_, span, _) { is_halved_within(span, all_time) }
+  claim before Differences.get(read, span) { read == layer and is_halved_within(span, all_time) }
+  claim before Differences.set(written, span, _) {
+    written == layer and is_halved_within(span, all_time)
+  }
+
+  claim every Differences.set(written, _, _) returned _ { written == layer }
 
   // Nothing is read back once it's written, so all that's read is the old series'.
   claim before Differences.get(_, span) {
@@ -356,6 +373,38 @@ pub fn write(layer: Layer, summary: Summary, start: Second, values: [Reading]) -
 
 // Puts `value` in the seconds of `stretch` that fall in the span, and returns its new total.
 fn refill(layer: Layer, span: Span, total: Int, stretch: Span, value: Reading) -> Int {
+  claim before Differences.get(read, opened) { read == layer and is_halved_within(opened, span) }
+  claim before Differences.set(written, changed, _) {
+    written == layer and is_halved_within(changed, span)
+  }
+
+  claim before Differences.set(_, changed, _) { changed.overlaps(stretch) }
+  claim every Differences.set(written, changed, _) returned _ {
+    written == layer and changed.end <= span.end
+  }
+
+  claim before Differences.get(_, opened) { span.start <= opened.start and is_unwritten(opened) }
+  claim before Differences.may_have_detail(read, opened) {
+    read == layer and span.start <= opened.start and is_unwritten(opened)
+  }
+
+  claim every was: List<Reading?>, now: List<Reading?> {
+    if is_filled(layer, was, now, stretch, value)
+        and total == total_of(layer, was, span.start, span.end)
+        and was_read_from(was)
+        and Differences.may_have_detail never failed
+        and Differences.set never failed {
+      succeeds and result == total_of(layer, now, span.start, span.end) and was_written_from(now)
+    }
+  }
+
+  claim every part: Span, was: List<Reading?> {
+    if succeeds and was_told_of(was) and is_halved_within(part, span) and part.overlaps(stretch) {
+      Differences.set(layer: layer, span: part) returned _
+        or (stretch.covers(part) and difference_of(layer, was, part) == 0)
+    }
+  }
+
   if not span.overlaps(stretch) { return total }
   seconds = span.end - span.start
   if seconds == 1 { return value }
@@ -373,17 +422,71 @@ fn refill(layer: Layer, span: Span, total: Int, stretch: Span, value: Reading) -
 // Gives every second of a stretch the same value in a layer, and returns its new total. The time
 // that it takes depends on the detail that's there, and not on the stretch's length.
 pub fn fill(layer: Layer, summary: Summary, stretch: Span, value: Reading) -> Int {
+  // These are the same promises as for `write`.
+  claim before Differences.set(_, span, _) { span.overlaps(stretch) }
+  claim before Differences.get(read, span) { read == layer and is_halved_within(span, all_time) }
+  claim before Differences.set(written, span, _) {
+    written == layer and is_halved_within(span, all_time)
+  }
+
+  claim before Differences.get(read, span) {
+    read == layer and every Differences.set(_, changed, _) returned _ { changed != span }
+  }
+
+  claim every Differences.set(written, _, _) returned _ { written == layer }
+  claim before Differences.may_have_detail(read, span) { read == layer and is_unwritten(span) }
+  claim every was: List<Reading?>, now: List<Reading?> {
+    if is_filled(layer, was, now, stretch, value)
+        and summarizes(summary, was)
+        and was_read_from(was)
+        and was_told_of(was)
+        and Differences.set never failed {
+      succeeds and result == total_of(layer, now, 0, max_length) and was_written_from(now)
+    }
+  }
+
+  claim every was: List<Reading?>, now: List<Reading?>, span: Span {
+    if succeeds
+        and is_filled(layer, was, now, stretch, value)
+        and was_told_of(was)
+        and is_halved_within(span, all_time) {
+      difference_of(layer, now, span) == difference_of(layer, was, span)
+        or Differences.set(layer: layer, span: span) returned _
+    }
+  } by {
+    if is_halved_within(span, all_time) { halves_are_equal(span, all_time, 32) }
+  }
+
   refill(layer, all_time, summary.total_in(layer), stretch, value)
 }
 
-spec fn was_written_from(series: [Reading?]) -> Bool {
+// All that has been written so far lies before this span.
+spec fn is_unwritten(span: Span) -> Bool {
+  every Differences.set(_, changed, _) returned _ { changed.end <= span.start }
+}
+
+// In this layer, `now` has `value` throughout the stretch, and is the same as `was` elsewhere.
+pub spec fn is_filled(
+  layer: Layer,
+  was: [Reading?],
+  now: [Reading?],
+  stretch: Span,
+  value: Int,
+) -> Bool {
+  every second in 0..max_length {
+    value_at(layer, now, second)
+      == if stretch.start <= second < stretch.end { value } else { value_at(layer, was, second) }
+  }
+}
+
+pub spec fn was_written_from(series: [Reading?]) -> Bool {
   every Differences.set(layer, span, difference) returned _ {
     difference == difference_of(layer, series, span)
   }
 }
 
 // In this layer, `now` has `values` from `start` on, and is the same as `was` everywhere else.
-spec fn is_corrected(
+pub spec fn is_corrected(
   layer: Layer,
   was: [Reading?],
   now: [Reading?],
@@ -401,7 +504,7 @@ spec fn is_corrected(
 }
 
 // Halving `whole` again and again reaches `span`, which is long enough to have a difference.
-spec fn is_halved_within(span: Span, whole: Span) -> Bool {
+pub spec fn is_halved_within(span: Span, whole: Span) -> Bool {
   opaque
 
   claim if result { whole.start <= span.start and span.end <= whole.end }
@@ -441,6 +544,50 @@ proof fn other_totals_stay(
       and to <= max_length
       and (to <= start or start + values.size <= from or values.is_empty()) {
     total_of(layer, now, from, to) == total_of(layer, was, from, to)
+  }
+}
+
+proof fn totals_once_filled(
+  layer: Layer,
+  was: [Reading?],
+  now: [Reading?],
+  stretch: Span,
+  value: Int,
+  from: Int,
+  to: Int,
+) {
+  about is_filled(layer, was, now, stretch, value), total_of(layer, now, from, to)
+  claim if is_filled(layer, was, now, stretch, value)
+      and 0 <= from
+      and to <= max_length
+      and (to <= stretch.start or stretch.end <= from) {
+    total_of(layer, now, from, to) == total_of(layer, was, from, to)
+  }
+
+  claim if is_filled(layer, was, now, stretch, value)
+      and stretch.start <= from <= to <= stretch.end {
+    total_of(layer, now, from, to) == (to - from) * value
+  }
+}
+
+proof fn halves_are_equal(span: Span, whole: Span, levels: Int) {
+  require is_halved_within(span, whole), 0 <= levels <= 32, whole.end - whole.start == 1 << levels
+  claim span.middle() - span.start == span.end - span.middle()
+  decreases levels
+
+  if is_halved_within(span, whole.left()) { halves_are_equal(span, whole.left(), levels - 1) }
+  if is_halved_within(span, whole.right()) { halves_are_equal(span, whole.right(), levels - 1) }
+}
+
+// A count of none or all says what each second is, and missing seconds add nothing to a total.
+pub proof fn counts_settle_seconds(series: [Reading?], start: Int, end: Int) {
+  claim if total_of(:missing, series, start, end) == 0 {
+    every second in start..end { value_at(:missing, series, second) == 0 }
+  }
+
+  claim if total_of(:missing, series, start, end) == end - start {
+    total_of(:readings, series, start, end) == 0
+      and every second in start..end { value_at(:missing, series, second) == 1 }
   }
 }
 

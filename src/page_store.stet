@@ -64,10 +64,15 @@ pub fn PageStore.get(edit self, key: Key) -> Page {
 // This is false only if there's no page from `first` to `last`, which are keys of one tier. It
 // reads nothing but directories.
 pub fn PageStore.may_have(edit self, first: Key, last: Key) -> Bool {
-  if first != last { return @may_have(first / page_size, last / page_size) }
+  key = common_ancestor(first, last)
 
   // A new directory isn't listed until the next flush.
-  @directories.has(first) or @locate(first) is not none
+  @directories.has(key) or @locate(key) is not none
+}
+
+// The page itself if the keys are the same, or else the lowest directory that's above both.
+fn common_ancestor(a: Key, b: Key) -> Key {
+  if a == b { a } else { common_ancestor(a / page_size, b / page_size) }
 }
 
 // The page was read by its key's entry, or else there's no entry, and it's zeros.

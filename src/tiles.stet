@@ -22,14 +22,23 @@ type Stored = Map<Key, Page>
 
 spec fn page_in(stored: Stored, key: Key) -> Page { stored.get(key) else pages.zero_page }
 
-// The store gave the pages of `was`, and `now` is that with the pages that were put. This is all
-// that's assumed of the store.
+// The store gave the pages of `was`, and `now` is that with the pages that were put. This and the
+// next are all that's assumed of the store.
 spec fn store_went(was: Stored, now: Stored) -> Bool {
   (every PageStore.get(_, key) returned page { page == page_in(was, key) })
     and (every PageStore.put(_, key, page) returned _ { page == page_in(now, key) })
     and every key: Key {
       PageStore.put(key: key) called or page_in(now, key) == page_in(was, key)
     }
+}
+
+// The store missed none of its pages when it was asked whether it has any.
+spec fn store_told_of(stored: Stored) -> Bool {
+  every PageStore.may_have(_, first, last) returned answer {
+    answer or every key: Key {
+      if first <= key <= last { page_in(stored, key) == pages.zero_page }
+    }
+  }
 }
 
 // Each open page that isn't marked as changed is the same as the stored one.
@@ -110,6 +119,19 @@ pub Tiles is Differences {
   }
 
   fn may_have_detail(edit self, layer: Layer, span: Span) -> Bool {
+    // It reads no page, and says no only if every difference within the span is zero.
+    claim PageStore.get never called
+    claim every stored: Stored, other: Span {
+      if succeeds
+          and not result
+          and store_told_of(stored)
+          and span.start < other.middle() < span.end {
+        @difference(stored, layer, other) == 0
+      }
+    }
+
+    claim @by_tier == old @by_tier
+
     for tier in Tier.all {
       if tier.layer == layer and @tier_may_have_detail(tier, span) { return true }
     }
@@ -153,8 +175,31 @@ pub fn Tiles.flush(edit self) {
   claim if succeeds { PageStore.flush returned _ }
   claim before PageStore.put(_, _, _) { PageStore.flush never called }
 
-  for tier in Tier.all { @flush_tier(tier) }
+  spec before = @by_tier
+  for done, tier in Tier.all {
+    invariant @by_tier.size == before.size and every i, open in before {
+      @by_tier[i].key == open.key
+        and @by_tier[i].page == open.page
+        and if i < done { open.was_put() } else { @by_tier[i].is_changed == open.is_changed }
+    }
+
+    invariant every key: Key {
+      not PageStore.put(key: key) called
+        or any open in before { open.key == key and open.is_changed }
+    }
+
+    @flush_tier(tier)
+  }
+
   @store.flush()
+}
+
+spec fn OpenPage.was_put(self) -> Bool {
+  if @is_changed and @key is some(key) {
+    any PageStore.put(_, put, page) returned _ { put == key and page == @page }
+  } else {
+    true
+  }
 }
 
 fn Tiles.flush_tier(edit self, tier: Tier) {

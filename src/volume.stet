@@ -116,6 +116,10 @@ fn encode_head(head: Head, missing: Second) -> List<u8> {
 }
 
 fn decode_head(encoded: [u8]) -> (Head, Second)? {
+  claim every head: Head, missing: Second {
+    if spells_head(encoded, head, missing) { result == (head, missing) }
+  }
+
   var end = 0
   head = try bytes.try_decode_at<Head>(encoded, edit end)
   if end == encoded.size { return (head, 0) }

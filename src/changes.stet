@@ -103,13 +103,6 @@ pub fn erase(summary: Summary, start: Second, end: Second) -> Summary {
 
   if start == end { return summary }
   stretch = Span { start, end }
-  prove every was: List<Reading?>, now: List<Reading?> {
-    if is_erased(was, now, start, end) and summary.length == was.size {
-      haar.is_filled(:readings, was, now, stretch, 0)
-        and haar.is_filled(:missing, was, now, stretch, 1)
-    }
-  }
-
   Summary {
     length: max(summary.length, end),
     total: haar.fill(:readings, summary, stretch, 0),

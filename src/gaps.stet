@@ -91,7 +91,6 @@ fn Search.walk<E>(
           or every second in span.start..min(span.end, @length) { is_missing(series, second) })
     }
   } by {
-    haar.counts_settle_seconds(series, span.start, span.end)
     haar.counts_settle_seconds(series, span.start, min(span.end, @length))
   }
 

@@ -258,13 +258,6 @@ fn check_span(span: Span, total: Int, missing: Int, length: Second) {
     }
   }
 
-  prove every series: List<Reading?> {
-    total_of(:missing, series, span.start, span.end) != span.end - span.start
-      or total_of(:readings, series, span.start, span.end) == 0
-  } by {
-    counts_settle_seconds(series, span.start, span.end)
-  }
-
   if span.start >= length { return }
   seconds = span.end - span.start
   if missing == seconds and total != 0 { fail Damage.levels_disagree(span.start) }

@@ -25,19 +25,22 @@ Build it with `stet release -o out/levels`, and put out/ on your PATH.
 | `levels FOLDER …` | What it does |
 |-|-|
 | `create` | Starts an empty series in the folder |
-| `append [FILE]` | Adds readings at the end. With `--at SECOND`, only if the series ends there |
+| `append [FILE]` | Adds readings at the end. With `--at SECOND`, only if the series ends there. With `--skip-to SECOND`, from that second on |
 | `replace START [FILE]` | Corrects the readings from second START on |
+| `erase START END` | Makes the seconds from START up to END missing, and drops their readings |
 | `read` | Prints the readings |
 | `total` | Prints their total |
 | `overview WIDTH` | Prints the start, end, total and mean of every WIDTH seconds |
-| `status` | Prints the number of readings, and the pages and bytes in use, directory included |
+| `gaps` | Prints the start and end of each run of missing seconds |
+| `status` | Prints the number of seconds, missing ones too, as `readings`, and the pages and bytes in use, directory included |
 | `check` | Reads every page, and checks that the zoom levels fit together |
 
-Readings are signed 32-bit whole numbers, one to a line, from FILE or standard input. Seconds count
-from 0, and a series has up to 2^32. `read`, `total` and `overview` take `--from SECOND` and
-`--to SECOND`, and leave out the second of `--to`. `--pages` says how many pages of coefficients a
-command touched. The exit code is 1 if the request is refused, 2 for a bad command line, 3 if a file
-can't be read or written, and 4 if the series is damaged.
+Readings are signed 32-bit whole numbers, one to a line, from FILE or standard input. A line of `NA`
+is a missing second. Seconds count from 0, and a series has up to 2^32, missing ones included.
+`read`, `total`, `overview` and `gaps` take `--from SECOND` and `--to SECOND`, and leave out the
+second of `--to`. `--pages` says how many pages of coefficients a command touched. The exit code is
+1 if the request is refused, 2 for a bad command line, 3 if a file can't be read or written, and 4
+if the series is damaged.
 
 Every line must end in LF or CR LF, the last one too, since a recorder that dies while writing 412
 leaves `41`. A CR alone is no ending. Otherwise `append` and `replace` store nothing, exit with 1 and
@@ -48,6 +51,48 @@ A year of noisy readings takes 65 MB. Loading it, or printing it all, takes abou
 total or a short correction takes milliseconds. A commit is held in memory, at about 7 bytes a
 reading, or 16 for the widest numbers, so load decades a few years at a time. Queries stream. To
 back up a series that's in use, hold its lock: `flock -s park cp -r park backup`.
+
+## Seconds that nobody recorded
+A battery dies after four seconds, and the recorder comes back at second 9. Later it turns out that
+wind spoiled seconds 10 and 11, and that a spare recorder caught second 4.
+
+    $ levels marsh create
+    $ printf '%s\n' 401 NA 0 410 | levels marsh append
+    $ printf '%s\n' 300 780 795 305 | levels marsh append --at 4 --skip-to 9
+    $ levels marsh gaps
+    1 2
+    4 9
+    $ levels marsh erase 10 12
+    $ levels marsh overview 4 --count
+    0 4 811 270.33 3
+    4 8 0 NA 0
+    8 12 300 300.00 1
+    12 13 305 305.00 1
+    $ echo 398 | levels marsh replace 4
+    $ levels marsh read --from 3 --to 6
+    410
+    398
+    NA
+    $ levels marsh total --count
+    1814 6
+
+**`erase` can't be undone.** The readings are gone once it succeeds. To keep them, first save what
+`read --from START --to END` prints, which `replace START` can put back.
+
+A total is the sum of the recorded readings, and a mean divides it by the recorded seconds, or is
+`NA` if there are none. `--count` adds their number to each line of `total` and `overview`. A zero
+is a reading like any other. Runs that touch are one gap, whose end is the second after its last.
+
+`--skip-to` and its input are one change, and with no input the series ends at that second. It's
+refused if the series ends further on, so it's safe to repeat. `--at` checks the end before the skip.
+
+A long gap takes pages only at its edges, so skipping a century takes milliseconds, and so does
+erasing, listing or checking it. Erasing a year of readings takes about a second, and gives back
+their pages. Input that has any `NA` takes about 5 more bytes of memory a line, so use `--skip-to`
+for a long outage.
+
+A folder from an earlier release opens with every second recorded. **Earlier releases refuse a
+folder that has missing seconds,** and call it damaged. One with none is stored as it was before.
 
 ## Backups that get mixed
 The head says which moment of the series a folder holds, so a whole folder from an earlier day is a
@@ -79,8 +124,10 @@ Each module in src/ begins with its design. From the top down:
 |-|-|
 | series | The engine's front: what's refused, writes and checks |
 | queries | A range's total, and cutting a range into rows |
-| haar | The transform: queries and corrections, in terms of differences |
-| tiles, pages | Which page has each difference. Four tiers of pages cover 32 levels |
+| gaps | Finding the runs of missing seconds |
+| changes | Recording and erasing, in terms of two layers: the readings, and which seconds are missing |
+| haar | Each layer's transform: queries and corrections, in terms of differences |
+| tiles, pages | Which page has each difference. Four tiers of pages cover a layer's 32 levels |
 | page_store | The directory of pages and their fingerprints, releasing them, and keeping the files free of gaps |
 | slots | A page's bytes, in 8, 16, 32 or 64 bits a number, with a checksum and a fingerprint |
 | volume | The files, the lock and the journaled commit |
@@ -89,24 +136,35 @@ Each module in src/ begins with its design. From the top down:
 **Proved,** for every call that returns. Each layer is proved given that the one below it works.
 
 Queries, given that the storage gives the series' true differences:
-- A total is exact. So is each row of an overview and each reading, even if the query fails later.
+- A total is exact, and so is a count of missing seconds. So are both for each row of an overview
+  and each second that's read, even if the query fails later. Working out a mean is only tested.
 - The rows cover the range in order and once each, and only the last can be short.
-- A difference is read only if the range or one of its rows starts or ends inside that difference's
-  span. The end of the series doesn't count.
+- For those, a difference is read only if the range or one of its rows starts or ends inside that
+  difference's span. The end of the series doesn't count.
+- Each gap is a whole run of missing seconds, cut at the range, even if the query fails later. They
+  come in order, and leave out no missing second. No difference is read for a span that's wholly
+  recorded or wholly missing.
 - A range is refused only if it's backwards or goes past the end. A query never commits.
 
-Input is accepted only if it's empty or ends in LF, and then it gives one reading for each LF. Which
-number each line gives, and that good input is accepted, are only tested.
+Input is accepted only if it's empty or ends in LF, and then it gives one second for each LF. Which
+number or `NA` each line gives, and that good input is accepted, are only tested.
 
-Corrections and appends:
-- They write only differences above or within their stretch. Given true differences to read, those
-  are the corrected series' differences, and none that changes is left out.
-- Each makes at most one commit, after the open pages are put back, and with the new total in it.
+Corrections, appends and erasures:
+- They write only differences above or within their stretch. Given true differences to read, and
+  true answers on where there are none, those are the changed series' differences, and none that
+  changes is left out. In that series each second of the stretch has its new reading or is missing,
+  and every other second is as it was.
+- A skip erases just the seconds from the series' end to its own second, and then appends there.
+  Each of the two is proved, and that they work together is only tested.
+- Each makes at most one commit, after the open pages are put back, and with the new length, total
+  and number of missing seconds in it.
 
 Open pages, given that the page store gives back what it was given:
 - A difference reads back as it was last set, in whatever order pages are opened, and setting one
   changes no other. Once the open pages are put back, the store has them all.
-- No two spans of the tree share a place in a page.
+- A span is said to have no detail only if all its differences are zero, given that the page store
+  overlooks none of its pages.
+- No two spans of the tree share a place in a page, and nor do the two layers.
 - Reading or setting a difference reads no page but its own, which has just eight zoom levels.
 
 The page store and the files:
@@ -137,14 +195,18 @@ gives back what it was given, or what's printed. Those are tested, with the rest
 - That a retried append lasts, and that a change which stays in the journal gets its warning.
 - That queries run side by side and change no file, and that a change waits until none is running.
 - That a changed byte in the head, the journal or any shelf is reported, after only right rows, and
-  that `check` finds a wrong difference, anything past the end, a stray slot, a stored page of zeros
-  or a bad directory.
-- That no mixture of slots and files from other moments and series gives a wrong number, before a
-  change or after it, and that `check` reports it.
+  that `check` finds a wrong difference or count, a missing second with a reading, anything past the
+  end, a stray slot, a stored page of zeros or a bad directory.
+- That no mixture of slots and files from other moments and series gives a wrong number or gap,
+  before a change or after it, and that `check` reports it.
 - Reading and printing text. Reading, changing and protecting folders that the first release wrote
   (src/golden/), also with a change in the journal (src/golden_journal/).
-- Real sizes: a year in test/year.sh, and all 2^32 seconds in slow/longest.sh.
+- That a series with nothing missing has the second release's bytes (src/golden_second/), and that
+  the earlier releases' way of reading a head refuses one that has missing seconds.
+- The pages and time that a long gap takes.
+- Real sizes: a year in test/year.sh, a missing century and a year of dropouts in test/outages.sh,
+  and all 2^32 seconds in slow/longest.sh.
 
 **Checked as it runs:** each page's checksum, key and fingerprint, and that each total and difference
-split into two totals that readings could have. A change that writes the last reading also checks
-that no total lies past the end.
+split into two totals, or counts, that a series could have. A change that writes the last second also
+checks that no total of readings lies past the end.

@@ -88,7 +88,8 @@ refused if the series ends further on, so it's safe to repeat. `--at` checks the
 
 A long gap takes pages only at its edges, so skipping a century takes milliseconds, and so does
 erasing, listing or checking it. Erasing a year of readings takes about a second, and gives back
-their pages. Input that has any `NA` takes about 5 more bytes of memory a line, so use `--skip-to`
+their pages. Other pages move into those slots as part of the commit, so erase decades a few years
+at a time. Input that has any `NA` takes about 5 more bytes of memory a line, so use `--skip-to`
 for a long outage.
 
 A folder from an earlier release opens with every second recorded. **Earlier releases refuse a
@@ -208,5 +209,5 @@ gives back what it was given, or what's printed. Those are tested, with the rest
   and all 2^32 seconds in slow/longest.sh.
 
 **Checked as it runs:** each page's checksum, key and fingerprint, and that each total and difference
-split into two totals, or counts, that a series could have. A change that writes the last second also
-checks that no total of readings lies past the end.
+split into two totals, or counts, that a series could have. A change that writes the last second
+also checks that no total of readings lies past the end.

@@ -262,6 +262,9 @@ fn check_span(span: Span, total: Int, missing: Int, length: Second) {
   seconds = span.end - span.start
   if missing == seconds and total != 0 { fail Damage.levels_disagree(span.start) }
   if seconds == 1 { return }
+  if missing == 0 and not Differences.may_have_detail(:missing, span) {
+    return check_readings(span, total, length)
+  }
 
   // A long gap has no pages, and needn't be gone through a second at a time.
   if missing == seconds
@@ -274,6 +277,19 @@ fn check_span(span: Span, total: Int, missing: Int, length: Second) {
   (left_missing, right_missing) = read_halves(:missing, span, missing)
   check_span(span.left(), left, left_missing, length)
   check_span(span.right(), right, right_missing, length)
+}
+
+fn check_readings(span: Span, total: Int, length: Second) {
+  claim every series: List<Reading?> {
+    if total == total_of(:readings, series, span.start, span.end) and was_read_from(series) {
+      succeeds
+    }
+  }
+
+  if span.start >= length or span.end - span.start == 1 { return }
+  (left, right) = read_halves(:readings, span, total)
+  check_readings(span.left(), left, length)
+  check_readings(span.right(), right, length)
 }
 
 // Puts `values` in the seconds of `stretch` that fall in the span, and returns its new total.

@@ -193,6 +193,7 @@ gives back what it was given, or what's printed. Those are tested, with the rest
   operation on a simulated machine, also with an earlier change left in the journal. On one shelf
   they try every pair of those faults in two commits. test/kills.sh kills the real program. They
   assume that a disk keeps what it syncs, and that a torn write spoils only the bytes being written.
+  For changes to gaps, `stet test --thorough` tries most of those faults, and `--for` the rest.
 - That a retried append lasts, and that a change which stays in the journal gets its warning.
 - That queries run side by side and change no file, and that a change waits until none is running.
 - That a changed byte in the head, the journal or any shelf is reported, after only right rows, and

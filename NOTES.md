@@ -21,15 +21,21 @@ None.
 11. `read`, `gaps`, counts and means agree at every zoom, even after a kill or a power cut.
 12. Damage or a mixed backup never changes which seconds are shown as missing. It's reported, as for
     readings, and `check` finds it.
+13. An adjustment changes no second outside its stretch, and the series ends where it did.
+14. After an adjustment succeeds, the opposite one restores every answer.
+15. An adjustment that's refused changes nothing.
 
 ## Other rules that a user would notice
 - A reading is a signed 32-bit whole number, in a unit that the recordist picks, such as tenths of a
   decibel. With at most 2^32 seconds (136 years), every total fits in 64 bits.
 - Time is seconds since the series began, from 0. There's no calendar.
 - A zero that was entered for an outage stays a reading, and counts in a mean, until it's erased.
-- A second above 2^32 on the command line is a bad command line, with exit 2, for `erase` and
-  `--skip-to` too.
-- An `erase` of an empty stretch is still refused if it lies past the end.
+- A second above 2^32 on the command line is a bad command line, with exit 2, for every command.
+- An `erase` or `adjust` of an empty stretch is still refused if it lies past the end, and so is an
+  `adjust` by 0. Otherwise each counts as a change, which takes its turn and empties the journal.
+- `adjust` leaves a missing second missing, and adjusts a recorded zero like any other reading.
+- If `adjust` would take any reading outside 32 bits, all of it is refused, with exit 1 and the first
+  such second. To find out, it reads every page of its stretch, so damage in any of them stops it.
 - `gaps` cuts a run at the end of the series, so a later skip makes the same run longer.
 - An earlier release refuses a folder by saying that its head isn't valid, with exit 4.
 - A total is the plain sum of the readings, so the mean of decibels isn't Leq.
@@ -65,4 +71,4 @@ None.
 - A series that has lost a file, even its head, exits with 3 and names the file. `create` refuses it.
 - Slots share sectors. If a disk spoils a whole sector when the power fails, a neighbor of the slot
   being written is reported as damaged, and needs a backup.
-- A damaged or wrong page isn't mended by `replace` or `erase`. Restore the whole folder from a backup.
+- A damaged or wrong page isn't mended by any change. Restore the whole folder from a backup.

@@ -110,6 +110,51 @@ pub fn erase(summary: Summary, start: Second, end: Second) -> Summary {
   }
 }
 
+// What's added to each reading. The lowest reading isn't one, since it has no opposite.
+pub type Amount = Int where -2_147_483_647 <= it <= 2_147_483_647
+
+// The first second whose adjusted reading wouldn't be a reading.
+pub data OutOfRange { second: Second }
+
+pub fn OutOfRange.message(self) -> Text {
+  "the reading at second {@second} wouldn't stay between {i32.min_value()} and {i32.max_value()}"
+}
+
+// Adds an amount to each reading of a stretch, and returns the new summary. Missing seconds stay
+// missing. If it fails, some differences may have been written, and mustn't be committed.
+pub fn adjust(summary: Summary, start: Second, end: Second, amount: Amount) -> Summary {
+  require start <= end <= summary.length
+
+  if start == end or amount == 0 { return summary }
+  adjustment = Adjustment { stretch: Span { start, end }, amount }
+  Summary { ..summary, total: adjustment.apply(haar.all_time, summary.total, summary.missing) }
+}
+
+data Adjustment { stretch: Span, amount: Amount }
+
+// Adjusts the readings that fall in the span, and returns its new total. Between the edges of the
+// stretch and of its gaps no difference changes, but only the readings themselves can show that
+// each will still fit.
+fn Adjustment.apply(self, span: Span, total: Int, missing: Int) -> Int {
+  seconds = span.end - span.start
+  if not span.overlaps(@stretch) or missing == seconds { return total }
+  if seconds == 1 {
+    return i32.of(total + @amount) else fail OutOfRange { second: span.start }
+  }
+
+  (old_left, old_right) = haar.read_halves(:readings, span, total)
+  (left_missing, right_missing) = if missing == 0 {
+    (0, 0)
+  } else {
+    haar.read_halves(:missing, span, missing)
+  }
+
+  left = @apply(span.left(), old_left, left_missing)
+  right = @apply(span.right(), old_right, right_missing)
+  Differences.set(:readings, span, left - right)
+  left + right
+}
+
 spec fn is_recorded(was: [Reading?], now: [Reading?], start: Int, recording: Recording) -> Bool {
   end = start + recording.size()
   now.size == max(was.size, end) and every second in 0..now.size {

@@ -21,7 +21,7 @@ claim never uses files except [
   Volume.sync_head,
 ]
 
-claim never uses Volume.commit except [Series.write, Series.erase]
+claim never uses Volume.commit except [Series.write, Series.erase, Series.adjust]
 claim never uses PageStore.put except [Tiles.flush_tier]
 claim never uses PageStore.vacate except [PageStore.release, PageStore.keep]
 claim never uses Volume.drop_last_slot except [PageStore.vacate]

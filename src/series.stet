@@ -1,5 +1,5 @@
 // The engine's front: a series of readings in a folder, to query or to change.
-import ./changes { Recording }
+import ./changes { Amount, Recording }
 import ./damage { Damage }
 import ./gaps
 import ./haar { Differences, Layer, Second, Span, Summary }
@@ -225,6 +225,15 @@ pub fn Series.erase(edit self, start: Second, end: Second) -> Committed {
   before = @summary()
   after = with Differences = edit @tiles { changes.erase(before, start, end) }
   @commit(after, has_new_end: start < end and end == after.length)
+}
+
+// Adds an amount to a range's readings, in one commit. If that fails, open the series again to use
+// it.
+pub fn Series.adjust(edit self, start: Second, end: Second, amount: Amount) -> Committed {
+  @check_range(start, end)
+  before = @summary()
+  after = with Differences = edit @tiles { changes.adjust(before, start, end, amount) }
+  @commit(after, has_new_end: amount != 0 and start < end and end == after.length)
 }
 
 // `has_new_end` says whether the change wrote the series' last second.

@@ -1,6 +1,7 @@
 import io
 import random
 import system { FakeDisk }
+import ./changes { OutOfRange }
 import ./haar { Reading }
 import ./pages
 import ./slots { Shelf }
@@ -31,6 +32,13 @@ fn rows(start: Second, end: Second, width: Width) -> (List<Row>, Traffic) {
 fn erase(start: Second, end: Second) -> Traffic {
   var series = open("park", :to_write)
   committed = series.erase(start, end)
+  expect committed == :on_shelves
+  series.traffic()
+}
+
+fn adjust(start: Second, end: Second, amount: Amount) -> Traffic {
+  var series = open("park", :to_write)
+  committed = series.adjust(start, end, amount)
   expect committed == :on_shelves
   series.traffic()
 }
@@ -782,4 +790,124 @@ test "every zoom agrees with plain runs, after erasing years at a time" (
   // Once it's all missing, no page is left.
   _ = erase(0, haar.max_length)
   expect open("park", :to_read).space() == Space { pages: 0, bytes: 0 }
+}
+
+fn plain_adjusted(readings: [Reading?], start: Int, end: Int, amount: Int) -> List<Reading?> {
+  var adjusted = copy readings
+  for second in start..end {
+    if readings[second] is some(reading) {
+      adjusted[second] = i32.of(Int(reading) + amount) else fail OutOfRange { second }
+    }
+  }
+
+  adjusted
+}
+
+fn expect_series(readings: [Reading?]) {
+  expect open("park", :to_read).length() == readings.size
+  expect_only_true_numbers(readings, has_wrong_page: false)
+  expect not fails_check()
+}
+
+data Calibration { picks: [u16; 2], amount: Amount }
+type Calibrations = List<Calibration> where it.size <= 4
+
+test "adjustments agree with a plain list, and their opposites restore it" (
+  writes: Writes,
+  calibrations: Calibrations,
+) {
+  volume.create("park")
+  var model = List<Reading?>()
+  for change in writes { model = change.make(model) }
+  (original, space) = (copy model, open("park", :to_read).space())
+
+  var made = List<(Second, Second, Amount)>()
+  for calibration in calibrations {
+    start = Int(calibration.picks[0]) % (model.size + 1)
+    end = model.size - Int(calibration.picks[1]) % (model.size - start + 1)
+    model = plain_adjusted(model, start, end, calibration.amount) catch first {
+      before = back_up(model)
+      expect adjust(start, end, calibration.amount) fails OutOfRange { second: first.second }
+      expect back_up(model) == before
+      continue
+    }
+
+    _ = adjust(start, end, calibration.amount)
+    expect_series(model)
+    made.push((start, end, calibration.amount))
+  }
+
+  for (start, end, amount) in made.reversed() { _ = adjust(start, end, -amount) }
+  expect_series(original)
+  expect open("park", :to_read).space() == space
+}
+
+test "one reading that wouldn't fit refuses an adjustment, however well the totals fit" {
+  volume.create("park")
+  (limit, sign) = each((i32.max_value(), 1), (i32.min_value(), -1))
+  second = each(0, 255, 256, 700, 1023)
+  var readings = recording(:birds, 1024)
+  readings[second] = i32(limit - 15 * sign)
+  append(readings)
+
+  before = back_up(readings)
+  expect adjust(0, 1024, 16 * sign) fails OutOfRange { second }
+  expect back_up(readings) == before
+
+  // A reading may reach the limit, and then it's no bar to adjusting those on either side.
+  for (start, end) in [(0, 1024), (0, second), (second + 1, 1024)] {
+    _ = adjust(start, end, 15 * sign)
+    readings = plain_adjusted(readings, start, end, 15 * sign)
+  }
+
+  expect readings[second] == limit
+  expect_series(readings)
+}
+
+test "an adjustment reads its stretch once, and writes only the pages above its edges" {
+  volume.create("park")
+  append(recording(:gale, two_days))
+  expect adjust(70_000, 70_060, 15) == Traffic { read: 4, written: 4 }
+  expect adjust(1, two_days - 1, 15) == Traffic { read: 605, written: 6 }
+  expect adjust(0, two_days, 0) == Traffic {}
+}
+
+test "an adjustment across a missing century touches only the pages at its edges" {
+  create_with_outage()
+  expect adjust(1 << 24, 1 << 31, 15) == Traffic { read: 2 }
+  expect adjust(1000, century + 24, 15) == Traffic { read: 12, written: 7 }
+
+  readings = recording(:gale, 1024)
+  for (start, adjusted) in [(0, (1000, 1024)), (century, (0, 24))] {
+    expect rows(start, start + 1024, 1).0.map(row => row.total)
+      == plain_adjusted(readings, adjusted.0, adjusted.1, 15).map(reading => Int(reading else 0))
+  }
+
+  expect gaps_in(0, century + 1024).0 == [Span { start: 1024, end: century }]
+  expect not fails_check()
+}
+
+test "an adjustment carries on where upper pages meet, and up to the last second" {
+  create_silent(haar.max_length)
+  end = each(Seam.all.map(seam => seam.second + 300) + [haar.max_length])
+  _ = erase(end - 310, end - 305)
+  space = open("park", :to_read).space()
+  amount = each(2_147_483_647, -2_147_483_647)
+  _ = adjust(end - 600, end, amount)
+
+  var model = Map<Int, Reading?>()
+  for second in end - 600..end {
+    model[second] = if end - 310 <= second < end - 305 { none } else { i32(amount) }
+  }
+
+  expect_sparse_rows(model, end - 610, min(end + 10, haar.max_length), 1)
+  expect_sparse_rows(model, 0, haar.max_length, 1 << 24)
+
+  _ = adjust(end - 600, end, -amount)
+  expect open("park", :to_read).space() == space
+}
+
+test "an adjustment of the last second doesn't build on a total past the end" {
+  create_with_end([3, 4, 2], 2)
+  expect adjust(1, 2, 15) fails Damage.levels_disagree(2)
 }

@@ -2,7 +2,7 @@
 import cli
 import io
 import system
-import ./changes { Recording }
+import ./changes { Amount, OutOfRange, Recording }
 import ./damage { Damage }
 import ./haar { Second }
 import ./page_store { PageStore, Traffic }
@@ -41,6 +41,8 @@ type Command =
   | append(file: cli.File?, Append)
   | replace(start: Second, file: cli.File?)  // correct the readings from second START on
   | erase(start: Second, end: Second)  // make the seconds from START up to END missing, for good
+  // add AMOUNT, which may be negative, to each reading from START up to END
+  | adjust(start: Second, end: Second, amount: Amount)
   | read(Range)  // print the readings
   | total(Range, Columns)  // print their total
   | overview(width: Width, Range, Columns)  // print the total and mean of every WIDTH seconds
@@ -87,6 +89,12 @@ fn write(folder: Path, target: Target, take recording: Recording) -> Traffic {
 fn erase(folder: Path, start: Second, end: Second) -> Traffic {
   var levels = series.open(folder, :to_write)
   warn_of_journal(levels.erase(start, end))
+  levels.traffic()
+}
+
+fn adjust(folder: Path, start: Second, end: Second, amount: Amount) -> Traffic {
+  var levels = series.open(folder, :to_write)
+  warn_of_journal(levels.adjust(start, end, amount))
   levels.traffic()
 }
 
@@ -148,7 +156,7 @@ fn check(edit levels: Series) {
 
 fn run(folder: Path, command: Command) -> Traffic {
   // A series is opened to write by the commands that change it, and no other commits.
-  spec is_change = command is :append(_, _) | :replace(_, _) | :erase(_, _)
+  spec is_change = command is :append(_, _) | :replace(_, _) | :erase(_, _) | :adjust(_, _, _)
   claim before volume.open(_, access) { (access == :to_write) == is_change }
   claim before Volume.commit(_) { is_change }
 
@@ -160,6 +168,7 @@ fn run(folder: Path, command: Command) -> Traffic {
     :append(file, append) => write(folder, append.target(), read_input(file))
     :replace(start, file) => write(folder, :stretch(start), read_input(file))
     :erase(start, end) => erase(folder, start, end)
+    :adjust(start, end, amount) => adjust(folder, start, end, amount)
     :read(range) =>
       query(folder, (edit levels) => print_rows(edit levels, range, 1, text.reading_line))
     :total(range, columns) =>
@@ -191,6 +200,7 @@ fn main() -> u8 {
     return match e {
       BadReading(bad) => report(:refused, bad.message())
       FolderProblem(problem) => report(:refused, problem.message)
+      OutOfRange(reading) => report(:refused, reading.message())
       Refusal(refusal) => report(:refused, refusal.message())
       io.Error(error) => report(:file_error, "{error}")
       Damage(found) => report(:damaged, "the series is damaged: {found.message()}")

@@ -961,3 +961,90 @@ test "a skip and any other command at once act as if one ran after the other" wi
     check_concurrent(skip, other, reads: every_count, first_input: "3\n", second_input: "-5\n")
   })
 }
+
+test "an adjustment shows at every zoom" with scenarios {
+  with_series(seven, () => {
+    expect run_command("park adjust 1 5 15") == CommandResult {}
+    expect run_command("park read") == prints("412\n430\n424\n795\n810\n411\n408\n")
+    expect run_command("park adjust 4 7 -500") == CommandResult {}
+    expect run_command("park adjust 5 8 3")
+      == refused("that goes past the end of the series, which is at second 7")
+    expect run_command("park adjust 0 7 1.5").exit_code == 2
+    expect run_command("park overview 3")
+      == prints("0 3 1266 422.00\n3 6 1016 338.67\n6 7 -92 -92.00\n")
+  })
+}
+
+test "adjustments add up, read no input and say which pages they touched" with scenarios {
+  with_series(seven, () => {
+    expect run_command("park adjust 1 3 -10", input: "wind") == CommandResult {}
+    expect run_command(each("park adjust 1 3 -10 --pages", "--pages park adjust 1 3 -10"))
+      == CommandResult { stderr: "levels: pages: 4 read, 4 written, 0 released\n" }
+    expect run_command("park read --to 4") == prints("412\n395\n389\n780\n")
+  })
+}
+
+test "an adjustment leaves a missing second missing, and doesn't pass over a zero" with scenarios {
+  with_series("401\nNA\n0\n-15\nNA\nNA\n", () => {
+    expect run_command("park adjust 0 6 15") == CommandResult {}
+    expect run_command("park read") == prints("416\nNA\n15\n0\nNA\nNA\n")
+    expect run_command("park total --count") == prints("431 3\n")
+    expect run_command("park gaps") == prints("1 2\n4 6\n")
+    expect run_command("park check") == prints("ok\n")
+  })
+}
+
+test "an adjustment that's refused or has nothing to do changes nothing" with scenarios {
+  with_series(seven + "NA\nNA\nNA\n", () => {
+    before = files()
+    for (start, end) in [(0, 11), (11, 11), (12, 11), (5, 4), (0, 1 << 32)] {
+      refusal = run_command("park read --from {start} --to {end}")
+      expect refusal.exit_code == 1
+      for amount in [15, 0] {
+        expect run_command("park adjust {start} {end} {amount}") == refusal
+      }
+    }
+
+    for operands in ["2 2 15", "10 10 15", "0 10 0", "7 10 15"] {
+      expect run_command("park adjust {operands}") == CommandResult {}
+    }
+
+    expect files() == before
+  })
+}
+
+test "a bad amount, or a second above 2^32, is a bad command line" with scenarios {
+  with_series("0\n", () => {
+    before = files()
+    for amount in ["", "1.5", "-1.5", "1e3", "NA", "-", "2147483648", "-2147483648", "1 2"] {
+      expect run_command("park adjust 0 1 {amount}".trim()).exit_code == 2
+    }
+
+    for range in ["0 4294967297", "4294967297 1", "-1 1"] {
+      expect run_command("park adjust {range} 15").exit_code == 2
+    }
+
+    expect files() == before
+  })
+}
+
+test "an adjustment is refused whole if a reading wouldn't fit" with scenarios {
+  with_series("0\nNA\n1\n-1\n-2\n", () => {
+    (amount, second) = each((2_147_483_647, 2), (-2_147_483_647, 4))
+    (before, answered) = (files(), answers())
+    expect run_command("park adjust 0 5 {amount}")
+      == refused("the reading at second {second} wouldn't stay between -2147483648 and 2147483647")
+    expect files() == before
+
+    expect run_command("park adjust 0 {second} {amount}") == CommandResult {}
+    expect run_command("park read --to 1") == prints("{amount}\n")
+    expect run_command("park adjust 0 {second} {-amount}") == CommandResult {}
+    expect answers() == answered
+  })
+}
+
+test "--help lists adjust" with scenarios {
+  scenarios.run(main, autostart: false, () => {
+    expect run_command("--help").stdout.contains("adjust START END AMOUNT")
+  })
+}

@@ -1,7 +1,9 @@
 # Notes
 
 ## Open questions about the spec
-None.
+- Is the `bytes` line of `status` one of the answers that an opposite adjustment restores (rule 14)?
+  It's restored, except in a first release's folder. There any change protects the pages that it
+  writes (rule 9), and their directories grow to hold the fingerprints, and stay that size.
 
 ## Rules that must always hold
 1. Every reading and every range total comes back exactly, as a whole number.

@@ -1048,3 +1048,82 @@ test "--help lists adjust" with scenarios {
     expect run_command("--help").stdout.contains("adjust START END AMOUNT")
   })
 }
+
+// With gaps, the pages that have their edges move to a wider shelf.
+test "whatever fails, an adjustment is made in full or not at all" with scenarios {
+  set_time_limit(240s)
+  (readings, operands) = each((four_pages(), "250 800 15"), (with_gaps(), "50 700 -70000"))
+  with_series(readings, () => check_all_or_nothing("park adjust {operands}", reads: every_count))
+}
+
+// README.md tells people to do this, since it isn't safe just to repeat an adjustment.
+test "once an empty append succeeds, a total settles whether an adjustment was made"
+    with scenarios {
+  with_series("1\n2\n", () => {
+    _ = simulate(only: [:crash, :error], () => run_command("park adjust 0 2 15"))
+    expect run_command("park append") == CommandResult {}
+    total = run_command("park total")
+
+    main_host().edit_disk((edit disk) => disk.restart(0))
+    if total == prints("3\n") { expect run_command("park adjust 0 2 15") == CommandResult {} }
+    expect run_command("park read") == prints("16\n17\n")
+  })
+}
+
+test "an adjustment that stays in the journal stands, and can be undone" with scenarios {
+  with_series(with_gaps(), () => {
+    answered = answers()
+    expect run_on_failing_disk("park adjust 50 700 15", "", 6).stderr.starts_with(journal_warning)
+    expect has_journal() and run_command("park read --from 49 --to 51") == prints("100\n915\n")
+
+    left = files()
+    expect run_command("park adjust 0 700 {2_147_483_647 - 900}").exit_code == 1
+    expect files() == left
+
+    expect run_command("park adjust 50 700 -15") == CommandResult {}
+    expect not has_journal() and answers() == answered
+  })
+}
+
+// Each of these fits alone, but no two of the largest adjustments do.
+test "an adjustment and any other command at once act as if one ran after the other"
+    with scenarios {
+  adjust = "park adjust 2 7 2000000000"
+  other = each([adjust, "park adjust 0 4 -15"] + Concurrent.all.map(other => Text(other.command)))
+  with_series(seven, () => check_concurrent(adjust, other, reads: every_zoom, second_input: "-5\n"))
+}
+
+test "an adjustment doesn't pass over a damaged page, even one that it wouldn't write"
+    with scenarios {
+  shelf = each(Shelf.all)
+  with_series(every_shelf(), () => {
+    flip_bit("park/{shelf.file_name}", 100)
+    before = files()
+    expect is_damage_report(run_command("park adjust 0 5632 15"))
+    expect files() == before
+  })
+}
+
+test "a series that an earlier release wrote can be adjusted, and put back" with scenarios {
+  (folder, has_leftover) = each(
+    (first_release_series, false),
+    (first_release_series, true),
+    (second_release_series, false),
+  )
+
+  scenarios.run(main, autostart: false, () => {
+    for (name, bytes) in folder { write_file("park/{name}", bytes) }
+    if has_leftover { write_file("park/head", first_release_journal) }
+    answered = every_count.map(command => run_command(command))
+    readings = run_command("park read").stdout.lines().filter_map(line => line.to_int())
+    end = min(readings.size, 600)
+
+    expect run_command("park adjust 1 {end} -15") == CommandResult {}
+    expect run_command("park read").stdout.lines().filter_map(line => line.to_int())
+      == readings[..1] + readings[1..end].map(reading => reading - 15) + readings[end..]
+    expect run_command("park check") == prints("ok\n")
+
+    expect run_command("park adjust 1 {end} 15") == CommandResult {}
+    expect every_count.map(command => run_command(command)) == answered
+  })
+}

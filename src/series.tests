@@ -911,3 +911,31 @@ test "an adjustment of the last second doesn't build on a total past the end" {
   create_with_end([3, 4, 2], 2)
   expect adjust(1, 2, 15) fails Damage.levels_disagree(2)
 }
+
+// The moments differ in which zeros are missing, or in the order of two readings.
+test "an adjustment builds on no slot or file from another moment" {
+  volume.create("park")
+  var readings = [Sound.silence, :birds, :dropouts, :gale].flat_map(s => recording(s, 256))
+  readings[2] = none
+  append(readings)
+  other = back_up(readings)
+  for pair in [2, 300, 800] { readings.swap(pair, pair + 1) }
+  _ = write(:stretch(0), readings)
+  whole = back_up(readings)
+
+  shelf = each(Shelf.all)
+  slot = each(0..=whole.shelves[Int(shelf)].size / shelf.slot_size())
+  var mixed = copy whole
+  is_in_file = slot * shelf.slot_size() < whole.shelves[Int(shelf)].size
+  mixed.mix_in(other, shelf, if is_in_file { slot } else { none })
+  mixed.restore()
+
+  (start, end) = each((0, 1024), (3, 301), (600, 700))
+  _ = adjust(start, end, 1000) catch Damage(_) {
+    expect mixed != whole and back_up(readings) == mixed
+    return
+  }
+
+  expect_only_true_numbers(plain_adjusted(readings, start, end, 1000), mixed != whole)
+  expect fails_check() == (mixed != whole)
+}

@@ -19,6 +19,15 @@ test "$("$PROGRAM" "$work/park" total)" = -9223372035781033984
 "$PROGRAM" "$work/park" read --from 4261412864 | cmp - "$work/part"
 test "$("$PROGRAM" "$work/park" overview 65536 | cut -d ' ' -f 4 | uniq -c | sed "s, *,,")" = "65536 -2147483647.75"
 
+# The largest adjustment takes every reading to 0 or -1, and its opposite takes them back.
+code=0
+"$PROGRAM" "$work/park" adjust 0 4294967296 -1 2> /dev/null || code=$?
+test $code = 1
+"$PROGRAM" "$work/park" adjust 0 4294967296 2147483647
+test "$("$PROGRAM" "$work/park" total)" = -3221225472
+"$PROGRAM" "$work/park" adjust 0 4294967296 -2147483647
+test "$("$PROGRAM" "$work/park" total)" = -9223372035781033984
+
 echo 2147483647 | "$PROGRAM" "$work/park" replace 4294967295
 test "$("$PROGRAM" "$work/park" total)" = -9223372031486066689
 test "$("$PROGRAM" "$work/park" check)" = ok

@@ -52,6 +52,24 @@ for milliseconds in $(seq 10 4 90); do
   test "$("$PROGRAM" park check)" = ok
 done
 
+# An adjustment among gaps writes every page. It's made once or not at all.
+awk '{ print (NR % 10 ? $1 : "NA") }' loud > patchy
+awk '{ print (NR % 10 ? $1 + 70000 : "NA") }' loud > adjusted
+for milliseconds in $(seq 10 4 98); do
+  "$PROGRAM" park replace 0 patchy
+  code=0
+  timeout -s KILL "0.0$milliseconds" "$PROGRAM" park adjust 0 1000000 70000 || code=$?
+  test $code = 0 || test $code = 137
+
+  "$PROGRAM" park read > found
+  if ! cmp -s found adjusted; then
+    test $code != 0
+    cmp found patchy
+  fi
+
+  test "$("$PROGRAM" park check)" = ok
+done
+
 # The next change clears up after them all.
 "$PROGRAM" park append < /dev/null
 test "$(ls -A park | wc -l)" -eq 5

@@ -20,6 +20,8 @@ test "$(cat touched)" = "levels: pages: 14 read, 0 written, 0 released"
 test "$(quickly day gaps --from 60000)" = "86400 $back"
 test "$(quickly day overview 31536000 --count | cut -d ' ' -f 3- | uniq -c | sed "s, *,,")" = \
   "$(printf '%s\n' '1 18921600 292.00 64800' '99 0 NA 0' '1 7 7.00 1')"
+quickly day adjust 0 $((back + 1)) -2
+test "$(quickly day total --count)" = "$((64800 * 290 + 5)) 64801"
 test "$(quickly day check)" = ok
 test "$(bytes day)" -le 65536
 
@@ -35,6 +37,13 @@ test "$("$PROGRAM" park overview 86400 --count | cut -d ' ' -f 3,5 | uniq -c | s
 awk '$1 == "NA" && !run { run = NR } $1 != "NA" && run { print run - 1, NR - 1; run = 0 }' patchy > gaps
 "$PROGRAM" park gaps --to 86400 | cmp - gaps
 test "$("$PROGRAM" park gaps | wc -l)" -eq $((365 * $(wc -l < gaps)))
+test "$("$PROGRAM" park check)" = ok
+
+# With so many gaps, an adjustment changes every page of the readings.
+timeout 60 "$PROGRAM" park adjust 0 31536000 15
+awk '{ print ($1 == "NA" ? $1 : $1 + 15) }' patchy > adjusted
+mv adjusted patchy
+test "$("$PROGRAM" park read | cksum)" = "$(year | cksum)"
 test "$("$PROGRAM" park check)" = ok
 
 # Erasing nearly all of it gives the space back.

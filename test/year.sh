@@ -18,6 +18,18 @@ test "$("$PROGRAM" park overview $((200 * 86400)) | cut -d ' ' -f 1-3 | paste -s
 bytes() { "$PROGRAM" park status | sed -n 's/^bytes //p'; }
 test "$(bytes)" -le $((64598040 * 102 / 100))
 
+# Adjusting nearly all of it writes only the pages above the two edges, and so does a minute.
+timeout 30 "$PROGRAM" park adjust 1 31535999 15 --pages 2> touched
+test "$(cat touched)" = "levels: pages: 123673 read, 7 written, 0 released"
+test "$("$PROGRAM" park total)" = $((365 * day_total + 15 * 31535998))
+"$PROGRAM" park adjust 1000000 1000060 -500 --pages 2> touched
+test "$(cat touched)" = "levels: pages: 4 read, 4 written, 0 released"
+test "$("$PROGRAM" park read --from 950400 --to 1036800 | cksum)" = \
+  "$(awk '{ print $1 + 15 - (NR > 49600 && NR <= 49660 ? 500 : 0) }' day | cksum)"
+"$PROGRAM" park adjust 1000000 1000060 500
+"$PROGRAM" park adjust 1 31535999 -15
+test "$("$PROGRAM" park read | cksum)" = "$(year | cksum)"
+
 # Ten minutes are corrected in six pages, and a total of most of the year reads seven.
 yes 400 | head -n 600 | "$PROGRAM" park replace 1000000 --pages 2> touched
 test "$(cat touched)" = "levels: pages: 6 read, 5 written, 1 released"

@@ -1,7 +1,7 @@
 // Changes to a series, in terms of writes to its two layers.
 //
 // In the claims, `was` and `now` are the series before and after a change.
-import ./haar { Differences, Layer, Reading, Second, Span, Summary, summarizes }
+import ./haar { Differences, Layer, Reading, Second, Span, Summary, summarizes, total_of }
 
 // Some seconds in a row, as the two layers hold them.
 pub type Recording { pub readonly readings: List<Reading> = [], marks: List<Reading> = [] }
@@ -125,6 +125,41 @@ pub fn OutOfRange.message(self) -> Text {
 pub fn adjust(summary: Summary, start: Second, end: Second, amount: Amount) -> Summary {
   require start <= end <= summary.length
 
+  // Whatever the storage gives, the series keeps its end and its number of missing seconds.
+  claim if succeeds {
+    result.length == summary.length and result.missing == summary.missing
+  }
+
+  // Only the differences above and within the stretch are used, and only the readings' are written.
+  claim before Differences.set(layer, span, _) {
+    layer == :readings and is_over(span, start, end) and amount != 0
+  }
+
+  claim before Differences.get(layer, span) {
+    is_over(span, start, end) and is_unwritten(layer, span)
+  }
+
+  // Each reading of the stretch gains the amount, and no other second changes. There's such a `now`
+  // whenever all of those readings would fit.
+  claim every was: List<Reading?>, now: List<Reading?> {
+    if is_adjusted(was, now, start, end, amount) and storage_held(summary, was) {
+      succeeds and summarizes(result, now) and haar.was_written_from(now)
+    }
+  }
+
+  claim every was: List<Reading?>, now: List<Reading?>, layer: Layer, span: Span {
+    if succeeds and is_adjusted(was, now, start, end, amount) and storage_held(summary, was) {
+      is_up_to_date(was, now, layer, span)
+    }
+  }
+
+  // Otherwise it's refused, so no reading wraps around or stops at a limit.
+  claim every was: List<Reading?> {
+    if storage_held(summary, was) {
+      if would_fit(was, start, end, amount) { succeeds } else { fails OutOfRange }
+    }
+  }
+
   if start == end or amount == 0 { return summary }
   adjustment = Adjustment { stretch: Span { start, end }, amount }
   Summary { ..summary, total: adjustment.apply(haar.all_time, summary.total, summary.missing) }
@@ -136,6 +171,58 @@ data Adjustment { stretch: Span, amount: Amount }
 // stretch and of its gaps no difference changes, but only the readings themselves can show that
 // each will still fit.
 fn Adjustment.apply(self, span: Span, total: Int, missing: Int) -> Int {
+  claim before Differences.set(layer, changed, _) {
+    layer == :readings and haar.is_halved_within(changed, span) and changed.overlaps(@stretch)
+  }
+
+  claim every Differences.set(_, changed, _) returned _ { changed.end <= span.end }
+  claim before Differences.get(_, opened) {
+    haar.is_halved_within(opened, span) and opened.overlaps(@stretch)
+  }
+
+  claim before Differences.get(_, opened) {
+    span.start <= opened.start
+      and every Differences.set(_, changed, _) returned _ { changed.end <= opened.start }
+  }
+
+  claim Differences.may_have_detail never called
+  claim every was: List<Reading?>, now: List<Reading?> {
+    if is_adjusted(was, now, @stretch.start, @stretch.end, @amount)
+        and @is_at(was, span, total, missing) {
+      succeeds
+        and result == total_of(:readings, now, span.start, span.end)
+        and haar.was_written_from(now)
+    }
+  }
+
+  claim every was: List<Reading?>, now: List<Reading?>, part: Span {
+    if succeeds
+        and is_adjusted(was, now, @stretch.start, @stretch.end, @amount)
+        and @is_at(was, span, total, missing)
+        and haar.is_halved_within(part, span) {
+      haar.difference_of(:readings, now, part) == haar.difference_of(:readings, was, part)
+        or Differences.set(layer: :readings, span: part) returned _
+    }
+  }
+
+  claim every was: List<Reading?> {
+    if @is_at(was, span, total, missing) {
+      if would_fit(was, max(span.start, @stretch.start), min(span.end, @stretch.end), @amount) {
+        succeeds
+      } else {
+        fails OutOfRange
+      }
+    }
+  }
+
+  prove every was: List<Reading?> {
+    if total_of(:missing, was, span.start, span.end) == span.end - span.start {
+      every second in span.start..span.end { haar.value_at(:missing, was, second) == 1 }
+    }
+  } by {
+    haar.counts_settle_seconds(was, span.start, span.end)
+  }
+
   seconds = span.end - span.start
   if not span.overlaps(@stretch) or missing == seconds { return total }
   if seconds == 1 {
@@ -155,6 +242,15 @@ fn Adjustment.apply(self, span: Span, total: Int, missing: Int) -> Int {
   left + right
 }
 
+// The walk through `was` has got to this span, and the storage holds.
+spec fn Adjustment.is_at(self, was: [Reading?], span: Span, total: Int, missing: Int) -> Bool {
+  @stretch.end <= was.size
+    and total == total_of(:readings, was, span.start, span.end)
+    and missing == total_of(:missing, was, span.start, span.end)
+    and haar.was_read_from(was)
+    and Differences.set never failed
+}
+
 spec fn is_recorded(was: [Reading?], now: [Reading?], start: Int, recording: Recording) -> Bool {
   end = start + recording.size()
   now.size == max(was.size, end) and every second in 0..now.size {
@@ -169,6 +265,59 @@ spec fn is_recorded(was: [Reading?], now: [Reading?], start: Int, recording: Rec
 spec fn is_erased(was: [Reading?], now: [Reading?], start: Int, end: Int) -> Bool {
   now.size == max(was.size, end) and every second in 0..now.size {
     if start <= second < end { now[second] is none } else { is_kept(was, now, second) }
+  }
+}
+
+spec fn is_adjusted(was: [Reading?], now: [Reading?], start: Int, end: Int, amount: Int) -> Bool {
+  now.size == was.size and every second in 0..now.size {
+    if start <= second < end and was[second] is some(reading) {
+      now[second] is some(adjusted) and adjusted == reading + amount
+    } else {
+      is_kept(was, now, second)
+    }
+  }
+}
+
+spec fn would_fit(was: [Reading?], start: Int, end: Int, amount: Int) -> Bool {
+  every second in 0..was.size {
+    if start <= second < end and was[second] is some(reading) {
+      -(1 << 31) <= reading + amount < 1 << 31
+    }
+  }
+}
+
+// The opposite of an adjustment is an amount too, is never refused, and gives the old series back.
+pub proof fn opposite_restores(
+  was: [Reading?],
+  now: [Reading?],
+  start: Second,
+  end: Second,
+  amount: Amount,
+) {
+  require is_adjusted(was, now, start, end, amount)
+  claim Amount.of(-amount) is not none and would_fit(now, start, end, -amount)
+  claim is_adjusted(now, was, start, end, -amount)
+}
+
+proof fn totals_once_adjusted(
+  layer: Layer,
+  was: [Reading?],
+  now: [Reading?],
+  start: Int,
+  end: Int,
+  amount: Int,
+  from: Int,
+  to: Int,
+) {
+  about is_adjusted(was, now, start, end, amount), total_of(layer, now, from, to)
+  claim if is_adjusted(was, now, start, end, amount)
+      and (layer == :missing
+        or amount == 0
+        or start == end
+        or to <= start
+        or end <= from
+        or every second in from..to { haar.value_at(:missing, was, second) == 1 }) {
+    total_of(layer, now, from, to) == total_of(layer, was, from, to)
   }
 }
 
@@ -187,6 +336,11 @@ spec fn storage_held(summary: Summary, was: [Reading?]) -> Bool {
 // Nothing is read back once it's written, so the storage does give the old series' differences.
 spec fn is_unwritten(layer: Layer, span: Span) -> Bool {
   every Differences.set(written, changed, _) returned _ { written != layer or changed != span }
+}
+
+// The span is one of the tree's, and has some of the seconds from `start` up to `end`.
+spec fn is_over(span: Span, start: Int, end: Int) -> Bool {
+  haar.is_halved_within(span, haar.all_time) and max(span.start, start) < min(span.end, end)
 }
 
 // If the span is one of the tree's, and the change alters its difference, that has been written.

@@ -160,6 +160,13 @@ fn run(folder: Path, command: Command) -> Traffic {
   claim before volume.open(_, access) { (access == :to_write) == is_change }
   claim before Volume.commit(_) { is_change }
 
+  // The engine is asked for just the adjustment that was requested, and only once.
+  claim before Series.adjust(_, from, to, by) {
+    command is :adjust(start, end, amount) and from == start and to == end and by == amount
+  }
+
+  claim Series.adjust.calls.size <= 1
+
   match command {
     :create => {
       volume.create(folder)

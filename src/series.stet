@@ -1,5 +1,5 @@
 // The engine's front: a series of readings in a folder, to query or to change.
-import ./changes { Amount, Recording }
+import ./changes { Amount, OutOfRange, Recording }
 import ./damage { Damage }
 import ./gaps
 import ./haar { Differences, Layer, Second, Span, Summary }
@@ -230,6 +230,28 @@ pub fn Series.erase(edit self, start: Second, end: Second) -> Committed {
 // Adds an amount to a range's readings, in one commit. If that fails, open the series again to use
 // it.
 pub fn Series.adjust(edit self, start: Second, end: Second, amount: Amount) -> Committed {
+  // A range within the series is adjusted once, and nothing else is changed.
+  claim before changes.adjust(summary, from, to, by) {
+    summary == (old self).summary() and from == start and to == end and by == amount
+  }
+
+  claim changes.adjust.calls.size <= 1
+  claim (fails Refusal) == not (start <= end <= (old self).length())
+  claim never uses Tiles.set except [changes.adjust]
+
+  // One that's refused changes nothing, however far it had got.
+  claim if fails Refusal or fails OutOfRange { Volume.commit never called }
+
+  // There's one commit, and it has every zoom level.
+  claim before Volume.commit(committed) {
+    last changes.adjust returned summary
+      and committed.summary() == summary
+      and after changes.adjust returned _ { Tiles.flush returned _ }
+  }
+
+  claim Volume.commit.calls.size <= 1
+  claim if succeeds { last Volume.commit returned outcome and outcome == result }
+
   @check_range(start, end)
   before = @summary()
   after = with Differences = edit @tiles { changes.adjust(before, start, end, amount) }

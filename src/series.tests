@@ -1,7 +1,6 @@
 import io
 import random
 import system { FakeDisk }
-import ./changes { OutOfRange }
 import ./haar { Reading }
 import ./pages
 import ./slots { Shelf }

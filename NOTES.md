@@ -36,8 +36,9 @@
 - An `erase` or `adjust` of an empty stretch is still refused if it lies past the end, and so is an
   `adjust` by 0. Otherwise each counts as a change, which takes its turn and empties the journal.
 - `adjust` leaves a missing second missing, and adjusts a recorded zero like any other reading.
-- If `adjust` would take any reading outside 32 bits, all of it is refused, with exit 1 and the first
-  such second. To find out, it reads every page of its stretch, so damage in any of them stops it.
+- If `adjust` would take any reading outside 32 bits, all of it is refused, with exit 1 and the
+  first such second. To find out, it reads every page of its stretch, so damage in any of them stops
+  it.
 - `gaps` cuts a run at the end of the series, so a later skip makes the same run longer.
 - An earlier release refuses a folder by saying that its head isn't valid, with exit 4.
 - A total is the plain sum of the readings, so the mean of decibels isn't Leq.

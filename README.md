@@ -28,6 +28,7 @@ Build it with `stet release -o out/levels`, and put out/ on your PATH.
 | `append [FILE]` | Adds readings at the end. With `--at SECOND`, only if the series ends there. With `--skip-to SECOND`, from that second on |
 | `replace START [FILE]` | Corrects the readings from second START on |
 | `erase START END` | Makes the seconds from START up to END missing, and drops their readings |
+| `adjust START END AMOUNT` | Adds AMOUNT to each reading from second START up to END |
 | `read` | Prints the readings |
 | `total` | Prints their total |
 | `overview WIDTH` | Prints the start, end, total and mean of every WIDTH seconds |
@@ -95,6 +96,39 @@ for a long outage.
 A folder from an earlier release opens with every second recorded. **Earlier releases refuse a
 folder that has missing seconds,** and call it damaged. One with none is stored as it was before.
 
+## A microphone that read high or low
+A calibration check shows that a microphone has read 1.5 dB too low since it was swapped at second
+2. The readings are in tenths of a decibel, so each one from there to the end needs 15 more.
+
+    $ levels ridge create
+    $ printf '%s\n' 412 415 394 NA 780 396 | levels ridge append
+    $ levels ridge total --from 2 --to 6
+    1570
+    $ levels ridge adjust 2 6 15
+    $ levels ridge read --from 1
+    415
+    409
+    NA
+    795
+    411
+    $ levels ridge total --from 2 --to 6
+    1615
+
+**Don't run it twice.** Adjustments add up, so a second run adds another 15, and nothing records
+that the first was made. The opposite one, `adjust 2 6 -15`, takes it back. One that was killed, or
+that exited with 3, may have been made in full, so note the stretch's total first, as above. Then to
+find out, run `levels ridge append < /dev/null`, which makes the outcome last through a power cut.
+Once that succeeds, adjust again only if the total is still the old one.
+
+AMOUNT is a whole number from -2147483647 to 2147483647, and readings may go below zero. Missing
+seconds stay missing. If any reading wouldn't fit in 32 bits, `adjust` changes nothing, exits with 1
+and says `levels: the reading at second 4 wouldn't stay between -2147483648 and 2147483647`.
+
+Adjusting a year takes about a second, and a minute takes milliseconds. It reads the stretch's
+pages, but writes only those above its edges and the edges of its gaps. A year with dropouts all
+through it has every page written, in about two seconds and 150 MB of memory, or up to 500 MB for a
+huge AMOUNT, so adjust decades of those a few years at a time.
+
 ## Backups that get mixed
 The head says which moment of the series a folder holds, so a whole folder from an earlier day is a
 good series. A page from another moment or another series is damage, as after a restore that stopped
@@ -126,7 +160,7 @@ Each module in src/ begins with its design. From the top down:
 | series | The engine's front: what's refused, writes and checks |
 | queries | A range's total, and cutting a range into rows |
 | gaps | Finding the runs of missing seconds |
-| changes | Recording and erasing, in terms of two layers: the readings, and which seconds are missing |
+| changes | Recording, erasing and adjusting, in terms of two layers: the readings, and which seconds are missing |
 | haar | Each layer's transform: queries and corrections, in terms of differences |
 | tiles, pages | Which page has each difference. Four tiers of pages cover a layer's 32 levels |
 | page_store | The directory of pages and their fingerprints, releasing them, and keeping the files free of gaps |
@@ -159,6 +193,16 @@ Corrections, appends and erasures:
   Each of the two is proved, and that they work together is only tested.
 - Each makes at most one commit, after the open pages are put back, and with the new length, total
   and number of missing seconds in it.
+
+Adjustments, given true differences to read:
+- Each reading of the stretch gains the amount. A missing second stays missing, every other second
+  is as it was, and the series ends where it did. Only the readings' differences above or within the
+  stretch are written. They're the adjusted series', and none that changes is left out.
+- One is refused just if its range is backwards or goes past the end, or a reading wouldn't fit in
+  32 bits, and then nothing is committed. Which second the message names is only tested.
+- The opposite of one that succeeded isn't refused, and gives every second back as it was.
+- The command makes one adjustment at most, of the range and amount that it was given, in one commit
+  with the new total. Reading those from the command line is only tested.
 
 Open pages, given that the page store gives back what it was given:
 - A difference reads back as it was last set, in whatever order pages are opened, and setting one
@@ -195,6 +239,8 @@ gives back what it was given, or what's printed. Those are tested, with the rest
   assume that a disk keeps what it syncs, and that a torn write spoils only the bytes being written.
   For changes to gaps, `stet test --thorough` tries most of those faults, and `--for` the rest.
 - That a retried append lasts, and that a change which stays in the journal gets its warning.
+- That an empty append settles whether an adjustment was made, and that the opposite adjustment
+  gives back the space too. In a first release's folder it doesn't, since the new fingerprints stay.
 - That queries run side by side and change no file, and that a change waits until none is running.
 - That a changed byte in the head, the journal or any shelf is reported, after only right rows, and
   that `check` finds a wrong difference or count, a missing second with a reading, anything past the

@@ -1,6 +1,6 @@
 #!/bin/sh
 # Fills a series to its limit of 2^32 readings, each nearly the lowest there is, so that the total
-# only just fits. It takes about five minutes, 5 GB of disk and 3 GB of memory.
+# only just fits. It takes about twelve minutes, 5 GB of disk and 3 GB of memory.
 # Set PROGRAM to the built program.
 set -eu
 

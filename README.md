@@ -168,27 +168,32 @@ Each module in src/ begins with its design. From the top down:
 | volume | The files, the lock and the journaled commit |
 
 ## What's proved, and what's tested
-**Proved,** for every call that returns. Each layer is proved given that the one below it works.
+Here a *span* is a stretch that comes of halving all time again and again, and its *difference* is
+its left half's total minus its right half's. A page is kept in a *slot* of a page file, or *shelf*.
+The *head* is the file that has the series' length, its total and the journal.
+
+**Proved.** Each part below is proved given that the parts under it work. The proofs don't rule out
+a crash or a hang.
 
 Queries, given that the storage gives the series' true differences:
-- A total is exact, and so is a count of missing seconds. So are both for each row of an overview
-  and each second that's read, even if the query fails later. Working out a mean is only tested.
+- The total and the number of missing seconds are exact, for a range, for each row of an overview
+  and for each second that's read, even if the query fails later. Working out a mean is only tested.
 - The rows cover the range in order and once each, and only the last can be short.
-- For those, a difference is read only if the range or one of its rows starts or ends inside that
-  difference's span. The end of the series doesn't count.
+- `total`, `overview` and `read` read a difference only if the range or one of its rows starts or
+  ends inside its span. The end of the series doesn't count.
 - Each gap is a whole run of missing seconds, cut at the range, even if the query fails later. They
-  come in order, and leave out no missing second. No difference is read for a span that's wholly
-  recorded or wholly missing.
+  come in order, and leave out no missing second. `gaps` reads no difference for a span that's
+  wholly recorded or wholly missing.
 - A range is refused only if it's backwards or goes past the end. A query never commits.
 
 Input is accepted only if it's empty or ends in LF, and then it gives one second for each LF. Which
 number or `NA` each line gives, and that good input is accepted, are only tested.
 
-Corrections, appends and erasures:
-- They write only differences above or within their stretch. Given true differences to read, and
-  true answers on where there are none, those are the changed series' differences, and none that
-  changes is left out. In that series each second of the stretch has its new reading or is missing,
-  and every other second is as it was.
+Corrections, appends and erasures, given that the storage gives true differences, and is right about
+where they're all zero:
+- Each second of the stretch gets its new reading or becomes missing, and every other second is as
+  it was. Every difference that this changes is written, with its right value.
+- They write only differences above or within their stretch.
 - A skip erases just the seconds from the series' end to its own second, and then appends there.
   Each of the two is proved, and that they work together is only tested.
 - Each makes at most one commit, after the open pages are put back, and with the new length, total
@@ -196,21 +201,23 @@ Corrections, appends and erasures:
 
 Adjustments, given true differences to read:
 - Each reading of the stretch gains the amount. A missing second stays missing, every other second
-  is as it was, and the series ends where it did. Only the readings' differences above or within the
-  stretch are written. They're the adjusted series', and none that changes is left out.
+  is as it was, and the series ends where it did. Every difference that this changes is written,
+  with its right value.
+- They write only the readings' differences above or within their stretch.
 - One is refused just if its range is backwards or goes past the end, or a reading wouldn't fit in
   32 bits, and then nothing is committed. Which second the message names is only tested.
 - The opposite of one that succeeded isn't refused, and gives every second back as it was.
 - The command makes one adjustment at most, of the range and amount that it was given, in one commit
-  with the new total. Reading those from the command line is only tested.
+  with the new total.
 
-Open pages, given that the page store gives back what it was given:
+Open pages, which are those held in memory, given that the page store gives back what it was given:
 - A difference reads back as it was last set, in whatever order pages are opened, and setting one
   changes no other. Once the open pages are put back, the store has them all.
 - A span is said to have no detail only if all its differences are zero, given that the page store
   overlooks none of its pages.
 - No two spans of the tree share a place in a page, and nor do the two layers.
-- Reading or setting a difference reads no page but its own, which has just eight zoom levels.
+- Reading or setting a difference asks the store for no page but its own, which has just eight zoom
+  levels. The store also reads directories, and in a change, the pages that it moves to free slots.
 
 The page store and the files:
 - A page decodes to what was encoded.
@@ -219,16 +226,24 @@ The page store and the files:
   cleared. That nothing else is released on the way is only tested.
 - A page or directory that's read or moved is intact, and has the slot and the fingerprint that are
   listed for it, in the directory above or the head. A page that isn't listed reads as zeros. That
-  this tells one moment's pages from another's, and accepts the right ones, is only tested.
+  this tells one moment's pages from another's, and accepts the right ones, is only tested. The
+  first release's pages have no fingerprint, so a wrong copy of one can pass.
 - A commit touches no page file until it has saved a head that reads back with the whole change in
   its journal. It writes only the journal's slots, each in its place, and cuts off no other slot
-  that's in use. It lets the journal go only after writing them all and then syncing each file.
+  that the head counts. It lets the journal go only after writing them all and syncing each file.
 - Every command asks for the same lock before it reads the head, shared by a query and exclusive
   for a change. `create` saves a head only if it then finds no series. Holding the lock to the end,
   and what counts as a series, are only tested.
 
-**Where the proofs stop.** No claim joins the layers into one, and none says that the page store
-gives back what it was given, or what's printed. Those are tested, with the rest below.
+**Where the proofs stop.** It isn't proved that these parts work together, that the page store gives
+back what it was given, or that the command line is read and the answers are printed rightly. Nor is
+it that `append`, `replace` and `erase` pass on the seconds that they were given. Those are tested,
+with the rest below.
+
+**Don't replace a folder while a command is changing it.** Nothing proves or tests that the lock,
+the head and the page files stay in one folder. If another series takes the folder's name meanwhile,
+by a rename or a link, the change can ruin both and still exit with 0 (REVIEWS.md). So stop the
+recorder, and let any change finish, before you restore or swap a folder.
 
 **Only tested:**
 - The whole engine against plain models, including where the upper tiers' pages meet, up to second

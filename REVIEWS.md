@@ -87,3 +87,70 @@ took `bytes` from 12400 to 19568. That harms nobody.
 - A year each of noise, of the widest readings and of two kinds of dropouts. No command took 2 s.
 
 Power cuts weren't tried, and nor was slow/longest.sh.
+
+## 2027-01-09, second review, at 7f78651
+This one looked where the first didn't. The code is the same, so the three bugs above are still open.
+
+### Bugs
+
+**1. After a kill, a disk that had room for the change can refuse every later change.**
+
+On a disk with 25 MB free, kill an append just before it empties the journal:
+
+    levels park create
+    seq 5000000 | strace -o /dev/null -e inject=fsync:signal=KILL:when=6 levels park append
+    levels park append < /dev/null
+
+- Right answer: the last command exits with 0, and the folder shrinks to 10.4 MB. NOTES.md says that
+  a change needs free disk for its pages twice over, and that after a kill the next change empties
+  the journal and gives back the space. With no kill, this append succeeds on that disk, and peaks
+  at 21.1 MB.
+- What it did: exit 3, with `"park/head": the disk is full`. So did an append of one reading, a short
+  `erase` and an `adjust` of a minute. The folder stays at 21.1 MB, while `status` says 10.4 MB.
+  Nothing stored is lost, but the recorder can store nothing more until someone frees other space.
+  Recovering took 31.8 MB, which is the pages three times over.
+- It needs no kill. With 16 MB free, the append exits with 0, warns, and fills the disk. With room
+  then made for 25 MB, which is more than twice the pages, an append of one reading still exits with 3.
+- No small disk could be mounted here, so a tracer failed each write that would take the folder past
+  the size, with ENOSPC. To see the need on any disk, run the last command under
+  `strace -e inject=renameat:signal=KILL`. Then `du -sb park` shows 31.8 MB.
+
+### For the owner to decide
+Each was tried. They're documented or look deliberate, but could hurt someone.
+
+- **README.md's backup line makes no backup if `park` is a link,** as to a folder on another disk.
+  `backup` is then a second link to the live series. It passes `check`, and after
+  `levels park erase 0 100000` it had lost those readings too. `cp -r park/ backup` made a real copy.
+- **A snapshot of hard links is ruined by the next change.** After `cp -al park snap` and an append
+  of one reading to `park`, `read` and `check` on `snap` exit with 4. A correction to `snap` ruins
+  `park` in the same way, with exit 0. README.md doesn't warn against it.
+- **One spoiled sector in a small append can cost half a year.** NOTES.md says that a power cut can
+  damage a neighbor of the slot being written, but that neighbor can be a directory. In a year
+  loaded a day at a time, an append of 60 readings was stopped, and each 512-byte sector at the edge
+  of a slot that it writes was spoiled in turn. Twelve of the 22 tries left damage, and two of those
+  made 194 days unreadable.
+- **A damaged page can't be given up.** With one byte wrong, `replace` and `erase` over just that
+  page's 256 seconds exit with 4, and so does erasing the whole series. Restoring a backup, as
+  NOTES.md advises, drops every reading since. The message names a slot, and not the seconds that
+  are lost, so it doesn't help to copy out the rest.
+- **A mistyped `--skip-to` can't be undone.** With a Unix time, `append --skip-to 1799500000` exits
+  with 0, and every later append lands 57 years on. Nothing shortens a series, so the only way back
+  is a copy. README.md warns that `erase` can't be undone, but not this.
+- **Two readers can keep the recorder out,** as NOTES.md says. While two loops ran `check` on a year
+  for 40 s, an append of one reading waited for all of that time.
+
+### Tried, with nothing found
+- 5,600 runs of the built program with one system call failed, taking each call in turn with four or
+  more errors. They covered `create`, appends, an erasure, an adjustment and queries, some with a
+  journal left over. No change was half made, and each that exited with 0 was there.
+- 3,000 folders as a power cut could leave them, made from the real writes of 500 random changes,
+  with each sector's part of a write old, new or garbled. Each matched a model and passed `check`,
+  before the next change and after it. The power was never really cut.
+- slow/longest.sh, and a 9 GB series of 2^32 seconds with dropouts throughout, which has more than
+  2^25 slots in one file. That one was adjusted, erased, corrected, read at both ends and checked.
+- A century with 3,650 recorded minutes, and replacing whole years with wider and narrower readings.
+- Input from a terminal, one that hangs up, a socket that's reset, and a byte at a time. Pipes that
+  don't block, in and out. Other encodings. The journal's warning with standard error full or closed.
+- Paths with `/./`, `..` and links, odd options, and the hidden file that a killed save leaves.
+  A head or page file that's a link out of the folder is refused, with exit 3.
+- Four runs racing to `create` and `append --at 0`, and 150 backups taken beside a recorder.

@@ -1127,3 +1127,34 @@ test "a series that an earlier release wrote can be adjusted, and put back" with
     expect every_count.map(command => run_command(command)) == answered
   })
 }
+
+// What every query says of a folder, and whether it passes a check.
+fn answers_of(folder: Str) -> List<CommandResult> {
+  ["read", "total", "status", "check"].map(query => run_command("{folder} {query}"))
+}
+
+fn add_series(folder: Str, readings: Str) {
+  expect run_command("{folder} create") == CommandResult {}
+  expect run_command("{folder} append", input: readings) == CommandResult {}
+}
+
+test "a backup that takes the folder's name during an adjustment is left alone" with scenarios {
+  with_series(four_pages(), () => {
+    add_series("backup", seven)
+    backed_up = answers_of("backup")
+    (outcome, swap) = sim.pause_at_file_operation(
+      25,
+      1m,
+      () => run_command("park adjust 1 900 15"),
+      _ => main_host().run_function(() => {
+        io.rename("park", "old")
+        io.rename("backup", "park")
+      }),
+    )
+
+    expect swap is not none and outcome == CommandResult {}
+    expect answers_of("park") == backed_up
+    expect run_command("old read --to 2") == prints("900\n115\n")
+    expect run_command("old check") == prints("ok\n")
+  })
+}

@@ -21,6 +21,35 @@ claim never uses files except [
   Volume.sync_head,
 ]
 
+// A series' name is looked up once. Its lock and its files are reached only through the folder that
+// was found, whatever has that name by then.
+claim before io.Folder.open_to_read(_) { not was_looked_up() }
+claim before io.Folder.open_to_edit(_) { not was_looked_up() }
+claim before io.Folder.open_or_create(_) { not was_looked_up() }
+claim never uses files except [
+  read_input,
+  io.Folder.open_to_read,
+  io.Folder.open_to_edit,
+  io.Folder.open_or_create,
+  io.Folder.lock,
+  io.Folder.exists,
+  io.Folder.stat,
+  io.Folder.read,
+  io.Folder.save,
+  io.Folder.sync,
+  io.Folder.open,
+  io.Folder.open_to_write,
+  io.File.size,
+  io.File.read_exact,
+  io.File.resize,
+  io.File.write_at,
+  io.File.sync,
+]
+
+spec fn was_looked_up() -> Bool {
+  io.Folder.open_to_read called or io.Folder.open_to_edit called or io.Folder.open_or_create called
+}
+
 claim never uses Volume.commit except [Series.write, Series.erase, Series.adjust]
 claim never uses PageStore.put except [Tiles.flush_tier]
 claim never uses PageStore.vacate except [PageStore.release, PageStore.keep]

@@ -1,4 +1,5 @@
 // These tests run the real main on a simulated machine.
+import file_details
 import random
 import sim
 import server/scenarios {
@@ -1156,5 +1157,139 @@ test "a backup that takes the folder's name during an adjustment is left alone" 
     expect answers_of("park") == backed_up
     expect run_command("old read --to 2") == prints("900\n115\n")
     expect run_command("old check") == prints("ok\n")
+  })
+}
+
+// Ways for the name `park` to pass from the folder `first` to the folder `second`.
+type Swap = rename | link
+
+fn Swap.name_first(self) {
+  main_host().run_function(() => match self {
+    :rename => io.rename("first", "park")
+    :link => file_details.make_symlink("first", "park")
+  })
+}
+
+fn Swap.name_second(self) {
+  main_host().run_function(() => match self {
+    :rename => {
+      io.rename("park", "first")
+      io.rename("second", "park")
+    }
+    :link => {
+      io.remove("park")
+      file_details.make_symlink("second", "park")
+    }
+  })
+}
+
+fn Swap.path_of_second(self) -> Text {
+  if self is :rename { "park" } else { "second" }
+}
+
+fn contents(folder: Str) -> List<(Text, List<u8>)> {
+  main_host().run_function(() => {
+    io.list_names("./{folder}").map(name => (copy name, io.read("./{folder}/{name}")))
+  })
+}
+
+const every_command: List<Text> = [
+  "create", "append", "append --at 1", "replace 2", "erase 1 5", "adjust 0 6 15", "read", "total",
+  "overview 2", "gaps", "status", "check",
+]
+
+// Makes a folder that a command can work on, which is an empty one if there are no readings.
+fn add_folder(folder: Str, readings: Str?) {
+  main_host().run_function(() => {
+    io.remove_tree("./{folder}")
+    io.make_folders("./{folder}")
+  })
+
+  if readings is some(lines) { add_series(folder, lines) }
+}
+
+// What a command says and leaves when it has such a folder to itself.
+fn run_alone(command: Str, readings: Str?) -> (CommandResult, List<(Text, List<u8>)>) {
+  add_folder("alone", readings)
+  (run_command("alone {command}", input: "5\n"), contents("alone"))
+}
+
+const other_readings = "1\nNA\n3\n70000\n5\n6\n"
+
+test "whenever the name passes to another folder, a command works on just one" with scenarios {
+  set_time_limit(120s)
+  (command, swap) = (each(every_command), each(Swap.all))
+  (first, second): (Str?, Str?) = if command == "create" {
+    each((none, other_readings), (seven, none), (none, none))
+  } else {
+    (seven, other_readings)
+  }
+
+  scenarios.run(main, autostart: false, () => {
+    (on_first, on_second) = (run_alone(command, first), run_alone(command, second))
+    for operation in 1..Int.max_value() {
+      main_host().run_function(() => io.remove_tree("park"))
+      add_folder("first", first)
+      add_folder("second", second)
+      before = (contents("first"), contents("second"))
+      swap.name_first()
+      (outcome, swapped) = sim.pause_at_file_operation(
+        operation,
+        1m,
+        () => run_command("park {command}", input: "5\n"),
+        _ => swap.name_second(),
+      )
+
+      if swapped is none { break }
+      after = (contents("first"), contents(swap.path_of_second()))
+      expect (outcome == on_first.0 and after == (on_first.1, before.1))
+        or (outcome == on_second.0 and after == (before.0, on_second.1))
+    }
+  })
+}
+
+fn take_turn(folder: Str) -> io.Lock { main_host().run_function(() => io.lock("./{folder}/")) }
+
+test "a command whose folder loses its name while it waits has that folder's turn, and no other's"
+    with scenarios {
+  (command, swap) = (each(every_command), each(Swap.all))
+  (first, second): (Str?, Str?) = if command == "create" {
+    (none, none)
+  } else {
+    (seven, other_readings)
+  }
+
+  scenarios.run(main, autostart: false, () => {
+    on_first = run_alone(command, first)
+    add_folder("first", first)
+    add_folder("second", second)
+    untouched = contents("second")
+    (first_turn, _second_turn) = (take_turn("first"), take_turn("second"))
+    swap.name_first()
+    process = start_command("park {command}", piped_input: "5\n".bytes)
+    expect process.wait_for_exit(1s) is none
+
+    swap.name_second()
+    expect process.wait_for_exit(1s) is none
+    _ = take first_turn
+    expect process.wait_for_exit(1s) == on_first.0.exit_code
+    expect process.stdout() == on_first.0.stdout
+    expect contents("first") == on_first.1 and contents(swap.path_of_second()) == untouched
+  })
+}
+
+test "a command whose folder is removed while it waits leaves the next one alone" with scenarios {
+  command = each(every_command)
+  scenarios.run(main, autostart: false, () => {
+    add_folder("park", if command == "create" { none } else { seven })
+    turn = take_turn("park")
+    process = start_command("park {command}", piped_input: "5\n".bytes)
+    expect process.wait_for_exit(1s) is none
+
+    add_folder("park", other_readings)
+    untouched = contents("park")
+    _ = take turn
+    expect process.wait_for_exit(1s) == 3
+    expect process.stdout() == "" and contents("park") == untouched
   })
 }

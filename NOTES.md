@@ -26,6 +26,8 @@
 13. An adjustment changes no second outside its stretch, and the series ends where it did.
 14. After an adjustment succeeds, the opposite one restores every answer.
 15. An adjustment that's refused changes nothing.
+16. A command never harms or mixes in another series. Whatever happens to the folder's name, it works
+    on just one series, and holds that one's turn.
 
 ## Other rules that a user would notice
 - A reading is a signed 32-bit whole number, in a unit that the recordist picks, such as tenths of a
@@ -49,6 +51,9 @@
 - `replace` never lengthens a series, and nothing shortens one. A range past the end is refused.
 - An overview's rows start at `--from`, and the last may be short. A mean is rounded to two places,
   with ties going to the even digit.
+- A command finds its folder after it has read its input, and before it waits its turn. It stays
+  with that folder under any new name, and exits with 3 if the folder is removed.
+- The folder may be a symbolic link, but a file in it that's one is refused, with exit 3.
 - Queries run side by side. A change waits for them, even for one whose output nobody is reading.
 - A waiting change doesn't hold up new queries, so queries that keep overlapping keep it out for as
   long as they go on. In return, a script can run one query while it reads another's output.

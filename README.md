@@ -231,6 +231,8 @@ The page store and the files:
 - A commit touches no page file until it has saved a head that reads back with the whole change in
   its journal. It writes only the journal's slots, each in its place, and cuts off no other slot
   that the head counts. It lets the journal go only after writing them all and syncing each file.
+- A command looks up its folder's name once, and reaches the lock and the series' files only through
+  the folder that it found.
 - Every command asks for the same lock before it reads the head, shared by a query and exclusive
   for a change. `create` saves a head only if it then finds no series. Holding the lock to the end,
   and what counts as a series, are only tested.
@@ -239,11 +241,6 @@ The page store and the files:
 back what it was given, or that the command line is read and the answers are printed rightly. Nor is
 it that `append`, `replace` and `erase` pass on the seconds that they were given. Those are tested,
 with the rest below.
-
-**Don't replace a folder while a command is changing it.** Nothing proves or tests that the lock,
-the head and the page files stay in one folder. If another series takes the folder's name meanwhile,
-by a rename or a link, the change can ruin both and still exit with 0 (REVIEWS.md). So stop the
-recorder, and let any change finish, before you restore or swap a folder.
 
 **Only tested:**
 - The whole engine against plain models, including where the upper tiers' pages meet, up to second
@@ -257,6 +254,8 @@ recorder, and let any change finish, before you restore or swap a folder.
 - That an empty append settles whether an adjustment was made, and that the opposite adjustment
   gives back the space too. In a first release's folder it doesn't, since the new fingerprints stay.
 - That queries run side by side and change no file, and that a change waits until none is running.
+- That each command works on just one series, in that one's turn, if a rename or a link gives the
+  name to another before any file operation, or during the wait.
 - That a changed byte in the head, the journal or any shelf is reported, after only right rows, and
   that `check` finds a wrong difference or count, a missing second with a reading, anything past the
   end, a stray slot, a stored page of zeros or a bad directory.

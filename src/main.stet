@@ -26,6 +26,7 @@ claim never uses files except [
 claim before io.Folder.open_to_read(_) { not was_looked_up() }
 claim before io.Folder.open_to_edit(_) { not was_looked_up() }
 claim before io.Folder.open_or_create(_) { not was_looked_up() }
+
 claim never uses files except [
   read_input,
   io.Folder.open_to_read,

@@ -1240,7 +1240,11 @@ test "whenever the name passes to another folder, a command works on just one" w
         _ => swap.name_second(),
       )
 
-      if swapped is none { break }
+      if swapped is none {
+        expect operation > 1
+        break
+      }
+
       after = (contents("first"), contents(swap.path_of_second()))
       expect (outcome == on_first.0 and after == (on_first.1, before.1))
         or (outcome == on_second.0 and after == (before.0, on_second.1))
@@ -1291,5 +1295,13 @@ test "a command whose folder is removed while it waits leaves the next one alone
     _ = take turn
     expect process.wait_for_exit(1s) == 3
     expect process.stdout() == "" and contents("park") == untouched
+  })
+}
+
+test "a folder is the same one however its path is spelled" with scenarios {
+  path = each("park/", "park/.", "./park/./")
+  scenarios.run(main, autostart: false, () => {
+    add_series(path, seven)
+    expect run_command("{path} read") == prints(seven) and answers_of(path) == answers_of("park")
   })
 }

@@ -9,6 +9,9 @@
 // where step 2 was stopped. Recovery has no code of its own: a reader sees the journal's slots, and
 // a writer starts with them among its own changes, and so finishes the work when it commits.
 //
+// The folder is opened once, and its lock and files are reached through that handle. So a command
+// stays with one series, even if another takes its name.
+//
 // If any seconds are missing, their number follows the head in its file. Earlier releases refuse a
 // head that has anything after it, so they refuse just the folders that they would misread.
 import bytes { Bytes }
@@ -47,64 +50,73 @@ pub table FolderProblem | message: Str {
 // Once the head is saved a change has been made, even if the shelves can't be brought up to date.
 pub type Committed = on_shelves | in_journal(io.Error)
 
-pub type Volume { folder: Path, lock: io.Lock, files: List<io.File>, head: Head, missing: Second }
+pub type Volume {
+  folder: io.Folder,
+  lock: io.Lock,  // This is on the folder, since one on the head would be left behind by a save.
+  files: List<io.File>,
+  head: Head,
+  missing: Second,
+}
 
-// The lock is on the folder, since one on the head would be left behind by the next save.
-fn lock_path(folder: Path) -> Path { "{folder}/" }
-
-fn head_path(folder: Path) -> Path { "{folder}/head" }
-fn shelf_path(folder: Path, shelf: Shelf) -> Path { "{folder}/{shelf.file_name}" }
+const head_name = "head"
 
 // Pages without a head are a series that has lost a file, and not a place to start another.
-fn has_series(folder: Path) -> Bool {
-  io.exists(head_path(folder))
-    or Shelf.all.any(shelf => io.stat(shelf_path(folder, shelf)) is some(file) and file.size > 0)
+fn has_series(folder: io.Folder) -> Bool {
+  folder.exists(head_name)
+    or Shelf.all.any(shelf => folder.stat(shelf.file_name) is some(file) and file.size > 0)
 }
 
 // Makes an empty volume. The head comes last, so that this can be run again if it's cut short.
-pub fn create(folder: Path) {
+pub fn create(path: Path) {
   // An empty head is saved only where no series was found, under the lock that a change takes.
-  claim before io.lock(_, _, is_shared) { not is_shared }
-  claim before has_series(_) { was_locked(folder) }
-  claim before io.save(_, _, _) { last has_series returned false }
+  claim before io.Folder.lock(_, _, is_shared) { not is_shared }
+  claim before has_series(_) { io.Folder.lock returned _ }
+  claim before io.Folder.save(_, _, _, _, _) { last has_series returned false }
 
-  io.make_folders(folder)
-  _lock = io.lock(lock_path(folder))
+  folder = io.Folder.open_or_create(path)
+  _lock = folder.lock()
   if has_series(folder) { fail FolderProblem.has_series }
-  for shelf in Shelf.all { _ = io.open_to_write(shelf_path(folder, shelf)) }
+  for shelf in Shelf.all { _ = folder.open_to_write(shelf.file_name) }
   save_head(folder, Head {}, 0)
 }
 
 // Waits for its turn, which lasts until the volume is dropped. Readers share theirs.
-pub fn open(folder: Path, access: Access) -> Volume {
+pub fn open(path: Path, access: Access) -> Volume {
   // The lock is taken before the head is read. Readers share it, and a writer doesn't.
-  claim before io.lock(_, _, is_shared) { is_shared == (access == :to_read) }
-  claim before read_head(_) { was_locked(folder) }
-  claim io.lock.calls.size <= 1
+  claim before io.Folder.lock(_, _, is_shared) { is_shared == (access == :to_read) }
+  claim before read_head(_) { io.Folder.lock returned _ }
+  claim io.Folder.lock.calls.size <= 1
+
+  folder = open_folder(path, access) catch io.Error { reason: :missing | :not_folder, .. } {
+    fail FolderProblem.no_series
+  }
 
   if not has_series(folder) { fail FolderProblem.no_series }
-  lock = io.lock(lock_path(folder), shared: access is :to_read)
+  lock = folder.lock(shared: access is :to_read)
   (head, missing) = read_head(folder)
   files = Shelf.all.map(shelf => match access {
-    :to_read => io.open(shelf_path(folder, shelf))
-    :to_write => io.open_to_write(shelf_path(folder, shelf), create: false)
+    :to_read => folder.open(shelf.file_name)
+    :to_write => folder.open_to_write(shelf.file_name, create: false)
   })
 
   Volume { folder, lock, files, head, missing }
 }
 
-spec fn was_locked(folder: Path) -> Bool {
-  any io.lock(path, _, _) returned _ { path.bytes == lock_path(folder).bytes }
+fn open_folder(path: Path, access: Access) -> io.Folder {
+  match access {
+    :to_read => io.Folder.open_to_read(path)
+    :to_write => io.Folder.open_to_edit(path)
+  }
 }
 
-fn read_head(folder: Path) -> (Head, Second) {
-  stored = io.read(head_path(folder))
+fn read_head(folder: io.Folder) -> (Head, Second) {
+  stored = folder.read(head_name)
   encoded = slots.without_checksum(stored) else fail Damage.bad_head
   decode_head(encoded) else fail Damage.bad_head
 }
 
-fn save_head(folder: Path, head: Head, missing: Second) {
-  io.save(head_path(folder), slots.with_checksum(encode_head(head, missing)))
+fn save_head(folder: io.Folder, head: Head, missing: Second) {
+  folder.save(head_name, slots.with_checksum(encode_head(head, missing)))
 }
 
 const count_size = 8
@@ -215,9 +227,9 @@ pub fn Volume.commit(edit self) -> Committed {
 
 // The head file has been saved for good, and reads back as this head with all of its journal.
 spec fn Volume.was_saved(self) -> Bool {
-  any io.save(path, stored, is_durable) returned _ {
+  any io.Folder.save(_, name, stored, _, is_durable) returned _ {
     is_durable
-      and path.bytes == head_path(@folder).bytes
+      and name == head_name
       and slots.without_checksum(stored) is some(encoded)
       and spells_head(encoded, @head, @missing)
   }
@@ -237,11 +249,11 @@ spec fn spells_head(encoded: [u8], head: Head, missing: Int) -> Bool {
 
 // A commit that was cut short while it saved the head can be seen, and yet be undone by a power
 // cut. This makes it last.
-pub fn Volume.sync_head(self) { io.sync_parent(head_path(@folder)) }
+pub fn Volume.sync_head(self) { @folder.sync() }
 
 fn Volume.empty_journal(edit self) {
   // The journal is let go only after every shelf has been brought up to date.
-  claim before io.save(_, _, _) {
+  claim before io.Folder.save(_, _, _, _, _) {
     every shelf in Shelf.all { Volume.update_shelf(shelf: shelf) returned _ }
   }
 

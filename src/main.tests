@@ -1305,3 +1305,18 @@ test "a folder is the same one however its path is spelled" with scenarios {
     expect run_command("{path} read") == prints(seven) and answers_of(path) == answers_of("park")
   })
 }
+
+test "an empty append doesn't wipe out the pages that an older head doesn't count" with scenarios {
+  earlier = each(0, 1000)
+  with_series(loud(earlier), () => {
+    older_head = files()[0]
+    expect run_command("park append", input: loud(100_000 - earlier)) == CommandResult {}
+    right_head = files()[0]
+    write_file("park/head", older_head)
+    expect is_damage_report(run_command("park check"))
+    expect is_damage_report(run_command("park append"))
+
+    write_file("park/head", right_head)
+    expect run_command("park read") == prints(loud(100_000))
+  })
+}

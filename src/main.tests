@@ -1320,3 +1320,84 @@ test "an empty append doesn't wipe out the pages that an older head doesn't coun
     expect run_command("park read") == prints(loud(100_000))
   })
 }
+
+// These succeed, have nothing to do, or are refused for another reason.
+const every_change: List<Text> = [
+  "append",
+  "append --at 5",
+  "append --skip-to 2000",
+  "replace 0",
+  "replace 2000",
+  "erase 0 0",
+  "erase 0 7",
+  "erase 5 2000",
+  "adjust 0 0 0",
+  "adjust 0 7 15",
+  "adjust 0 7 2147483647",
+]
+
+fn expect_every_change_to_be_refused() {
+  before = contents("park")
+  expect is_damage_report(run_command("park check"))
+  for command in every_change {
+    expect is_damage_report(run_command("park {command}", input: "5\n"))
+    expect contents("park") == before
+  }
+}
+
+test "a file that goes on past its last slot stops every change, and no query" with scenarios {
+  (readings, shelf) = (each("", seven, with_gaps()), each(Shelf.all))
+  extra = List.filled(each(1, shelf.slot_size()), u8(7))
+  with_series(readings, () => {
+    queries = every_zoom.filter(command => command != "park check")
+    answered = queries.map(query => run_command(query))
+    write_file("park/{shelf.file_name}", shelf_file(shelf) + extra)
+    expect_every_change_to_be_refused()
+    expect queries.map(query => run_command(query)) == answered
+
+    // README.md tells people to do this, if they have neither the right head nor a backup.
+    add_series("new", run_command("park read").stdout)
+    expect run_command("new read") == prints(readings)
+  })
+}
+
+// A head that has a journal, or no pages, may be an interrupted change's. But no change shortens a
+// series, so none could have left these.
+test "no head of any kind lets a change destroy the pages of later seconds" (seed: u8, size: u16)
+    with scenarios {
+  var rng = random.new(u64(seed))
+  seconds = Int(size) % 600
+  earlier = each(noise(edit rng, seconds), "0\n".repeat(seconds), "NA\n".repeat(seconds))
+  is_interrupted = each(false, true)
+  with_series("", () => {
+    outcome = run_on_failing_disk("park append", earlier, if is_interrupted { 6 } else { 1000 })
+    expect outcome.exit_code == 0 and outcome.stderr.starts_with(journal_warning) == is_interrupted
+    older_head = files()[0]
+    later = noise(edit rng, 3000)
+    expect run_command("park append", input: later) == CommandResult {}
+    right_head = files()[0]
+
+    write_file("park/head", older_head)
+    expect_every_change_to_be_refused()
+    write_file("park/head", right_head)
+    expect run_command("park read") == prints(earlier + later)
+  })
+}
+
+test "whatever a kill or a power cut leaves, the next change clears it up" with scenarios {
+  (command, input) = each(
+    ("park replace 0", "0\n".repeat(912)),
+    ("park erase 1 900", ""),
+    ("park append", loud(600)),
+  )
+
+  with_series(four_pages(), () => {
+    _ = simulate(only: [:crash, :power_loss], () => run_command(command, input: input))
+    answered = answers()
+    expect answered.all(answer => answer.exit_code == 0)
+    expect run_command("park append") == CommandResult {}
+    expect answers() == answered and not has_journal() and contents("park").size == file_names.size
+    expect run_command("park status").stdout
+      .ends_with("bytes {files()[1..].sum(file => file.size)}\n")
+  })
+}

@@ -505,6 +505,18 @@ fn expect_only_true_numbers(readings: [Reading?], has_wrong_page: Bool) {
   }
 }
 
+fn Backup.has_detail_past(self, length: Second) -> Bool {
+  for shelf in Shelf.all {
+    for stored in @shelves[Int(shelf)].chunks(shelf.slot_size()) {
+      if slots.decode(stored, shelf) is some(slot) and pages.is_coefficient_key(slot.key) {
+        pages.check_within(length, slot.key, slot.page) catch _ { return true }
+      }
+    }
+  }
+
+  false
+}
+
 fn fails_check() -> Bool { is_damaged((edit series) => series.verify()) }
 
 // `mixed` has the head of `whole`, and any pages. This tries queries on it, then a change to one
@@ -514,12 +526,18 @@ fn expect_mixture_is_noticed(whole: Backup, mixed: Backup, page: Size, sound: So
     not mixed.shelves[Int(shelf)].starts_with(whole.shelves[Int(shelf)])
   })
 
+  has_uncounted_pages = Shelf.all.any(shelf => {
+    mixed.shelves[Int(shelf)].size > whole.shelves[Int(shelf)].size
+  })
+
   mixed.restore()
   expect_only_true_numbers(whole.readings, has_wrong_page)
 
-  // A kill can leave any pages behind a series that has just lost its last.
-  is_silent = whole.readings.all(reading => reading == 0)
-  expect fails_check() == (mixed != whole and not is_silent)
+  // A kill can leave pages behind a series that has just lost its last.
+  may_be_cut_short =
+    whole.readings.all(reading => reading == 0) and not mixed.has_detail_past(whole.readings.size)
+  expect fails_check() == (mixed != whole and not may_be_cut_short)
+  must_refuse = has_uncounted_pages and not may_be_cut_short
 
   start = page * 256 % (whole.readings.size + 1)
   end = min(start + 256, whole.readings.size)
@@ -529,10 +547,11 @@ fn expect_mixture_is_noticed(whole: Backup, mixed: Backup, page: Size, sound: So
   } else {
     write(:stretch(start), readings)
   }) catch Damage(_) {
-    expect has_wrong_page and back_up(whole.readings) == mixed
+    expect (has_wrong_page or must_refuse) and back_up(whole.readings) == mixed
     return
   }
 
+  expect not must_refuse
   expect_only_true_numbers(
     whole.readings[..start] + readings + whole.readings[end..],
     has_wrong_page,

@@ -28,6 +28,8 @@
 15. An adjustment that's refused changes nothing.
 16. A command never harms or mixes in another series. Whatever happens to the folder's name, it works
     on just one series, and holds that one's turn.
+17. No change destroys pages that its head doesn't account for, unless an interrupted change could
+    have left them.
 
 ## Other rules that a user would notice
 - A reading is a signed 32-bit whole number, in a unit that the recordist picks, such as tenths of a
@@ -68,11 +70,10 @@
   takes about as much memory as the interrupted change did.
 - A change needs free disk for its pages twice over, once in the journal and once in place.
 - A query that meets damage stops there. The rows that it has already printed are right.
-- After an interrupted change, the files may have bytes that nothing reads: slots that the journal
-  replaces, or that were dropped. `check` doesn't look at them, and the next change clears them up.
-- At other times, `check` reports a file that goes on past its last slot, and the next change cuts
-  that off. The exception is a series that has no pages, such as one of zeros, since a kill can leave
-  it so.
+- After an interrupted change, the files may have bytes that no query reads: slots that the journal
+  replaces, or that were dropped. `check` accepts them, and the next change clears them up.
+- A file that goes on past its last slot makes a change exit with 4 even if it would be refused for
+  another reason, such as `--at`. Bad input is still reported first.
 - A page belongs if it has the right contents in the right slot, whichever backup it came from.
 - A first release's page is taken as it's found when a change builds on it or moves it, since nothing
   says which copy belongs. So are the pages in that release's journal, which the next change protects.

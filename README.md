@@ -135,6 +135,18 @@ good series. A page from another moment or another series is damage, as after a 
 halfway. A query that needs it exits with 4 after only right rows, a change that would build on it
 or move it exits with 4 and stores nothing, and `check` reports it.
 
+So is a page file that goes on past the last slot that the head counts, as when an old head is put
+among newer pages. `check` reports it, and every change exits with 4 and touches no file, since those
+may be the only copies. Queries answer as far as the head's own pages are there. To get going again,
+put back the right head, or restore a whole backup. If you have neither, and `read` succeeds, copy
+the series as shown below, without the `check`. The copy has only the seconds that the head counts.
+
+**Two kinds of head can hide such a mixture,** because an interrupted change leaves extra slots
+behind them too: one that still has a journal, and one of a series that has seconds but no pages,
+such as all zeros. There the extra slots are reported only if one has detail past the series' end.
+Otherwise `check` accepts them, and the next change cuts them off and writes the journal over the
+pages. So after a restore that stopped halfway, restore again before you change anything.
+
 A page is known by a fingerprint of its bytes, from XXH64. **The chance that a wrong page passes is
 about 1 in 68 billion.** That's against accidents, and not against someone who forges a page.
 
@@ -261,6 +273,8 @@ with the rest below.
   end, a stray slot, a stored page of zeros or a bad directory.
 - That no mixture of slots and files from other moments and series gives a wrong number or gap,
   before a change or after it, and that `check` reports it.
+- That a file which goes on past its last slot stops every change, and that what a kill or a power
+  cut leaves doesn't.
 - Reading and printing text. Reading, changing and protecting folders that the first release wrote
   (src/golden/), also with a change in the journal (src/golden_journal/).
 - That a series with nothing missing has the second release's bytes (src/golden_second/), and that

@@ -312,11 +312,26 @@ pub fn PageStore.space(self) -> Space {
 // zeros, and with no detail past the end of the series.
 pub fn PageStore.verify(edit self, length: Second = haar.max_length) {
   if @count_intact_pages(top_key, length) != @space().pages { fail Damage.stray_slots }
+  @check_leftovers(length)
+}
 
-  // A commit that's cut short can leave dropped slots in the files. It also leaves a directory in
-  // the journal, unless it was a correction that released every page.
+// Fails if a file goes on past its last slot, unless a commit that was cut short could have left it
+// so. Otherwise the head may be the wrong one, and those may be the series' only pages.
+pub fn PageStore.check_leftovers(self, length: Second) {
+  if not @volume.has_leftovers() { return }
+
+  // Such a commit also leaves a directory in the journal, unless it released every page.
   may_be_cut_short = @volume.has_journal() or (length > 0 and @space().pages == 0)
-  if not may_be_cut_short and @volume.has_leftovers() { fail Damage.stray_slots }
+  if not may_be_cut_short { fail Damage.stray_slots }
+
+  // No change shortens a series, so none drops a page that has detail past the end.
+  for shelf in Shelf.all {
+    @volume.each_leftover(shelf, stored => {
+      if slots.decode(stored, shelf) is some(slot) and pages.is_coefficient_key(slot.key) {
+        pages.check_within(length, slot.key, slot.page) catch _ { fail Damage.stray_slots }
+      }
+    })
+  }
 }
 
 fn PageStore.count_intact_pages(edit self, key: Key, length: Second) -> Int {

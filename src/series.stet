@@ -28,7 +28,11 @@ pub fn Refusal.message(self) -> Text {
 pub type Series { tiles: Tiles }
 
 pub fn open(folder: Path, access: Access) -> Series {
-  Series { tiles: Tiles(PageStore(volume.open(folder, access))) }
+  store = PageStore(volume.open(folder, access))
+
+  // A commit cuts each file at its last slot.
+  if access is :to_write { store.check_leftovers(store.volume.summary().length) }
+  Series { tiles: Tiles(store) }
 }
 
 fn Series.summary(self) -> Summary { @tiles.store.volume.summary() }

@@ -196,6 +196,15 @@ pub fn Volume.has_leftovers(self) -> Bool {
   Shelf.all.any(shelf => @files[Int(shelf)].size() > Int(@slot_count(shelf)) * shelf.slot_size())
 }
 
+// Gives each whole slot that a shelf's file has after its last.
+pub fn Volume.each_leftover<E>(self, shelf: Shelf, visit: fn([u8]) fails E) {
+  var at = Location { shelf, slot: @slot_count(shelf) }.offset()
+  while @files[Int(shelf)].read_exact(at, shelf.slot_size()) is some(stored) {
+    visit(stored)
+    at += shelf.slot_size()
+  }
+}
+
 pub fn Volume.unprotected_in_journal(self) -> List<Location> {
   @head.journal.filter_map((location, stored) => if slots.is_protected(stored) {
     none

@@ -1401,3 +1401,16 @@ test "whatever a kill or a power cut leaves, the next change clears it up" with 
       .ends_with("bytes {files()[1..].sum(file => file.size)}\n")
   })
 }
+
+fn set_free_bytes(free: Int) { main_host().edit_disk((edit disk) => disk.free_bytes = free) }
+
+test "a disk that had room for an append has room to finish it" with scenarios {
+  with_series("", () => {
+    // The pages take 58 KB, so there's room for them twice over, and not three times.
+    set_free_bytes(130_000)
+    outcome = run_on_failing_disk("park append", loud(20_000), 100)
+    expect outcome.stderr.starts_with(journal_warning) and has_journal()
+    expect run_command("park append") == CommandResult {}
+    expect not has_journal() and run_command("park read") == prints(loud(20_000))
+  })
+}

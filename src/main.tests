@@ -1414,3 +1414,47 @@ test "a disk that had room for an append has room to finish it" with scenarios {
     expect not has_journal() and run_command("park read") == prints(loud(20_000))
   })
 }
+
+// The free disk that a change needs by itself: for its journal, and for what its shelves gain.
+fn room_for(command: Str, input: Str, readings: Str) -> Int {
+  add_folder("alone", readings)
+  before = contents("alone")
+  expect run_on_failing_disk("alone {command}", input, 6).stderr.starts_with(journal_warning)
+  journal = read_file_bytes("alone/head") else panic("a series has every file")
+  expect run_command("alone append") == CommandResult {}
+
+  var room = journal.size
+  for i, file in contents("alone") { room += max(file.1.size - before[i].1.size, 0) }
+  room
+}
+
+// Between them, these add, overwrite, move and release pages, and the last leaves no journal.
+test "whatever interrupts a change, its own room is enough to finish it and go on" with scenarios {
+  set_time_limit(120s)
+  readings = "70000\n-1\n".repeat(3000)
+  (command, input) = each(
+    ("append", readings),
+    ("replace 0", "-1\n70000\n".repeat(3000)),
+    ("replace 0", loud(6000)),
+    ("erase 0 3000", ""),
+    ("replace 0", "0\n".repeat(6000)),
+  )
+
+  // A correction of one second needs less than any of those has needed or given back.
+  next_input = each("", "5\n")
+  with_series(readings, () => {
+    set_free_bytes(room_for(command, input, readings) + 1000)
+    _ = simulate(
+      only: [:crash, :power_loss, :error],
+      () => run_command("park {command}", input: input),
+    )
+
+    found = run_command("park read").stdout
+    is_made = found != readings
+    correction = if is_made { next_input } else { "" }
+    expect run_command("park replace 0", input: correction) == CommandResult {}
+    expect not has_journal() and run_command("park check") == prints("ok\n")
+    expect run_command("park read").stdout.lines()[correction.count("\n")..]
+      == found.lines()[correction.count("\n")..]
+  })
+}

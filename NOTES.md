@@ -68,7 +68,9 @@
 - Queries never write. After a kill, the next change empties the journal and gives back the space,
   and an `append` of no readings will do. Until then, each query loads the whole journal, which
   takes about as much memory as the interrupted change did.
-- A change needs free disk for its pages twice over, once in the journal and once in place.
+- A change needs free disk for its pages twice over, once in the journal and once in place. The
+  next change finishes an interrupted one within that same room, before it takes any of its own. If
+  it can't finish it, it exits with 3 and isn't made. A change that's refused finishes nothing.
 - A query that meets damage stops there. The rows that it has already printed are right.
 - After an interrupted change, the files may have bytes that no query reads: slots that the journal
   replaces, or that were dropped. `check` accepts them, and the next change clears them up.
@@ -77,6 +79,7 @@
 - A page belongs if it has the right contents in the right slot, whichever backup it came from.
 - A first release's page is taken as it's found when a change builds on it or moves it, since nothing
   says which copy belongs. So are the pages in that release's journal, which the next change protects.
+  That's part of its own work, and takes its own room. If it fails, they may stay unprotected.
 - A series that has lost a file, even its head, exits with 3 and names the file. `create` refuses it.
 - Slots share sectors. If a disk spoils a whole sector when the power fails, a neighbor of the slot
   being written is reported as damaged, and needs a backup.

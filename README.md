@@ -240,9 +240,11 @@ The page store and the files:
   listed for it, in the directory above or the head. A page that isn't listed reads as zeros. That
   this tells one moment's pages from another's, and accepts the right ones, is only tested. The
   first release's pages have no fingerprint, so a wrong copy of one can pass.
-- A commit touches no page file until it has saved a head that reads back with the whole change in
-  its journal. It writes only the journal's slots, each in its place, and cuts off no other slot
-  that the head counts. It lets the journal go only after writing them all and syncing each file.
+- A commit writes none of its change to a page file until it has saved a head that reads back with
+  the whole change in its journal. It writes only the journal's slots, each in its place, and cuts
+  off no other slot that the head counts. It lets the journal go only after writing them all and
+  syncing each file. If an earlier commit was found unfinished, it first syncs the folder, and
+  carries out that one's journal in the same way. Finding it is only tested.
 - A command looks up its folder's name once, and reaches the lock and the series' files only through
   the folder that it found.
 - Every command asks for the same lock before it reads the head, shared by a query and exclusive
@@ -262,6 +264,7 @@ with the rest below.
   they try every pair of those faults in two commits. test/kills.sh kills the real program. They
   assume that a disk keeps what it syncs, and that a torn write spoils only the bytes being written.
   For changes to gaps, `stet test --thorough` tries most of those faults, and `--for` the rest.
+- That the disk which a change needed is enough to finish it, whatever interrupted it.
 - That a retried append lasts, and that a change which stays in the journal gets its warning.
 - That an empty append settles whether an adjustment was made, and that the opposite adjustment
   gives back the space too. In a first release's folder it doesn't, since the new fingerprints stay.

@@ -276,7 +276,7 @@ fn PageStore.set_entry(edit self, key: Key, entry: Entry?) {
 pub fn PageStore.flush(edit self) {
   claim if succeeds { @changed_directories.is_empty() }
 
-  // The commit will also write whatever the first release left in the journal.
+  // The commit will also write whatever the first release left in the journal, so protect it.
   for location in @volume.unprotected_in_journal() { @write_page(@read_listed(location), location) }
 
   while not @changed_directories.is_empty() {

@@ -6,8 +6,8 @@
 // 3. Save the head again without them.
 //
 // A slot in the head's journal always takes the place of the one on its shelf, so it doesn't matter
-// where step 2 was stopped. Recovery has no code of its own: a reader sees the journal's slots, and
-// a writer starts with them among its own changes, and so finishes the work when it commits.
+// where step 2 was stopped. Every command sees the journal's slots, and the next commit begins by
+// doing steps 2 and 3 again. So the disk never has to hold two journals at once.
 //
 // The folder is opened once, and its lock and files are reached through that handle. So a command
 // stays with one series, even if another takes its name.
@@ -40,6 +40,10 @@ data Head {
 
 Head is Bytes { is_saved = true }
 
+fn Head.slot_count(self, shelf: Shelf) -> u32 { @slot_counts[Int(shelf)] }
+
+fn Head.without_journal(self) -> Head { Head { header: @header, slot_counts: @slot_counts } }
+
 pub type Access = to_read | to_write
 
 pub table FolderProblem | message: Str {
@@ -50,12 +54,16 @@ pub table FolderProblem | message: Str {
 // Once the head is saved a change has been made, even if the shelves can't be brought up to date.
 pub type Committed = on_shelves | in_journal(io.Error)
 
+// A commit that was saved and then cut short, as the head file has it.
+data Unfinished { head: Head, missing: Second }
+
 pub type Volume {
   folder: io.Folder,
   lock: io.Lock,  // This is on the folder, since one on the head would be left behind by a save.
   files: List<io.File>,
-  head: Head,
+  head: Head,  // Its journal has just the slots that were written since the volume was opened.
   missing: Second,
+  unfinished: Unfinished? = none,
 }
 
 const head_name = "head"
@@ -99,7 +107,12 @@ pub fn open(path: Path, access: Access) -> Volume {
     :to_write => folder.open_to_write(shelf.file_name, create: false)
   })
 
-  Volume { folder, lock, files, head, missing }
+  var volume = Volume { folder, lock, files, head: head.without_journal(), missing }
+  if not head.journal.is_empty() or volume.has_leftovers() {
+    volume.unfinished = Unfinished { head, missing }
+  }
+
+  volume
 }
 
 fn open_folder(path: Path, access: Access) -> io.Folder {
@@ -155,11 +168,15 @@ pub fn Volume.set_summary(edit self, summary: Summary) {
   @missing = summary.missing
 }
 
-pub fn Volume.slot_count(self, shelf: Shelf) -> u32 { @head.slot_counts[Int(shelf)] }
+pub fn Volume.slot_count(self, shelf: Shelf) -> u32 { @head.slot_count(shelf) }
 
 pub fn Volume.read(self, location: Location) -> List<u8> {
   if location.slot >= @slot_count(location.shelf) { fail location.damaged() }
   if @head.journal.get(location) is some(stored) { return stored }
+  if @unfinished is some(earlier) and earlier.head.journal.get(location) is some(stored) {
+    return stored
+  }
+
   @files[Int(location.shelf)].read_exact(location.offset(), location.shelf.slot_size())
     else fail location.damaged()
 }
@@ -189,7 +206,10 @@ pub fn Volume.drop_last_slot(edit self, shelf: Shelf) {
   @head.slot_counts[Int(shelf)] -= 1
 }
 
-pub fn Volume.has_journal(self) -> Bool { not @head.journal.is_empty() }
+// Whether an earlier commit's slots are still in the head file.
+pub fn Volume.has_journal(self) -> Bool {
+  @unfinished is some(earlier) and not earlier.head.journal.is_empty()
+}
 
 // Whether any shelf's file goes on past its last slot.
 pub fn Volume.has_leftovers(self) -> Bool {
@@ -205,22 +225,58 @@ pub fn Volume.each_leftover<E>(self, shelf: Shelf, visit: fn([u8]) fails E) {
   }
 }
 
+// The slots that the first release left in the journal, and that haven't been written or dropped.
 pub fn Volume.unprotected_in_journal(self) -> List<Location> {
-  @head.journal.filter_map((location, stored) => if slots.is_protected(stored) {
-    none
-  } else {
-    location
+  some(earlier) = @unfinished else return []
+  earlier.head.journal.filter_map((location, stored) => {
+    is_in_use = location.slot < @slot_count(location.shelf) and not @head.journal.has(location)
+    if is_in_use and not slots.is_protected(stored) { location } else { none }
   })
 }
 
+// If an earlier commit can't be finished, this fails, and its own change isn't made.
 pub fn Volume.commit(edit self) -> Committed {
+  // An earlier commit is finished before this one takes any room, and then this one is made whole.
+  claim before Volume.finish(_, earlier) { old @unfinished == earlier }
+  claim before Volume.save_change(saved) {
+    (old @unfinished is none or Volume.finish returned _)
+      and saved.head == old @head
+      and saved.missing == old @missing
+  }
+
+  claim if succeeds {
+    last Volume.save_change returned outcome and outcome == result
+  }
+
+  claim never uses files except [Volume.finish, Volume.save_change]
+
+  if @unfinished is some(earlier) { @finish(earlier) }
+  @unfinished = none
+  @save_change()
+}
+
+fn Volume.finish(self, earlier: Unfinished) {
+  // No shelf is touched until a power cut can't undo the earlier head, which is the one carried
+  // out.
+  claim before Volume.empty_journal(_, head, missing) {
+    io.Folder.sync(path: "") returned _ and head == earlier.head and missing == earlier.missing
+  }
+
+  claim if succeeds { Volume.empty_journal returned _ }
+  claim never uses files except [Volume.sync_head, Volume.empty_journal]
+
+  @sync_head()
+  @empty_journal(earlier.head, earlier.missing)
+}
+
+fn Volume.save_change(edit self) -> Committed {
   // No shelf is touched until the journal is safe, and success means that it is.
   claim before io.File.write_at(_, _, _) { (old self).was_saved() }
   claim before io.File.resize(_, _) { (old self).was_saved() }
   claim if succeeds { (old self).was_saved() }
 
   // The head loses nothing but its journal, and that only once every shelf has had all of it.
-  claim before Volume.update_shelf(updated, _) { updated.head == old @head }
+  claim before Volume.update_shelf(_, head, _) { head == old @head }
   claim before save_head(_, head, missing) {
     missing == old @missing
       and head.header == (old @head).header
@@ -230,7 +286,8 @@ pub fn Volume.commit(edit self) -> Committed {
   }
 
   save_head(@folder, @head, @missing)
-  @empty_journal() catch e { return :in_journal(e) }
+  @empty_journal(@head, @missing) catch e { return :in_journal(e) }
+  @head.journal.clear()
   :on_shelves
 }
 
@@ -260,23 +317,28 @@ spec fn spells_head(encoded: [u8], head: Head, missing: Int) -> Bool {
 // cut. This makes it last.
 pub fn Volume.sync_head(self) { @folder.sync() }
 
-fn Volume.empty_journal(edit self) {
+fn Volume.empty_journal(self, head: Head, missing: Second) {
   // The journal is let go only after every shelf has been brought up to date.
   claim before io.Folder.save(_, _, _, _, _) {
     every shelf in Shelf.all { Volume.update_shelf(shelf: shelf) returned _ }
   }
 
-  for shelf in Shelf.all { @update_shelf(shelf) }
-  @head.journal.clear()
-  save_head(@folder, @head, @missing)
+  // It's this head's journal that they get, and the head loses nothing else.
+  claim before Volume.update_shelf(_, written, _) { written == head }
+  claim before save_head(_, saved, count) {
+    count == missing and saved.header == head.header and saved.slot_counts == head.slot_counts
+  }
+
+  for shelf in Shelf.all { @update_shelf(head, shelf) }
+  save_head(@folder, head.without_journal(), missing)
 }
 
-fn Volume.update_shelf(self, shelf: Shelf) {
+fn Volume.update_shelf(self, head: Head, shelf: Shelf) {
   // Success means that each of the shelf's slots in the journal was written in its place, and that
   // the same file was synced after them all.
   spec name = @files[Int(shelf)].name
   claim if succeeds {
-    every location, stored in @head.journal {
+    every location, stored in head.journal {
       location.shelf != shelf or any io.File.write_at(written, at, data) returned _ {
         written.name == name and at == Int(location.slot) * shelf.slot_size() and data == stored
       }
@@ -291,24 +353,26 @@ fn Volume.update_shelf(self, shelf: Shelf) {
 
   // Nothing else is written, and no slot is cut off unless it's dropped or about to be written.
   claim before io.File.write_at(written, at, data) {
-    written.name == name and any location, stored in @head.journal {
+    written.name == name and any location, stored in head.journal {
       location.shelf == shelf and at == Int(location.slot) * shelf.slot_size() and data == stored
     }
   }
 
   claim before io.File.resize(resized, size) {
-    resized.name == name and io.File.write_at never called and every slot in 0..@slot_count(shelf) {
-      (slot + 1) * shelf.slot_size() <= size
-        or @head.journal.has(Location { shelf, slot: u32(slot) })
-    }
+    resized.name == name
+      and io.File.write_at never called
+      and every slot in 0..head.slot_count(shelf) {
+        (slot + 1) * shelf.slot_size() <= size
+          or head.journal.has(Location { shelf, slot: u32(slot) })
+      }
   }
 
   file = @files[Int(shelf)]
 
   // This gives back the space of dropped slots. It also cuts off what an earlier try added, since
   // new blocks whose sync once failed may never reach the disk, even if they're written again.
-  file.resize(@first_of_journaled_tail(shelf).offset())
-  for location, stored in @head.journal {
+  file.resize(head.first_of_journaled_tail(shelf).offset())
+  for location, stored in head.journal {
     if location.shelf == shelf { file.write_at(location.offset(), stored) }
   }
 
@@ -316,8 +380,8 @@ fn Volume.update_shelf(self, shelf: Shelf) {
 }
 
 // The journal has every slot of the shelf from this one on.
-fn Volume.first_of_journaled_tail(self, shelf: Shelf) -> Location {
+fn Head.first_of_journaled_tail(self, shelf: Shelf) -> Location {
   var slot = @slot_count(shelf)
-  while slot > 0 and @head.journal.has(Location { shelf, slot: slot - 1 }) { slot -= 1 }
+  while slot > 0 and @journal.has(Location { shelf, slot: slot - 1 }) { slot -= 1 }
   Location { shelf, slot }
 }

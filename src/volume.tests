@@ -175,11 +175,14 @@ fn Edit.commit(self) -> Committed {
 
 type Fault = kill | power_cut | disk_error
 
-// None of the commits below makes as many changes to the disk as this.
-const most_changes = 30
+// None of the commits below makes as many changes to the disk as this, if it has none to finish.
+const most_changes_alone = 30
+
+// And none makes as many as this.
+const most_changes = 52
 
 // Commits with a fault after some of its changes to the disk. Returns whether it reported success.
-fn Edit.commit_with(self, fault: Fault, changes_before: Int, seed: Int) -> Bool {
+fn Edit.commit_with(self, fault: Fault, changes_before: Int, limit: Int, seed: Int) -> Bool {
   match fault {
     :kill => Disk.snapshot_at = changes_before
     :power_cut => Disk.power_loss_after = changes_before
@@ -189,7 +192,7 @@ fn Edit.commit_with(self, fault: Fault, changes_before: Int, seed: Int) -> Bool 
   earlier_changes = Disk.changes_tried
   outcome = @commit() catch _ { none }
   was_killed = fault == :kill and Disk.changes_tried - earlier_changes > changes_before
-  if changes_before == most_changes { expect outcome == :on_shelves and not was_killed }
+  if changes_before == limit { expect outcome == :on_shelves and not was_killed }
 
   if was_killed { Rewind.restore(Disk.at_snapshot(), 0) }
   if fault == :power_cut { Disk.restart(seed) }
@@ -212,10 +215,11 @@ test "a second fault, on top of the first one's journal, leaves each change whol
 
   // A change that didn't report success may show for a while, and then be lost in a power cut.
   var allowed: List<List<u8>> = [marks], seed = 0
-  for change in edits {
-    (fault, changes_before) = (each(Fault.all), each(0..=most_changes))
-    seed = seed * most_changes + changes_before
-    if change.commit_with(fault, changes_before, seed) { allowed.clear() }
+  for i, change in edits {
+    limit = if i == 0 { most_changes_alone } else { most_changes }
+    (fault, changes_before) = (each(Fault.all), each(0..=limit))
+    seed = seed * limit + changes_before
+    if change.commit_with(fault, changes_before, limit, seed) { allowed.clear() }
     allowed.push(change.applied_to(marks))
     marks = read_marks()
     expect allowed.has(marks)

@@ -1458,3 +1458,20 @@ test "whatever interrupts a change, its own room is enough to finish it and go o
       == found.lines()[correction.count("\n")..]
   })
 }
+
+fn touched(counts: Str) -> CommandResult { CommandResult { stderr: "levels: pages: {counts}\n" } }
+
+test "--pages counts a page that's moved into a released one's slot" with scenarios {
+  with_series("200\n-200\n" + "0\n".repeat(254) + "200\n-200\n", () => {
+    expect run_command("park replace 0 --pages", input: "0\n0\n")
+      == touched("1 read, 0 written, 1 released, 1 moved")
+    expect run_command("park read --from 255") == prints("0\n200\n-200\n")
+  })
+}
+
+test "--pages doesn't count a page as released if it was never stored" with scenarios {
+  with_series("", () => {
+    expect run_command("park append --skip-to 1 --pages", input: "NA\n".repeat(255))
+      == touched("0 read, 3 written, 0 released")
+  })
+}

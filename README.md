@@ -39,9 +39,13 @@ Build it with `stet release -o out/levels`, and put out/ on your PATH.
 Readings are signed 32-bit whole numbers, one to a line, from FILE or standard input. A line of `NA`
 is a missing second. Seconds count from 0, and a series has up to 2^32, missing ones included.
 `read`, `total`, `overview` and `gaps` take `--from SECOND` and `--to SECOND`, and leave out the
-second of `--to`. `--pages` says how many pages of coefficients a command touched. The exit code is
-1 if the request is refused, 2 for a bad command line, 3 if a file can't be read or written, and 4
-if the series is damaged.
+second of `--to`. The exit code is 1 if the request is refused, 2 for a bad command line, 3 if a
+file can't be read or written, and 4 if the series is damaged.
+
+`--pages` says how many pages of coefficients a command read, wrote and released. A page counts as
+released only if it was stored before. If a change moves other pages into the slots that it frees,
+the line ends with their number, as in `2058 read, 4 written, 2056 released, 2055 moved`. That counts
+each page once, and leaves out those that were also written or released.
 
 Every line must end in LF or CR LF, the last one too, since a recorder that dies while writing 412
 leaves `41`. A CR alone is no ending. Otherwise `append` and `replace` store nothing, exit with 1 and
@@ -282,7 +286,7 @@ with the rest below.
   (src/golden/), also with a change in the journal (src/golden_journal/).
 - That a series with nothing missing has the second release's bytes (src/golden_second/), and that
   the earlier releases' way of reading a head refuses one that has missing seconds.
-- The pages and time that a long gap takes.
+- The pages and time that a long gap takes, and that `--pages` agrees with what changed in the files.
 - Real sizes: a year in test/year.sh, a missing century and a year of dropouts in test/outages.sh,
   and all 2^32 seconds in slow/longest.sh.
 

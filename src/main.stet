@@ -244,9 +244,7 @@ fn main() -> u8 {
     }
   }
 
-  if options.pages {
-    tell("pages: {traffic.read} read, {traffic.written} written, {traffic.released} released")
-  }
+  if options.pages { tell(text.traffic_message(traffic)) }
 
   0
 }

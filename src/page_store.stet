@@ -40,24 +40,37 @@ fn Entry.check(self, stored: [u8]) {
   }
 }
 
-// How many pages of coefficients were touched.
-pub data Traffic { read: Int = 0, written: Int = 0, released: Int = 0 }
+// How many pages of coefficients were touched. A page counts as moved only if that's all that
+// happened to it.
+pub data Traffic { read: Int = 0, written: Int = 0, released: Int = 0, moved: Int = 0 }
 
 pub type PageStore {
   pub volume: Volume,
-  pub readonly traffic: Traffic = Traffic {},
+  read_count: Int = 0,
+  released_count: Int = 0,
+  written: Set<Key> = Set(),
+  moved: Set<Key> = Set(),
   directories: Map<Key, Page> = Map(),  // These are the ones that have been looked at.
   changed_directories: Set<Key> = Set(),
 }
 
 pub fn PageStore.new(take volume: Volume) -> PageStore { PageStore { volume } }
 
+pub fn PageStore.traffic(self) -> Traffic {
+  Traffic {
+    read: @read_count,
+    written: @written.size,
+    released: @released_count,
+    moved: @moved.size,
+  }
+}
+
 pub fn PageStore.get(edit self, key: Key) -> Page {
   require pages.is_coefficient_key(key)
   claim if succeeds { was_read_as_listed(key, result) }
 
   entry = @locate(key) else return zero_page
-  @traffic.read += 1
+  @read_count += 1
   @read_page(key, entry)
 }
 
@@ -93,7 +106,8 @@ pub fn PageStore.put(edit self, key: Key, page: Page) {
   require pages.is_coefficient_key(key)
   claim if succeeds { PageStore.store(key: key, page: page) returned _ }
 
-  if is_all_zeros(page) { @traffic.released += 1 } else { @traffic.written += 1 }
+  _ = @moved.swap_remove(key)
+  if not is_all_zeros(page) { @written.add(key) }
   @store(key, page, slots.narrowest_shelf(page))
 }
 
@@ -134,6 +148,7 @@ fn PageStore.release(edit self, key: Key, page: Page) {
   entry = @locate(key) else return
   @vacate(entry.location)
   @set_entry(key, none)
+  if pages.is_coefficient_key(key) { @released_count += 1 }
 }
 
 // This is the only way that a page gets a slot.
@@ -188,6 +203,7 @@ fn PageStore.vacate(edit self, location: Location) {
   moved = @read_listed(last)
   @volume.drop_last_slot(location.shelf)
   @write_page(moved, location)
+  if pages.is_coefficient_key(moved.key) and not @written.has(moved.key) { @moved.add(moved.key) }
 }
 
 // Reads whichever page is in a slot.

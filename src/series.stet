@@ -39,7 +39,7 @@ fn Series.summary(self) -> Summary { @tiles.store.volume.summary() }
 
 pub fn Series.length(self) -> Second { @summary().length }
 
-pub fn Series.traffic(self) -> Traffic { @tiles.store.traffic }
+pub fn Series.traffic(self) -> Traffic { @tiles.store.traffic() }
 
 pub fn Series.space(self) -> Space { @tiles.store.space() }
 

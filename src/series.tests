@@ -152,9 +152,10 @@ test "a correction touches only the pages above and within its stretch" {
   expect write(:stretch(70_000), [1]) == Traffic { read: 4, written: 4 }
   expect write(:stretch(70_000), [1]) == Traffic { read: 4 }
 
-  // Ten pages' worth of a steady sound has no detail within those pages.
+  // Ten pages' worth of a steady sound has no detail within those pages. The shelf's last ten take
+  // their slots, and two of those are above the stretch.
   expect write(:stretch(2560), recording(:hum, 2560))
-    == Traffic { read: 13, written: 3, released: 10 }
+    == Traffic { read: 13, written: 3, released: 10, moved: 8 }
 }
 
 test "detail survives under pages of zeros" {
@@ -637,8 +638,9 @@ test "erasing gives back the pages inside the stretch, and takes some only for i
   volume.create("park")
   append(recording(:gale, two_days))
 
-  // This covers 412 pages of the finest tier, and one of the next.
-  expect erase(100 * 256, 512 * 256 + 1) == Traffic { read: 418, written: 10, released: 413 }
+  // This covers 412 pages of the finest tier, and one of the next. The 87 after it move.
+  expect erase(100 * 256, 512 * 256 + 1)
+    == Traffic { read: 418, written: 10, released: 413, moved: 87 }
   expect gaps_in(0, two_days).0 == [Span { start: 100 * 256, end: 512 * 256 + 1 }]
 }
 

@@ -3,6 +3,7 @@ import io
 import system
 import ./changes { Recording }
 import ./haar { Reading, Span }
+import ./page_store { Traffic }
 import ./queries { Row }
 
 pub data BadReading { line_number: Int, problem: LineProblem }
@@ -95,6 +96,11 @@ pub fn overview_line(row: Row, with_count: Bool) -> Text {
 }
 
 pub fn gap_line(gap: Span) -> Text { "{gap.start} {gap.end}\n" }
+
+pub fn traffic_message(traffic: Traffic) -> Text {
+  "pages: {traffic.read} read, {traffic.written} written, {traffic.released} released"
+    + if traffic.moved > 0 { ", {traffic.moved} moved" } else { "" }
+}
 
 // Rounds to two places without a float, which couldn't hold every total.
 fn mean_text(row: Row) -> Text {

@@ -100,5 +100,5 @@ test "detail is found under any span, whether its page is open, put back or stor
     expect not tiles.may_have_detail(layer, Span { start: seconds, end: 2 * seconds })
   }
 
-  expect tiles.store.traffic.read == 0
+  expect tiles.store.traffic().read == 0
 }

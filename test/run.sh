@@ -11,6 +11,12 @@ seq -500 70000 > readings
 "$PROGRAM" park read | timeout 60 "$PROGRAM" park append
 "$PROGRAM" park read --from 70501 | cmp - readings
 
+# Erasing the first half of a series moves the second half's pages into its slots.
+"$PROGRAM" halved create
+seq 1048576 | "$PROGRAM" halved append
+"$PROGRAM" halved erase 0 524288 --pages 2> touched
+test "$(cat touched)" = "levels: pages: 2058 read, 4 written, 2056 released, 2055 moved"
+
 # A query whose answer can't be written says why, and exits with 3. Not every system has this file.
 if test -c /dev/full; then
   for query in read total "overview 60" status check; do

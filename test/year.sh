@@ -32,7 +32,7 @@ test "$("$PROGRAM" park read | cksum)" = "$(year | cksum)"
 
 # Ten minutes are corrected in six pages, and a total of most of the year reads seven.
 yes 400 | head -n 600 | "$PROGRAM" park replace 1000000 --pages 2> touched
-test "$(cat touched)" = "levels: pages: 6 read, 5 written, 1 released"
+test "$(cat touched)" = "levels: pages: 6 read, 5 written, 1 released, 1 moved"
 test "$("$PROGRAM" park total --from 1000000 --to 1000600)" = 240000
 "$PROGRAM" park total --from 12345 --to 30000001 --pages 2> touched > /dev/null
 test "$(cat touched)" = "levels: pages: 7 read, 0 written, 0 released"

@@ -38,7 +38,7 @@ test "one bad line refuses the whole input" with scenarios {
   with_series("1\n", () => {
     line = each("", "loud", "41.2", "1 2", "2147483648", "-2147483649", "99999999999999999999")
     expect run_command("park append", input: "2\n{line}\n3\n")
-      == refused("line 2: expected a whole number from -2147483648 to 2147483647")
+      == refused("line 2: expected a whole number from -2147483648 to 2147483647, or NA")
     expect run_command("park read") == prints("1\n")
   })
 }
@@ -55,7 +55,7 @@ test "a last line with no line ending is refused" with scenarios {
     expect run_command("park replace 1 fix.txt") == cut_short(2)
     expect run_command("park append", input: "408\r") == cut_short(1)
     expect run_command("park append", input: "408\nwind\n41")
-      == refused("line 2: expected a whole number from -2147483648 to 2147483647")
+      == refused("line 2: expected a whole number from -2147483648 to 2147483647, or NA")
     expect run_command("park append --at 3", input: "") == CommandResult {}
     expect run_command("park read") == prints("409\n415\n412\n")
   })
@@ -72,7 +72,7 @@ test "a byte-order mark is dropped, but only before the first line" with scenari
   with_series("\u{feff}1\n", () => {
     expect run_command("park append", input: "\u{feff}") == cut_short(1)
     expect run_command("park append", input: "2\n\u{feff}3\n")
-      == refused("line 2: expected a whole number from -2147483648 to 2147483647")
+      == refused("line 2: expected a whole number from -2147483648 to 2147483647, or NA")
     expect run_command("park read") == prints("1\n")
   })
 }
@@ -689,7 +689,7 @@ test "only a whole line of NA, in capitals, is a missing second" with scenarios 
   with_series("1\n", () => {
     line = each("na", "Na", "N A", "NAN", "N", "-NA", "NA 0", "\u{feff}NA")
     expect run_command("park append", input: "NA\n{line}\n")
-      == refused("line 2: expected a whole number from -2147483648 to 2147483647")
+      == refused("line 2: expected a whole number from -2147483648 to 2147483647, or NA")
     expect run_command("park append", input: "NA\nNA{each("", "\r")}") == cut_short(2)
     expect run_command("park read") == prints("1\n")
   })
@@ -1540,5 +1540,25 @@ test "--pages says just what a change did to the pages in the files" (steps: Ste
       ending = if moved == 0 { "" } else { ", {moved} moved" }
       expect outcome.stderr.ends_with(" read, {written} written, {released} released{ending}\n")
     }
+  })
+}
+
+test "a command that waits 10 seconds for its turn says so once, and keeps waiting" with scenarios {
+  command = each(every_command)
+  readings: Str? = if command == "create" { none } else { seven }
+  waiting = "levels: waiting for another command that is using this series\n"
+  scenarios.run(main, autostart: false, () => {
+    (alone, left) = run_alone(command, readings)
+    add_folder("park", readings)
+    turn = take_turn("park")
+    process = start_command("park {command}", piped_input: "5\n".bytes)
+    expect process.wait_for_exit(9900ms) is none and process.stderr() == ""
+    expect process.wait_for_exit(300ms) is none and process.stderr() == waiting
+    expect process.wait_for_exit(2m) is none
+
+    _ = take turn
+    expect process.wait_for_exit(1s) == alone.exit_code
+    expect process.stdout() == alone.stdout and process.stderr() == waiting + alone.stderr
+    expect contents("park") == left
   })
 }

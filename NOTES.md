@@ -1,9 +1,7 @@
 # Notes
 
 ## Open questions about the spec
-- Is the `bytes` line of `status` one of the answers that an opposite adjustment restores (rule 14)?
-  It's restored, except in a first release's folder. There any change protects the pages that it
-  writes (rule 9), and their directories grow to hold the fingerprints, and stay that size.
+None.
 
 ## Rules that must always hold
 1. Every reading and every range total comes back exactly, as a whole number.
@@ -24,7 +22,8 @@
 12. Damage or a mixed backup never changes which seconds are shown as missing. It's reported, as for
     readings, and `check` finds it.
 13. An adjustment changes no second outside its stretch, and the series ends where it did.
-14. After an adjustment succeeds, the opposite one restores every answer.
+14. After an adjustment succeeds, the opposite one restores every answer. In a first release's folder
+    it needn't restore the `bytes` of `status`.
 15. An adjustment that's refused changes nothing.
 16. A command never harms or mixes in another series. Whatever happens to the folder's name, it works
     on just one series, and holds that one's turn.
@@ -57,6 +56,8 @@
   with that folder under any new name, and exits with 3 if the folder is removed.
 - The folder may be a symbolic link, but a file in it that's one is refused, with exit 3.
 - Queries run side by side. A change waits for them, even for one whose output nobody is reading.
+- A command that has waited 10 seconds for its turn says so on standard error, once, and keeps
+  waiting.
 - A waiting change doesn't hold up new queries, so queries that keep overlapping keep it out for as
   long as they go on. In return, a script can run one query while it reads another's output.
 - A change that was killed, or that exited with 3, may have been made in full. `status` shows whether

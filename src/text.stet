@@ -11,7 +11,8 @@ pub type LineProblem = not_a_reading | no_ending
 
 pub fn BadReading.message(self) -> Text {
   "line {@line_number}: " + match @problem {
-    :not_a_reading => "expected a whole number from {i32.min_value()} to {i32.max_value()}"
+    :not_a_reading =>
+      "expected a whole number from {i32.min_value()} to {i32.max_value()}, or {missing_word}"
     :no_ending => "no line ending, so the reading may be cut short"
   }
 }

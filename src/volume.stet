@@ -82,7 +82,7 @@ pub fn create(path: Path) {
   claim before io.Folder.save(_, _, _, _, _) { last has_series returned false }
 
   folder = io.Folder.open_or_create(path)
-  _lock = folder.lock()
+  _lock = wait_for_turn(folder, :to_write)
   if has_series(folder) { fail FolderProblem.has_series }
   for shelf in Shelf.all { _ = folder.open_to_write(shelf.file_name) }
   save_head(folder, Head {}, 0)
@@ -93,14 +93,14 @@ pub fn open(path: Path, access: Access) -> Volume {
   // The lock is taken before the head is read. Readers share it, and a writer doesn't.
   claim before io.Folder.lock(_, _, is_shared) { is_shared == (access == :to_read) }
   claim before read_head(_) { io.Folder.lock returned _ }
-  claim io.Folder.lock.calls.size <= 1
+  claim before io.Folder.lock(_, _, _) { io.Folder.lock never returned _ }
 
   folder = open_folder(path, access) catch io.Error { reason: :missing | :not_folder, .. } {
     fail FolderProblem.no_series
   }
 
   if not has_series(folder) { fail FolderProblem.no_series }
-  lock = folder.lock(shared: access is :to_read)
+  lock = wait_for_turn(folder, access)
   (head, missing) = read_head(folder)
   files = Shelf.all.map(shelf => match access {
     :to_read => folder.open(shelf.file_name)
@@ -119,6 +119,26 @@ fn open_folder(path: Path, access: Access) -> io.Folder {
   match access {
     :to_read => io.Folder.open_to_read(path)
     :to_write => io.Folder.open_to_edit(path)
+  }
+}
+
+const patience = 10s
+
+// No one wait is endless, since the library would then print advice of its own.
+fn wait_for_turn(folder: io.Folder, access: Access) -> io.Lock {
+  var has_told = false
+  loop {
+    return folder.lock(
+      wait: patience,
+      shared: access is :to_read,
+    ) catch io.Error { reason: :busy, .. } {
+      if not has_told {
+        io.print_error("levels: waiting for another command that is using this series")
+      }
+
+      has_told = true
+      continue
+    }
   }
 }
 

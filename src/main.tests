@@ -1562,3 +1562,24 @@ test "a command that waits 10 seconds for its turn says so once, and keeps waiti
     expect contents("park") == left
   })
 }
+
+// README.md's restore has the folder's turn while it moves one series' files out and another's in.
+test "a command that comes in the middle of a restore waits for the restored series"
+    with scenarios {
+  command = each(every_command)
+  moved_out = each(1..=file_names.size)
+  scenarios.run(main, autostart: false, () => {
+    (alone, left) = run_alone(command, other_readings)
+    add_series("backup", other_readings)
+    add_series("park", seven)
+    turn = take_turn("park")
+    for name in file_names[..moved_out] { scenarios.remove_file("park/{name}") }
+    process = start_command("park {command}", piped_input: "5\n".bytes)
+    expect process.wait_for_exit(1s) is none
+
+    for (name, bytes) in contents("backup") { write_file("park/{name}", bytes) }
+    _ = take turn
+    expect process.wait_for_exit(1s) == alone.exit_code
+    expect process.stdout() == alone.stdout and contents("park") == left
+  })
+}

@@ -54,8 +54,7 @@ readings.
 
 A year of noisy readings takes 65 MB. Loading it, or printing it all, takes about a second, and a
 total or a short correction takes milliseconds. A commit is held in memory, at about 7 bytes a
-reading, or 16 for the widest numbers, so load decades a few years at a time. Queries stream. To
-back up a series that's in use, hold its lock: `flock -s park cp -r park backup`.
+reading, or 16 for the widest numbers, so load decades a few years at a time. Queries stream.
 
 ## Seconds that nobody recorded
 A battery dies after four seconds, and the recorder comes back at second 9. Later it turns out that
@@ -132,6 +131,74 @@ Adjusting a year takes about a second, and a minute takes milliseconds. It reads
 pages, but writes only those above its edges and the edges of its gaps. A year with dropouts all
 through it has every page written, in about two seconds and 150 MB of memory, or up to 500 MB for a
 huge AMOUNT, so adjust decades of those a few years at a time.
+
+## Backing up and restoring
+Run these steps in the folder that has `park`. They need `flock` and GNU coreutils, as on Linux. The
+recorder can keep running, and `park` and `backups` may be links, as to another disk. Each has
+succeeded only if it exits with 0.
+
+### To back up
+
+    sh -eu <<'END'
+    mkdir -p backups
+    exec 8< backups
+    flock 8
+    if [ backups/latest -ef backups/a ]; then new=b; else new=a; fi
+    copy=$PWD/backups/$new
+    sync . backups
+    rm -rf "$copy"
+    mkdir "$copy"
+    (cd ./park; flock -s . cp -p head pages-8 pages-16 pages-32 pages-64 "$copy")
+    levels "$copy" check
+    sync "$copy"/* "$copy" backups
+    ln -sfn $new backups/next
+    mv -T backups/next backups/latest
+    sync backups
+    END
+
+The backup is `backups/latest`, which you can query like any series. It's a link to `a` or `b`, and
+passes to the other only once a new copy there is whole, checked and on the disk. So a backup that's
+interrupted, or that finds damage, leaves the last good one. Allow room for two copies, on a disk
+that can hold links. Changes wait while the files are copied. Don't back up with hard links, as
+`cp -al` does, since a change writes its pages in place.
+
+### To restore
+
+    sh -eu <<'END'
+    exec 8< backups
+    flock 8
+    from=$PWD/backups/latest
+    levels "$from" check
+    folder=$(realpath park)
+    mkdir -p "$folder"
+    cd "$folder"
+    rm -rf restoring
+    mkdir restoring
+    cp -p "$from/head" "$from"/pages-* restoring
+    sync restoring/* restoring ..
+    exec 9< .
+    flock 9
+    old=$(mktemp -d replaced-XXXXXX)
+    for file in head pages-*; do [ ! -e "$file" ] || mv "$file" "$old"; done
+    sync "$old" .
+    mv restoring/pages-* .
+    sync .
+    mv restoring/head .
+    sync .
+    rm -r restoring
+    echo "What was replaced is in park/$old"
+    END
+
+This exchanges the files during a turn of its own, so each command comes wholly before it or after
+it. If it's interrupted, run it again. Until then `park` is as it was, or restored, or has no head,
+and so can't be changed.
+
+The series then ends where the backup did, so a recorder that has to keep time should use
+`--skip-to`. Later readings are still in the `replaced-` folder, which you can query, and remove
+when you're done with it.
+
+You can also give another folder the name `park`, by a rename or a link. A command that's under way
+or waiting then stays with the old folder, and makes its change there.
 
 ## Backups that get mixed
 The head says which moment of the series a folder holds, so a whole folder from an earlier day is a
@@ -282,6 +349,8 @@ with the rest below.
   before a change or after it, and that `check` reports it.
 - That a file which goes on past its last slot stops every change, and that what a kill or a power
   cut leaves doesn't.
+- The steps to back up and to restore, as printed, in test/backups.sh. It stops them at each program
+  that they run, but cuts no power.
 - Reading and printing text. Reading, changing and protecting folders that the first release wrote
   (src/golden/), also with a change in the journal (src/golden_journal/).
 - That a series with nothing missing has the second release's bytes (src/golden_second/), and that

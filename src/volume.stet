@@ -99,8 +99,10 @@ pub fn open(path: Path, access: Access) -> Volume {
     fail FolderProblem.no_series
   }
 
-  if not has_series(folder) { fail FolderProblem.no_series }
+  // A restore may have the files out for its turn. A series that goes during the wait is lost.
+  had_series = has_series(folder)
   lock = wait_for_turn(folder, access)
+  if not had_series and not has_series(folder) { fail FolderProblem.no_series }
   (head, missing) = read_head(folder)
   files = Shelf.all.map(shelf => match access {
     :to_read => folder.open(shelf.file_name)

@@ -113,11 +113,11 @@ for folder in park "another disk"; do
   for waiting in back_up restore; do
     exec 7< park
     flock 7
-    $waiting 7<&- &
+    $waiting &
     sleep 1
     test $waiting = restore || holds backups/latest live
     test $waiting = back_up || test "$(ls park | grep -c replaced-)" = "$replaced"
-    exec 7<&-
+    flock -u 7
     wait $!
     holds backups/latest later
     replaced=$(ls park | grep -c replaced-)

@@ -1,7 +1,9 @@
 # Notes
 
 ## Open questions about the spec
-None.
+- Does rule 16 cover folders that share their files by hard links, as after `cp -al`? A change writes
+  its pages in place, so a change to either still damages the other. Refusing would stop the
+  recorder, and unsharing would copy the whole series, so for now README.md only warns against it.
 
 ## Rules that must always hold
 1. Every reading and every range total comes back exactly, as a whole number.

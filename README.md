@@ -197,8 +197,8 @@ The series then ends where the backup did, so a recorder that has to keep time s
 `--skip-to`. Later readings are still in the `replaced-` folder, which you can query, and remove
 when you're done with it.
 
-You can also give another folder the name `park`, by a rename or a link. A command that's under way
-or waiting then stays with the old folder, and makes its change there.
+You can also give another folder the name `park`, by a rename or a link. A command that has
+already opened the old one stays with it, even if it's still waiting, and makes its change there.
 
 ## Backups that get mixed
 The head says which moment of the series a folder holds, so a whole folder from an earlier day is a
@@ -206,11 +206,12 @@ good series. A page from another moment or another series is damage, as after a 
 halfway. A query that needs it exits with 4 after only right rows, a change that would build on it
 or move it exits with 4 and stores nothing, and `check` reports it.
 
-So is a page file that goes on past the last slot that the head counts, as when an old head is put
-among newer pages. `check` reports it, and every change exits with 4 and touches no file, since those
-may be the only copies. Queries answer as far as the head's own pages are there. To get going again,
-put back the right head, or restore a whole backup. If you have neither, and `read` succeeds, copy
-the series as shown below, without the `check`. The copy has only the seconds that the head counts.
+A page file that goes on past the last slot that the head counts is damage too, as when an old head
+is put among newer pages. `check` reports it, and every change exits with 4 and touches no file,
+since those pages may be the only copies. Queries answer as far as the head's own pages are there.
+To get going again, put back the right head, or restore a whole backup. If you have neither, and
+`read` succeeds, copy the series as shown below, without the `check`. The copy has only the seconds
+that the head counts.
 
 **Two kinds of head can hide such a mixture,** because an interrupted change leaves extra slots
 behind them too: one that still has a journal, and one of a series that has seconds but no pages,
@@ -316,8 +317,7 @@ The page store and the files:
   off no other slot that the head counts. It lets the journal go only after writing them all and
   syncing each file. If an earlier commit was found unfinished, it first syncs the folder, and
   carries out that one's journal in the same way. Finding it is only tested.
-- A command looks up its folder's name once, and reaches the lock and the series' files only through
-  the folder that it found.
+- A command opens its folder once, and reaches the lock and the series' files only through that.
 - Every command asks for the same lock before it reads the head, shared by a query and exclusive
   for a change. `create` saves a head only if it then finds no series. Holding the lock to the end,
   and what counts as a series, are only tested.
@@ -339,7 +339,8 @@ with the rest below.
 - That a retried append lasts, and that a change which stays in the journal gets its warning.
 - That an empty append settles whether an adjustment was made, and that the opposite adjustment
   gives back the space too. In a first release's folder it doesn't, since the new fingerprints stay.
-- That queries run side by side and change no file, and that a change waits until none is running.
+- That queries run side by side and change no file, that a change waits until none is running, and
+  that a long wait is reported once.
 - That each command works on just one series, in that one's turn, if a rename or a link gives the
   name to another before any file operation, or during the wait.
 - That a changed byte in the head, the journal or any shelf is reported, after only right rows, and
@@ -349,8 +350,8 @@ with the rest below.
   before a change or after it, and that `check` reports it.
 - That a file which goes on past its last slot stops every change, and that what a kill or a power
   cut leaves doesn't.
-- The steps to back up and to restore, as printed, in test/backups.sh. It stops them at each program
-  that they run, but cuts no power.
+- The steps to back up and to restore, as printed. test/backups.sh stops them at each program that
+  they run, but cuts no power.
 - Reading and printing text. Reading, changing and protecting folders that the first release wrote
   (src/golden/), also with a change in the journal (src/golden_journal/).
 - That a series with nothing missing has the second release's bytes (src/golden_second/), and that

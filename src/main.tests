@@ -1362,6 +1362,14 @@ test "a file that goes on past its last slot stops every change, and no query" w
   })
 }
 
+test "bytes in a shelf that has no slots stop an append" with scenarios {
+  with_series("0\n".repeat(256) + "200\n-200\n", () => {
+    write_file("park/pages-32", "bytes that the head doesn't count\n")
+    expect is_damage_report(run_command("park append", input: "412\n"))
+    expect run_command("park read --from 255") == prints("0\n200\n-200\n")
+  })
+}
+
 // A head that has a journal, or no pages, may be an interrupted change's. But no change shortens a
 // series, so none could have left these.
 test "no head of any kind lets a change destroy the pages of later seconds" (seed: u8, size: u16)

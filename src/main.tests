@@ -1393,6 +1393,15 @@ test "no head of any kind lets a change destroy the pages of later seconds" (see
   })
 }
 
+// Runs a command with a fault at any of its file operations, and perhaps a power cut after that.
+// `simulate` would put that one after a later query, which may show a change that it then undoes.
+fn interrupt(command: Str, input: Str, fault: sim.FaultKind) {
+  _ = simulate(only: [fault], () => run_command(command, input: input))
+  if fault != :power_loss and each(false, true) {
+    main_host().edit_disk((edit disk) => disk.restart(0))
+  }
+}
+
 test "whatever a kill or a power cut leaves, the next change clears it up" with scenarios {
   (command, input) = each(
     ("park replace 0", "0\n".repeat(912)),
@@ -1401,7 +1410,7 @@ test "whatever a kill or a power cut leaves, the next change clears it up" with 
   )
 
   with_series(four_pages(), () => {
-    _ = simulate(only: [:crash, :power_loss], () => run_command(command, input: input))
+    interrupt(command, input, each(:crash, :power_loss))
     answered = answers()
     expect answered.all(answer => answer.exit_code == 0)
     expect run_command("park append") == CommandResult {}
@@ -1440,27 +1449,22 @@ fn room_for(command: Str, input: Str, readings: Str) -> Int {
 // Between them, these add, overwrite, move and release pages, and the last leaves no journal.
 test "whatever interrupts a change, its own room is enough to finish it and go on" with scenarios {
   set_time_limit(120s)
-  readings = "70000\n-1\n".repeat(3000)
+  readings = "2147483647\n-1\n".repeat(1280)
   (command, input) = each(
     ("append", readings),
-    ("replace 0", "-1\n70000\n".repeat(3000)),
-    ("replace 0", loud(6000)),
-    ("erase 0 3000", ""),
-    ("replace 0", "0\n".repeat(6000)),
+    ("replace 0", "-2\n2147483647\n".repeat(1280)),
+    ("replace 0", loud(2560)),
+    ("erase 0 1000", ""),
+    ("replace 0", "0\n".repeat(2560)),
   )
 
-  // A correction of one second needs less than any of those has needed or given back.
-  next_input = each("", "5\n")
   with_series(readings, () => {
     set_free_bytes(room_for(command, input, readings) + 1000)
-    _ = simulate(
-      only: [:crash, :power_loss, :error],
-      () => run_command("park {command}", input: input),
-    )
+    interrupt("park {command}", input, each(:crash, :power_loss, :error))
 
+    // A correction of one second needs less than any of those has needed or given back.
     found = run_command("park read").stdout
-    is_made = found != readings
-    correction = if is_made { next_input } else { "" }
+    correction = if found == readings { "" } else { "5\n" }
     expect run_command("park replace 0", input: correction) == CommandResult {}
     expect not has_journal() and run_command("park check") == prints("ok\n")
     expect run_command("park read").stdout.lines()[correction.count("\n")..]

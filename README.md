@@ -334,7 +334,7 @@ with the rest below.
   operation on a simulated machine, also with an earlier change left in the journal. On one shelf
   they try every pair of those faults in two commits. test/kills.sh kills the real program. They
   assume that a disk keeps what it syncs, and that a torn write spoils only the bytes being written.
-  For changes to gaps, `stet test --thorough` tries most of those faults, and `--for` the rest.
+  For the longer changes, `stet test --thorough` tries most of those faults, and `--for` the rest.
 - That the disk which a change needed is enough to finish it, whatever interrupted it.
 - That a retried append lasts, and that a change which stays in the journal gets its warning.
 - That an empty append settles whether an adjustment was made, and that the opposite adjustment

@@ -10,7 +10,7 @@ import ./queries { Row, Width }
 import ./series { Refusal, Series, Target }
 import ./text { BadReading }
 import ./tiles { Tiles }
-import ./volume { Committed, FolderProblem, Volume }
+import ./volume { FolderProblem, Volume }
 
 // These have no other way in, so the claims on their callers cover every command.
 claim never uses files except [
@@ -51,7 +51,7 @@ spec fn was_looked_up() -> Bool {
   io.Folder.open_to_read called or io.Folder.open_to_edit called or io.Folder.open_or_create called
 }
 
-claim never uses Volume.commit except [Series.write, Series.erase, Series.adjust]
+claim never uses Volume.commit except [Series.apply]
 claim never uses PageStore.put except [Tiles.flush_tier]
 claim never uses PageStore.vacate except [PageStore.release, PageStore.keep]
 claim never uses Volume.drop_last_slot except [PageStore.vacate]
@@ -86,7 +86,7 @@ data Append {
 }
 
 fn Append.target(self) -> Target {
-  if @skip_to is some(start) { :after_outage(@at, start) } else { :the_end(@at) }
+  if @skip_to is some(start) { :skip_to(@at, start) } else { :the_end(@at) }
 }
 
 data Range {
@@ -110,28 +110,13 @@ fn read_input(file: cli.File?) -> Recording {
   text.read_recording(io.reader_or_stdin(file?.path()))
 }
 
-fn write(folder: Path, target: Target, take recording: Recording) -> Traffic {
+fn apply(folder: Path, take change: series.Change) -> Traffic {
   var levels = series.open(folder, :to_write)
-  warn_of_journal(levels.write(target, recording))
-  levels.traffic()
-}
-
-fn erase(folder: Path, start: Second, end: Second) -> Traffic {
-  var levels = series.open(folder, :to_write)
-  warn_of_journal(levels.erase(start, end))
-  levels.traffic()
-}
-
-fn adjust(folder: Path, start: Second, end: Second, amount: Amount) -> Traffic {
-  var levels = series.open(folder, :to_write)
-  warn_of_journal(levels.adjust(start, end, amount))
-  levels.traffic()
-}
-
-fn warn_of_journal(committed: Committed) {
-  if committed is :in_journal(e) {
+  if levels.apply(change) is :in_journal(e) {
     tell("the change is saved, but stays in the journal until the next one: {e}")
   }
+
+  levels.traffic()
 }
 
 fn query<E>(folder: Path, answer: fn(edit Series) fails E) -> Traffic {
@@ -191,21 +176,23 @@ fn run(folder: Path, command: Command) -> Traffic {
   claim before Volume.commit(_) { is_change }
 
   // The engine is asked for just the adjustment that was requested, and only once.
-  claim before Series.adjust(_, from, to, by) {
-    command is :adjust(start, end, amount) and from == start and to == end and by == amount
+  claim before Series.apply(_, change) {
+    if change is :adjust(from, to, by) {
+      command is :adjust(start, end, amount) and from == start and to == end and by == amount
+    }
   }
 
-  claim Series.adjust.calls.size <= 1
+  claim Series.apply.calls.size <= 1
 
   match command {
     :create => {
       volume.create(folder)
       Traffic {}
     }
-    :append(file, append) => write(folder, append.target(), read_input(file))
-    :replace(start, file) => write(folder, :stretch(start), read_input(file))
-    :erase(start, end) => erase(folder, start, end)
-    :adjust(start, end, amount) => adjust(folder, start, end, amount)
+    :append(file, append) => apply(folder, :write(append.target(), read_input(file)))
+    :replace(start, file) => apply(folder, :write(:stretch(start), read_input(file)))
+    :erase(start, end) => apply(folder, :erase(start, end))
+    :adjust(start, end, amount) => apply(folder, :adjust(start, end, amount))
     :read(range) =>
       query(folder, (edit levels) => print_rows(edit levels, range, 1, text.reading_line))
     :total(range, columns) =>

@@ -8,11 +8,16 @@ import ./queries { Row, Width }
 import ./tiles { Tiles }
 import ./volume { Access, Committed, Volume }
 
+pub type Change =
+  | write(Target, Recording)
+  | erase(start: Second, end: Second)
+  | adjust(start: Second, end: Second, amount: Amount)
+
 // Where new readings go. For an append, the series may have to end at an expected second.
 pub type Target =
   | the_end(expected: Second?)
-  | after_outage(expected: Second?, start: Second)  // The seconds before `start` become missing.
-  | stretch(start: Second)                          // These replace old readings.
+  | skip_to(expected: Second?, start: Second)  // The seconds before `start` become missing.
+  | stretch(start: Second)                     // These replace old readings.
 
 pub type Refusal = past_the_end(length: Int) | ends_elsewhere(length: Int) | backwards | too_long
 
@@ -30,7 +35,8 @@ pub type Series { tiles: Tiles }
 pub fn open(folder: Path, access: Access) -> Series {
   store = PageStore(volume.open(folder, access))
 
-  // A commit cuts each file at its last slot.
+  // A commit cuts each file at its last slot. Under the wrong head, that would destroy what may be
+  // the only copies of the later pages, so no change may start. A query harms nothing.
   if access is :to_write { store.check_leftovers(store.volume.summary().length) }
   Series { tiles: Tiles(store) }
 }
@@ -116,24 +122,163 @@ pub fn Series.each_gap<E>(edit self, start: Second, end: Second, visit: fn(Span)
   with Differences = edit @tiles { gaps.each_gap(summary, start, end, visit) }
 }
 
+// Fails if any page is damaged, or if the zoom levels don't fit together.
+pub fn Series.verify(edit self) {
+  summary = @summary()
+  with Differences = edit @tiles {
+    haar.check_levels(summary)
+    for layer in Layer.all { haar.check_end(layer, summary) }
+  }
+
+  @tiles.store.verify(@length())
+}
+
+// Makes a change, in one commit. If that fails, open the series again to use it.
+pub fn Series.apply(edit self, take change: Change) -> Committed {
+  // One that's refused changes nothing, however far it had got.
+  claim if fails Refusal or fails OutOfRange { Volume.commit never called }
+
+  // An erasure or an adjustment is refused for its range just if that isn't within the series.
+  claim if change is :erase(start, end) | :adjust(start, end, _) {
+    (fails Refusal) == not (start <= end <= (old self).length())
+  }
+
+  // This change is drafted once, on the series as it was, and nothing else is changed.
+  claim before Series.draft(drafted, given) {
+    drafted.summary() == (old self).summary() and given == change
+  }
+
+  claim Series.draft.calls.size <= 1
+  claim never uses Tiles.set except [Series.draft]
+
+  // There's one commit, and it has every zoom level: all the pages, and the summary above them.
+  claim before Volume.commit(committed) {
+    last Series.draft returned draft
+      and committed.summary() == draft.summary
+      and after Series.draft returned _ { Tiles.flush returned _ }
+  }
+
+  claim Volume.commit.calls.size <= 1
+  claim if succeeds { last Volume.commit returned outcome and outcome == result }
+
+  // This uses up any recording, so that a large commit can have its memory.
+  draft = @draft(change)
+
+  // The last reading is what's left of the total, so it's right only if nothing lies past the end.
+  // If the change wrote that second, the pages that show this are open already.
+  if draft.has_written_last_second() {
+    with Differences = edit @tiles { haar.check_end(:readings, draft.summary) }
+  }
+
+  @tiles.flush()
+  @tiles.store.volume.set_summary(draft.summary)
+  @tiles.store.volume.commit()
+}
+
+// A change that's been made in memory: the new summary, and the seconds from `start` up to `end`
+// that it wrote.
+data Draft { summary: Summary, start: Second, end: Second }
+
+fn Draft.has_written_last_second(self) -> Bool { @start < @end and @end == @summary.length }
+
+fn Series.draft(edit self, take change: Change) -> Draft {
+  // The draft is that of the change's own kind, with its own arguments.
+  claim before Series.write(drafted, target, recording) {
+    drafted.summary() == (old self).summary() and change == :write(target, recording)
+  }
+
+  claim before Series.erase(drafted, start, end) {
+    drafted.summary() == (old self).summary() and change == :erase(start, end)
+  }
+
+  claim before Series.adjust(drafted, start, end, amount) {
+    drafted.summary() == (old self).summary() and change == :adjust(start, end, amount)
+  }
+
+  claim Series.write.calls.size + Series.erase.calls.size + Series.adjust.calls.size == 1
+  claim never uses Tiles.set except [Series.write, Series.erase, Series.adjust]
+  claim if succeeds {
+    match change {
+      :write(_, _) => last Series.write returned draft and draft == result
+      :erase(_, _) => last Series.erase returned draft and draft == result
+      :adjust(_, _, _) => last Series.adjust returned draft and draft == result
+    }
+  }
+
+  match take change {
+    :write(target, recording) => @write(target, recording)
+    :erase(start, end) => @erase(start, end)
+    :adjust(start, end, amount) => @adjust(start, end, amount)
+  }
+}
+
+fn Series.write(edit self, target: Target, recording: Recording) -> Draft {
+  // No reading is erased. Just the seconds that are skipped become missing.
+  claim before changes.erase(summary, from, to) {
+    summary == (old self).summary()
+      and from == summary.length
+      and target is :skip_to(_, start)
+      and to == start
+      and changes.record never called
+  }
+
+  // The transform is given the series' own summary, the target's second and this recording.
+  claim before changes.record(summary, start, given) {
+    given == recording and match target {
+      :the_end(_) => summary == (old self).summary() and start == summary.length
+      :skip_to(_, second) =>
+        start == second and last changes.erase returned skipped and summary == skipped
+      :stretch(second) => summary == (old self).summary() and start == second
+    }
+  }
+
+  claim changes.erase.calls.size <= 1 and changes.record.calls.size <= 1
+  claim never uses Tiles.set except [changes.erase, changes.record]
+  claim if succeeds {
+    last changes.record returned summary and result.summary == summary
+  }
+
+  start = @find_start(target, recording.size())
+  before = if target is :skip_to(_, _) { @skip_to(start) } else { @summary() }
+  summary = with Differences = edit @tiles { changes.record(before, start, recording) }
+
+  // The seconds that were skipped have been written too.
+  Draft { summary, start: min(start, @length()), end: start + recording.size() }
+}
+
+// Makes the seconds from the series' end up to `start` missing, and returns the new summary.
+fn Series.skip_to(edit self, start: Second) -> Summary {
+  before = @summary()
+  with Differences = edit @tiles { changes.erase(before, before.length, start) }
+}
+
+fn Series.find_start(self, target: Target, count: Size) -> Second {
+  start_of(target, count, @length()) catch refusal {
+    // Someone who's retrying an append takes this to mean that their first try was saved, so a
+    // power cut mustn't undo that one any more.
+    if refusal is :ends_elsewhere(_) { @tiles.store.volume.sync_head() }
+    fail refusal
+  }
+}
+
 // Returns the second at which `count` new readings start, in a series of this length.
 fn start_of(target: Target, count: Size, length: Second) -> Second {
   // An append never covers an old reading, and a correction never lengthens the series.
   claim if succeeds and target is :the_end(_) { result == length }
-  claim if succeeds and target is :after_outage(_, start) { result == start and start >= length }
+  claim if succeeds and target is :skip_to(_, start) { result == start and start >= length }
   claim if succeeds and target is :stretch(start) { result == start and start + count <= length }
 
   // Nothing else is refused, and a retry of an append that was made always is.
   claim succeeds == match target {
     :the_end(expected) => (expected else length) == length and length + count <= 1 << 32
-    :after_outage(expected, start) =>
+    :skip_to(expected, start) =>
       (expected else length) == length and length <= start and start + count <= 1 << 32
     :stretch(start) => start + count <= length
   }
 
   match target {
     :the_end(expected) => start_of_append(expected, length, count, length)
-    :after_outage(expected, start) => start_of_append(expected, start, count, length)
+    :skip_to(expected, start) => start_of_append(expected, start, count, length)
     :stretch(start) => {
       if start + count > length { fail Refusal.past_the_end(length) }
       start
@@ -147,65 +292,7 @@ fn start_of_append(expected: Second?, start: Second, count: Size, length: Second
   start
 }
 
-// Puts a recording in the series, in one commit. If that fails, open the series again to use it.
-pub fn Series.write(edit self, target: Target, take recording: Recording) -> Committed {
-  // No reading is erased. Just the seconds that are skipped become missing.
-  claim before changes.erase(summary, from, to) {
-    summary == (old self).summary()
-      and from == summary.length
-      and target is :after_outage(_, start)
-      and to == start
-      and changes.record never called
-  }
-
-  // The transform is given the series' own summary, the target's second and this recording.
-  claim before changes.record(summary, start, given) {
-    given == recording and match target {
-      :the_end(_) => summary == (old self).summary() and start == summary.length
-      :after_outage(_, second) =>
-        start == second and last changes.erase returned skipped and summary == skipped
-      :stretch(second) => summary == (old self).summary() and start == second
-    }
-  }
-
-  claim changes.erase.calls.size <= 1 and changes.record.calls.size <= 1
-  claim never uses Tiles.set except [changes.erase, changes.record]
-
-  // There's one commit, and it has every zoom level: all the pages, and the summary above them.
-  claim before Volume.commit(committed) {
-    last changes.record returned summary
-      and committed.summary() == summary
-      and after changes.record returned _ { Tiles.flush returned _ }
-  }
-
-  claim Volume.commit.calls.size <= 1
-  claim if succeeds { last Volume.commit returned outcome and outcome == result }
-
-  start = start_of(target, recording.size(), @length()) catch refusal {
-    // To someone who's retrying an append, this says that their first try was saved.
-    if refusal is :ends_elsewhere(_) { @tiles.store.volume.sync_head() }
-    fail refusal
-  }
-
-  before = @summary()
-  after = with Differences = edit @tiles {
-    skipped = if target is :after_outage(_, _) {
-      changes.erase(before, before.length, start)
-    } else {
-      before
-    }
-
-    changes.record(skipped, start, recording)
-  }
-
-  end = start + recording.size()
-  has_new_end = min(start, before.length) < end and end == after.length
-  _ = take recording  // A large commit can use the memory.
-  @commit(after, has_new_end)
-}
-
-// Makes a range's seconds missing, in one commit. If that fails, open the series again to use it.
-pub fn Series.erase(edit self, start: Second, end: Second) -> Committed {
+fn Series.erase(edit self, start: Second, end: Second) -> Draft {
   // A range within the series is erased, and nothing else is changed.
   claim before changes.erase(summary, from, to) {
     summary == (old self).summary() and from == start and to == end
@@ -214,26 +301,17 @@ pub fn Series.erase(edit self, start: Second, end: Second) -> Committed {
   claim changes.erase.calls.size <= 1
   claim (fails Refusal) == not (start <= end <= (old self).length())
   claim never uses Tiles.set except [changes.erase]
-
-  // There's one commit, and it has every zoom level of both layers.
-  claim before Volume.commit(committed) {
-    last changes.erase returned summary
-      and committed.summary() == summary
-      and after changes.erase returned _ { Tiles.flush returned _ }
+  claim if succeeds {
+    last changes.erase returned summary and result.summary == summary
   }
-
-  claim Volume.commit.calls.size <= 1
-  claim if succeeds { last Volume.commit returned outcome and outcome == result }
 
   @check_range(start, end)
   before = @summary()
-  after = with Differences = edit @tiles { changes.erase(before, start, end) }
-  @commit(after, has_new_end: start < end and end == after.length)
+  summary = with Differences = edit @tiles { changes.erase(before, start, end) }
+  Draft { summary, start, end }
 }
 
-// Adds an amount to a range's readings, in one commit. If that fails, open the series again to use
-// it.
-pub fn Series.adjust(edit self, start: Second, end: Second, amount: Amount) -> Committed {
+fn Series.adjust(edit self, start: Second, end: Second, amount: Amount) -> Draft {
   // A range within the series is adjusted once, and nothing else is changed.
   claim before changes.adjust(summary, from, to, by) {
     summary == (old self).summary() and from == start and to == end and by == amount
@@ -242,46 +320,14 @@ pub fn Series.adjust(edit self, start: Second, end: Second, amount: Amount) -> C
   claim changes.adjust.calls.size <= 1
   claim (fails Refusal) == not (start <= end <= (old self).length())
   claim never uses Tiles.set except [changes.adjust]
-
-  // One that's refused changes nothing, however far it had got.
-  claim if fails Refusal or fails OutOfRange { Volume.commit never called }
-
-  // There's one commit, and it has every zoom level.
-  claim before Volume.commit(committed) {
-    last changes.adjust returned summary
-      and committed.summary() == summary
-      and after changes.adjust returned _ { Tiles.flush returned _ }
+  claim if succeeds {
+    last changes.adjust returned summary and result.summary == summary
   }
-
-  claim Volume.commit.calls.size <= 1
-  claim if succeeds { last Volume.commit returned outcome and outcome == result }
 
   @check_range(start, end)
   before = @summary()
-  after = with Differences = edit @tiles { changes.adjust(before, start, end, amount) }
-  @commit(after, has_new_end: amount != 0 and start < end and end == after.length)
-}
+  summary = with Differences = edit @tiles { changes.adjust(before, start, end, amount) }
 
-// `has_new_end` says whether the change wrote the series' last second.
-fn Series.commit(edit self, after: Summary, has_new_end: Bool) -> Committed {
-  // The last reading is what's left of the total, so it's right only if nothing lies past the end.
-  // The pages that show this are open already.
-  if has_new_end {
-    with Differences = edit @tiles { haar.check_end(:readings, after) }
-  }
-
-  @tiles.flush()
-  @tiles.store.volume.set_summary(after)
-  @tiles.store.volume.commit()
-}
-
-// Fails if any page is damaged, or if the zoom levels don't fit together.
-pub fn Series.verify(edit self) {
-  summary = @summary()
-  with Differences = edit @tiles {
-    haar.check_levels(summary)
-    for layer in Layer.all { haar.check_end(layer, summary) }
-  }
-
-  @tiles.store.verify(@length())
+  // An amount of 0 writes no second, and so opens no page.
+  Draft { summary, start, end: if amount == 0 { start } else { end } }
 }

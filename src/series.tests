@@ -13,11 +13,15 @@ fn recording_of(seconds: [Reading?]) -> Recording {
   made
 }
 
-fn write(target: Target, readings: [Reading?]) -> Traffic {
+fn apply(take change: Change) -> Traffic {
   var series = open("park", :to_write)
-  committed = series.write(target, recording_of(readings))
+  committed = series.apply(change)
   expect committed == :on_shelves
   series.traffic()
+}
+
+fn write(target: Target, readings: [Reading?]) -> Traffic {
+  apply(:write(target, recording_of(readings)))
 }
 
 fn append(readings: [Reading?]) { _ = write(:the_end(none), readings) }
@@ -28,18 +32,10 @@ fn rows(start: Second, end: Second, width: Width) -> (List<Row>, Traffic) {
   (found, series.traffic())
 }
 
-fn erase(start: Second, end: Second) -> Traffic {
-  var series = open("park", :to_write)
-  committed = series.erase(start, end)
-  expect committed == :on_shelves
-  series.traffic()
-}
+fn erase(start: Second, end: Second) -> Traffic { apply(:erase(start, end)) }
 
 fn adjust(start: Second, end: Second, amount: Amount) -> Traffic {
-  var series = open("park", :to_write)
-  committed = series.adjust(start, end, amount)
-  expect committed == :on_shelves
-  series.traffic()
+  apply(:adjust(start, end, amount))
 }
 
 fn gaps_in(start: Second, end: Second) -> (List<Span>, Traffic) {
@@ -100,7 +96,7 @@ fn Write.make(self, model: [Reading?]) -> List<Reading?> {
   overlap = min(readings.size, model.size - start)
   if @sound is :outage and @pick % 4 != 0 {
     _ = erase(start, start + overlap)
-    _ = write(:after_outage(none, model.size + readings.size - overlap), [])
+    _ = write(:skip_to(none, model.size + readings.size - overlap), [])
   } else {
     _ = write(:stretch(start), readings[..overlap])
     append(readings[overlap..])
@@ -169,8 +165,8 @@ test "a series fills up to its last second, and no further" {
   var series = open("park", :to_write)
   last = haar.max_length - 1
   series.tiles.store.volume.header().summary.length = last
-  expect series.write(:the_end(last), recording_of([1, 2])) fails Refusal.too_long
-  expect series.write(:the_end(last), recording_of([-9])) == :on_shelves
+  expect series.apply(:write(:the_end(last), recording_of([1, 2]))) fails Refusal.too_long
+  expect series.apply(:write(:the_end(last), recording_of([-9]))) == :on_shelves
   _ = take series
   expect rows(last - 1, last + 1, 1).0.map(row => row.total) == [0, -9]
 }
@@ -250,8 +246,8 @@ test "whatever lies past the end, a change that succeeds reads back" {
     (Target.the_end(2), recording(:hum, 1), 304),
     (Target.the_end(2), recording(:hum, 2), 604),
     (Target.the_end(2), recording(:hum, 3), 904),
-    (Target.after_outage(2, 3), recording(:hum, 0), 4),
-    (Target.after_outage(2, 4), recording(:hum, 1), 304),
+    (Target.skip_to(2, 3), recording(:hum, 0), 4),
+    (Target.skip_to(2, 4), recording(:hum, 1), 304),
   )
 
   before = open("park", :to_read).summary()
@@ -660,7 +656,7 @@ test "a missing century touches only the pages at its edges" {
   append([412, 415, 409])
 
   // Each layer has seven pages above the two edges. Three of the readings' stay as they were.
-  expect write(:after_outage(3, century + 3), [7]) == Traffic { read: 4, written: 11 }
+  expect write(:skip_to(3, century + 3), [7]) == Traffic { read: 4, written: 11 }
   expect erase(3, century + 3) == Traffic { read: 14 }
   expect gaps_in(0, century + 4) == ([Span { start: 3, end: century + 3 }], Traffic { read: 7 })
   expect gaps_in(1 << 24, 1 << 31).1 == Traffic { read: 1 }
@@ -674,7 +670,7 @@ test "a missing century touches only the pages at its edges" {
 fn create_with_outage() {
   volume.create("park")
   append(recording(:gale, 1024))
-  _ = write(:after_outage(none, century), recording(:gale, 1024))
+  _ = write(:skip_to(none, century), recording(:gale, 1024))
 }
 
 test "a check finds a wrong difference in either layer, even deep inside a gap" {
@@ -776,7 +772,7 @@ test "every zoom agrees with plain runs, after erasing years at a time" (
   ]
   if is_skipped {
     volume.create("park")
-    _ = write(:after_outage(0, haar.max_length), [])
+    _ = write(:skip_to(0, haar.max_length), [])
   } else {
     create_silent(haar.max_length)
   }

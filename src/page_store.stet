@@ -12,9 +12,10 @@
 // A shelf never has a gap. When a slot is vacated, the shelf's last page moves into it.
 import ./damage { Damage }
 import ./haar { Second }
+import ./heads { Location }
 import ./pages { Key, Page, page_size, zero_page }
 import ./slots { Fingerprint, Shelf, Slot }
-import ./volume { Location, Volume }
+import ./volume { Volume }
 
 const top_key: Key = 0
 
@@ -337,7 +338,7 @@ pub fn PageStore.check_leftovers(self, length: Second) {
   if not @volume.has_leftovers() { return }
 
   // Such a commit also leaves a directory in the journal, unless it released every page.
-  may_be_cut_short = @volume.has_journal() or (length > 0 and @space().pages == 0)
+  may_be_cut_short = @volume.has_unfinished_journal() or (length > 0 and @space().pages == 0)
   if not may_be_cut_short { fail Damage.stray_slots }
 
   // No change shortens a series, so none drops a page that has detail past the end.

@@ -11,38 +11,10 @@
 //
 // The folder is opened once, and its lock and files are reached through that handle. So a command
 // stays with one series, even if another takes its name.
-//
-// If any seconds are missing, their number follows the head in its file. Earlier releases refuse a
-// head that has anything after it, so they refuse just the folders that they would misread.
-import bytes { Bytes }
 import io
-import ./damage { Damage }
-import ./haar { Second, Summary }
-import ./slots { Fingerprint, Shelf }
-
-pub data Location { shelf: Shelf, slot: u32 }
-
-// The part of a summary that every release has saved.
-pub data Extent { length: Second = 0, total: Int = 0 }
-
-// What the layers above need in order to find and understand the pages.
-pub data Header {
-  summary: Extent = Extent {},
-  top_directory: Location? = none,
-  top_fingerprint: Fingerprint = 0,
-}
-
-data Head {
-  header: Header = Header {},
-  slot_counts: [u32; 4] = [0; 4],  // These are in the order of `Shelf.all`.
-  journal: Map<Location, List<u8>> = Map(),
-}
-
-Head is Bytes { is_saved = true }
-
-fn Head.slot_count(self, shelf: Shelf) -> u32 { @slot_counts[Int(shelf)] }
-
-fn Head.without_journal(self) -> Head { Head { header: @header, slot_counts: @slot_counts } }
+import ./haar { Summary }
+import ./heads { Head, Header, Location }
+import ./slots { Shelf }
 
 pub type Access = to_read | to_write
 
@@ -54,23 +26,18 @@ pub table FolderProblem | message: Str {
 // Once the head is saved a change has been made, even if the shelves can't be brought up to date.
 pub type Committed = on_shelves | in_journal(io.Error)
 
-// A commit that was saved and then cut short, as the head file has it.
-data Unfinished { head: Head, missing: Second }
-
 pub type Volume {
   folder: io.Folder,
   lock: io.Lock,  // This is on the folder, since one on the head would be left behind by a save.
   files: List<io.File>,
   head: Head,  // Its journal has just the slots that were written since the volume was opened.
-  missing: Second,
-  unfinished: Unfinished? = none,
+  // An earlier commit that was saved and cut short, with its own journal.
+  unfinished: Head? = none,
 }
-
-const head_name = "head"
 
 // Pages without a head are a series that has lost a file, and not a place to start another.
 fn has_series(folder: io.Folder) -> Bool {
-  folder.exists(head_name)
+  folder.exists(heads.file_name)
     or Shelf.all.any(shelf => folder.stat(shelf.file_name) is some(file) and file.size > 0)
 }
 
@@ -85,14 +52,15 @@ pub fn create(path: Path) {
   _lock = wait_for_turn(folder, :to_write)
   if has_series(folder) { fail FolderProblem.has_series }
   for shelf in Shelf.all { _ = folder.open_to_write(shelf.file_name) }
-  save_head(folder, Head {}, 0)
+  var head = Head {}
+  heads.save(folder, edit head)
 }
 
 // Waits for its turn, which lasts until the volume is dropped. Readers share theirs.
 pub fn open(path: Path, access: Access) -> Volume {
   // The lock is taken before the head is read. Readers share it, and a writer doesn't.
   claim before io.Folder.lock(_, _, is_shared) { is_shared == (access == :to_read) }
-  claim before read_head(_) { io.Folder.lock returned _ }
+  claim before heads.read(_) { io.Folder.lock returned _ }
   claim before io.Folder.lock(_, _, _) { io.Folder.lock never returned _ }
 
   folder = open_folder(path, access) catch io.Error { reason: :missing | :not_folder, .. } {
@@ -103,17 +71,14 @@ pub fn open(path: Path, access: Access) -> Volume {
   had_series = has_series(folder)
   lock = wait_for_turn(folder, access)
   if not had_series and not has_series(folder) { fail FolderProblem.no_series }
-  (head, missing) = read_head(folder)
+  head = heads.read(folder)
   files = Shelf.all.map(shelf => match access {
     :to_read => folder.open(shelf.file_name)
     :to_write => folder.open_to_write(shelf.file_name, create: false)
   })
 
-  var volume = Volume { folder, lock, files, head: head.without_journal(), missing }
-  if not head.journal.is_empty() or volume.has_leftovers() {
-    volume.unfinished = Unfinished { head, missing }
-  }
-
+  var volume = Volume { folder, lock, files, head: head.without_journal() }
+  if not head.journal.is_empty() or volume.has_leftovers() { volume.unfinished = head }
   volume
 }
 
@@ -144,58 +109,18 @@ fn wait_for_turn(folder: io.Folder, access: Access) -> io.Lock {
   }
 }
 
-fn read_head(folder: io.Folder) -> (Head, Second) {
-  stored = folder.read(head_name)
-  encoded = slots.without_checksum(stored) else fail Damage.bad_head
-  decode_head(encoded) else fail Damage.bad_head
-}
-
-fn save_head(folder: io.Folder, head: Head, missing: Second) {
-  folder.save(head_name, slots.with_checksum(encode_head(head, missing)))
-}
-
-const count_size = 8
-
-fn encode_head(head: Head, missing: Second) -> List<u8> {
-  var encoded = bytes.encode(head)
-  if missing > 0 { encoded.put_le64(u64(missing)) }
-  encoded
-}
-
-fn decode_head(encoded: [u8]) -> (Head, Second)? {
-  claim every head: Head, missing: Second {
-    if spells_head(encoded, head, missing) { result == (head, missing) }
-  }
-
-  var end = 0
-  head = try bytes.try_decode_at<Head>(encoded, edit end)
-  if end == encoded.size { return (head, 0) }
-  if end != encoded.size - count_size { return none }
-  (head, try Second.of(encoded.load_le64(end)))
-}
-
-pub fn Location.damaged(self) -> Damage { :bad_slot(@shelf.file_name, @slot) }
-
-fn Location.offset(self) -> Int { Int(@slot) * @shelf.slot_size() }
-
 pub fn Volume.header(self) -> edit Header { @head.header }
 
-pub fn Volume.summary(self) -> Summary {
-  extent = @head.header.summary
-  Summary { length: extent.length, total: extent.total, missing: @missing }
-}
+pub fn Volume.summary(self) -> Summary { @head.header.summary }
 
-pub fn Volume.set_summary(edit self, summary: Summary) {
-  @head.header.summary = Extent { length: summary.length, total: summary.total }
-  @missing = summary.missing
-}
+pub fn Volume.set_summary(edit self, summary: Summary) { @head.header.summary = summary }
 
 pub fn Volume.slot_count(self, shelf: Shelf) -> u32 { @head.slot_count(shelf) }
 
 pub fn Volume.read(self, location: Location) -> List<u8> {
   if location.slot >= @slot_count(location.shelf) { fail location.damaged() }
   if @head.journal.get(location) is some(stored) { return stored }
-  if @unfinished is some(earlier) and earlier.head.journal.get(location) is some(stored) {
+  if @unfinished is some(earlier) and earlier.journal.get(location) is some(stored) {
     return stored
   }
 
@@ -228,9 +153,9 @@ pub fn Volume.drop_last_slot(edit self, shelf: Shelf) {
   @head.slot_counts[Int(shelf)] -= 1
 }
 
-// Whether an earlier commit's slots are still in the head file.
-pub fn Volume.has_journal(self) -> Bool {
-  @unfinished is some(earlier) and not earlier.head.journal.is_empty()
+// Whether an earlier commit's slots are still in the head file. This command's own don't count.
+pub fn Volume.has_unfinished_journal(self) -> Bool {
+  @unfinished is some(earlier) and not earlier.journal.is_empty()
 }
 
 // Whether any shelf's file goes on past its last slot.
@@ -250,7 +175,7 @@ pub fn Volume.each_leftover<E>(self, shelf: Shelf, visit: fn([u8]) fails E) {
 // The slots that the first release left in the journal, and that haven't been written or dropped.
 pub fn Volume.unprotected_in_journal(self) -> List<Location> {
   some(earlier) = @unfinished else return []
-  earlier.head.journal.filter_map((location, stored) => {
+  earlier.journal.filter_map((location, stored) => {
     is_in_use = location.slot < @slot_count(location.shelf) and not @head.journal.has(location)
     if is_in_use and not slots.is_protected(stored) { location } else { none }
   })
@@ -261,9 +186,7 @@ pub fn Volume.commit(edit self) -> Committed {
   // An earlier commit is finished before this one takes any room, and then this one is made whole.
   claim before Volume.finish(_, earlier) { old @unfinished == earlier }
   claim before Volume.save_change(saved) {
-    (old @unfinished is none or Volume.finish returned _)
-      and saved.head == old @head
-      and saved.missing == old @missing
+    (old @unfinished is none or Volume.finish returned _) and saved.head == old @head
   }
 
   claim if succeeds {
@@ -277,69 +200,46 @@ pub fn Volume.commit(edit self) -> Committed {
   @save_change()
 }
 
-fn Volume.finish(self, earlier: Unfinished) {
+fn Volume.finish(self, earlier: Head) {
   // No shelf is touched until a power cut can't undo the earlier head, which is the one carried
   // out.
-  claim before Volume.empty_journal(_, head, missing) {
-    io.Folder.sync(path: "") returned _ and head == earlier.head and missing == earlier.missing
+  claim before Volume.empty_journal(_, head) {
+    io.Folder.sync(path: "") returned _ and head == earlier
   }
 
   claim if succeeds { Volume.empty_journal returned _ }
   claim never uses files except [Volume.sync_head, Volume.empty_journal]
 
   @sync_head()
-  @empty_journal(earlier.head, earlier.missing)
+  @empty_journal(earlier)
 }
 
 fn Volume.save_change(edit self) -> Committed {
   // No shelf is touched until the journal is safe, and success means that it is.
-  claim before io.File.write_at(_, _, _) { (old self).was_saved() }
-  claim before io.File.resize(_, _) { (old self).was_saved() }
-  claim if succeeds { (old self).was_saved() }
+  claim before io.File.write_at(_, _, _) { heads.was_saved(old @head) }
+  claim before io.File.resize(_, _) { heads.was_saved(old @head) }
+  claim if succeeds { heads.was_saved(old @head) }
 
   // The head loses nothing but its journal, and that only once every shelf has had all of it.
   claim before Volume.update_shelf(_, head, _) { head == old @head }
-  claim before save_head(_, head, missing) {
-    missing == old @missing
-      and head.header == (old @head).header
+  claim before heads.save(_, head) {
+    head.header == (old @head).header
       and head.slot_counts == (old @head).slot_counts
       and (head.journal == (old @head).journal
         or every shelf in Shelf.all { Volume.update_shelf(shelf: shelf) returned _ })
   }
 
-  save_head(@folder, @head, @missing)
-  @empty_journal(@head, @missing) catch e { return :in_journal(e) }
+  heads.save(@folder, edit @head)
+  @empty_journal(@head) catch e { return :in_journal(e) }
   @head.journal.clear()
   :on_shelves
-}
-
-// The head file has been saved for good, and reads back as this head with all of its journal.
-spec fn Volume.was_saved(self) -> Bool {
-  any io.Folder.save(_, name, stored, _, is_durable) returned _ {
-    is_durable
-      and name == head_name
-      and slots.without_checksum(stored) is some(encoded)
-      and spells_head(encoded, @head, @missing)
-  }
-}
-
-spec fn spells_head(encoded: [u8], head: Head, missing: Int) -> Bool {
-  end = encoded.size - count_size
-  if missing == 0 {
-    bytes.spells(encoded, head)
-  } else {
-    end >= 0
-      and bytes.spells(encoded[..end], head)
-      and encoded.le64(end) is some(count)
-      and count == missing
-  }
 }
 
 // A commit that was cut short while it saved the head can be seen, and yet be undone by a power
 // cut. This makes it last.
 pub fn Volume.sync_head(self) { @folder.sync() }
 
-fn Volume.empty_journal(self, head: Head, missing: Second) {
+fn Volume.empty_journal(self, head: Head) {
   // The journal is let go only after every shelf has been brought up to date.
   claim before io.Folder.save(_, _, _, _, _) {
     every shelf in Shelf.all { Volume.update_shelf(shelf: shelf) returned _ }
@@ -347,12 +247,13 @@ fn Volume.empty_journal(self, head: Head, missing: Second) {
 
   // It's this head's journal that they get, and the head loses nothing else.
   claim before Volume.update_shelf(_, written, _) { written == head }
-  claim before save_head(_, saved, count) {
-    count == missing and saved.header == head.header and saved.slot_counts == head.slot_counts
+  claim before heads.save(_, saved) {
+    saved.header == head.header and saved.slot_counts == head.slot_counts
   }
 
   for shelf in Shelf.all { @update_shelf(head, shelf) }
-  save_head(@folder, head.without_journal(), missing)
+  var emptied = head.without_journal()
+  heads.save(@folder, edit emptied)
 }
 
 fn Volume.update_shelf(self, head: Head, shelf: Shelf) {
@@ -399,11 +300,4 @@ fn Volume.update_shelf(self, head: Head, shelf: Shelf) {
   }
 
   file.sync()
-}
-
-// The journal has every slot of the shelf from this one on.
-fn Head.first_of_journaled_tail(self, shelf: Shelf) -> Location {
-  var slot = @slot_count(shelf)
-  while slot > 0 and @journal.has(Location { shelf, slot: slot - 1 }) { slot -= 1 }
-  Location { shelf, slot }
 }

@@ -4,13 +4,14 @@ import io
 import system
 import ./changes { Amount, OutOfRange, Recording }
 import ./damage { Damage }
+import ./folders { FolderProblem }
 import ./haar { Second }
 import ./page_store { PageStore, Traffic }
 import ./queries { Row, Width }
 import ./series { Refusal, Series, Target }
 import ./text { BadReading }
 import ./tiles { Tiles }
-import ./volume { FolderProblem, Volume }
+import ./volume { Volume }
 
 // These have no other way in, so the claims on their callers cover every command.
 claim never uses files except [

@@ -1,12 +1,13 @@
 // The engine's front: a series of readings in a folder, to query or to change.
 import ./changes { Amount, OutOfRange, Recording }
 import ./damage { Damage }
+import ./folders { Access }
 import ./gaps
 import ./haar { Differences, Layer, Second, Span, Summary }
 import ./page_store { PageStore, Space, Traffic }
 import ./queries { Row, Width }
 import ./tiles { Tiles }
-import ./volume { Access, Committed, Volume }
+import ./volume { Committed, Volume }
 
 pub type Change =
   | write(Target, Recording)

@@ -8,49 +8,31 @@
 // A slot in the head's journal always takes the place of the one on its shelf, so it doesn't matter
 // where step 2 was stopped. Every command sees the journal's slots, and the next commit begins by
 // doing steps 2 and 3 again. So the disk never has to hold two journals at once.
-//
-// The folder is opened once, and its lock and files are reached through that handle. So a command
-// stays with one series, even if another takes its name.
 import io
+import ./folders { Access }
 import ./haar { Summary }
 import ./heads { Head, Header, Location }
 import ./slots { Shelf }
-
-pub type Access = to_read | to_write
-
-pub table FolderProblem | message: Str {
-  no_series             | "there's no series in that folder"
-  has_series            | "that folder already has a series"
-}
 
 // Once the head is saved a change has been made, even if the shelves can't be brought up to date.
 pub type Committed = on_shelves | in_journal(io.Error)
 
 pub type Volume {
   folder: io.Folder,
-  lock: io.Lock,  // This is on the folder, since one on the head would be left behind by a save.
+  lock: io.Lock,
   files: List<io.File>,
   head: Head,  // Its journal has just the slots that were written since the volume was opened.
-  // An earlier commit that was saved and cut short, with its own journal.
-  unfinished: Head? = none,
-}
-
-// Pages without a head are a series that has lost a file, and not a place to start another.
-fn has_series(folder: io.Folder) -> Bool {
-  folder.exists(heads.file_name)
-    or Shelf.all.any(shelf => folder.stat(shelf.file_name) is some(file) and file.size > 0)
+  unfinished: Head? = none,  // An earlier commit that was cut short, with the journal that it left.
 }
 
 // Makes an empty volume. The head comes last, so that this can be run again if it's cut short.
 pub fn create(path: Path) {
   // An empty head is saved only where no series was found, under the lock that a change takes.
   claim before io.Folder.lock(_, _, is_shared) { not is_shared }
-  claim before has_series(_) { io.Folder.lock returned _ }
-  claim before io.Folder.save(_, _, _, _, _) { last has_series returned false }
+  claim before folders.has_series(_) { io.Folder.lock returned _ }
+  claim before io.Folder.save(_, _, _, _, _) { last folders.has_series returned false }
 
-  folder = io.Folder.open_or_create(path)
-  _lock = wait_for_turn(folder, :to_write)
-  if has_series(folder) { fail FolderProblem.has_series }
+  (folder, _lock) = folders.open_vacant(path)
   for shelf in Shelf.all { _ = folder.open_to_write(shelf.file_name) }
   var head = Head {}
   heads.save(folder, edit head)
@@ -63,14 +45,7 @@ pub fn open(path: Path, access: Access) -> Volume {
   claim before heads.read(_) { io.Folder.lock returned _ }
   claim before io.Folder.lock(_, _, _) { io.Folder.lock never returned _ }
 
-  folder = open_folder(path, access) catch io.Error { reason: :missing | :not_folder, .. } {
-    fail FolderProblem.no_series
-  }
-
-  // A restore may have the files out for its turn. A series that goes during the wait is lost.
-  had_series = has_series(folder)
-  lock = wait_for_turn(folder, access)
-  if not had_series and not has_series(folder) { fail FolderProblem.no_series }
+  (folder, lock) = folders.open_series(path, access)
   head = heads.read(folder)
   files = Shelf.all.map(shelf => match access {
     :to_read => folder.open(shelf.file_name)
@@ -80,33 +55,6 @@ pub fn open(path: Path, access: Access) -> Volume {
   var volume = Volume { folder, lock, files, head: head.without_journal() }
   if not head.journal.is_empty() or volume.has_leftovers() { volume.unfinished = head }
   volume
-}
-
-fn open_folder(path: Path, access: Access) -> io.Folder {
-  match access {
-    :to_read => io.Folder.open_to_read(path)
-    :to_write => io.Folder.open_to_edit(path)
-  }
-}
-
-const patience = 10s
-
-// No one wait is endless, since the library would then print advice of its own.
-fn wait_for_turn(folder: io.Folder, access: Access) -> io.Lock {
-  var has_told = false
-  loop {
-    return folder.lock(
-      wait: patience,
-      shared: access is :to_read,
-    ) catch io.Error { reason: :busy, .. } {
-      if not has_told {
-        io.print_error("levels: waiting for another command that is using this series")
-      }
-
-      has_told = true
-      continue
-    }
-  }
 }
 
 pub fn Volume.header(self) -> edit Header { @head.header }
@@ -181,6 +129,10 @@ pub fn Volume.unprotected_in_journal(self) -> List<Location> {
   })
 }
 
+// A commit that was cut short while it saved the head can be seen, and yet be undone by a power
+// cut. This makes it last.
+pub fn Volume.sync_head(self) { @folder.sync() }
+
 // If an earlier commit can't be finished, this fails, and its own change isn't made.
 pub fn Volume.commit(edit self) -> Committed {
   // An earlier commit is finished before this one takes any room, and then this one is made whole.
@@ -234,10 +186,6 @@ fn Volume.save_change(edit self) -> Committed {
   @head.journal.clear()
   :on_shelves
 }
-
-// A commit that was cut short while it saved the head can be seen, and yet be undone by a power
-// cut. This makes it last.
-pub fn Volume.sync_head(self) { @folder.sync() }
 
 fn Volume.empty_journal(self, head: Head) {
   // The journal is let go only after every shelf has been brought up to date.

@@ -1,5 +1,6 @@
 import system { FakeDisk, Rewind }
 import ./damage { Damage }
+import ./folders { FolderProblem }
 
 with Fs, Disk, FileInfo, FileControl, Rewind = FakeDisk.new()
 

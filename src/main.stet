@@ -56,8 +56,10 @@ claim never uses Volume.commit except [Series.apply]
 claim never uses PageStore.put except [Tiles.flush_tier]
 claim never uses PageStore.vacate except [PageStore.release, PageStore.keep]
 claim never uses Volume.drop_last_slot except [PageStore.vacate]
-claim never uses Volume.read except [PageStore.read_page, PageStore.read_listed]
-claim never uses Volume.write except [PageStore.keep, PageStore.write_page]
+claim never uses Volume.add_slot except [PageStore.keep]
+claim never uses PageStore.read_slot except [PageStore.read_page, PageStore.read_listed]
+claim never uses Volume.read except [PageStore.read_slot]
+claim never uses Volume.write except [PageStore.write_page]
 
 // Keeps a series of readings, one for each second, in a folder.
 data Options {

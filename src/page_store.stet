@@ -35,8 +35,10 @@ fn Entry.of_slot(location: Location, stored: [u8]) -> Entry {
   Entry { location, fingerprint: slots.fingerprint(stored) }
 }
 
-fn Entry.check(self, stored: [u8]) {
-  if slots.fingerprint(stored) != @fingerprint {
+// Fails unless this entry, which a directory lists, is the one for what was found in a slot.
+fn Entry.check(self, found: Entry) {
+  if found.location != @location { fail found.location.damaged() }
+  if found.fingerprint != @fingerprint {
     fail Damage.wrong_page(@location.shelf.file_name, @location.slot)
   }
 }
@@ -163,10 +165,7 @@ fn PageStore.keep(edit self, slot: Slot, shelf: Shelf) {
     @vacate(entry.location)
   }
 
-  // allow(slow-guard): it costs less than the encoding does.
-  stored = slots.encode(slot, shelf)
-  fingerprint = slots.fingerprint(stored)
-  @set_entry(slot.key, Entry { location: @volume.push(shelf, stored), fingerprint })
+  @write_page(slot, @volume.add_slot(shelf))
 }
 
 // The page was written in bytes that decode to it, and listed in that slot with their fingerprint.
@@ -220,11 +219,9 @@ fn PageStore.read_listed(edit self, location: Location) -> Slot {
     }
   }
 
-  stored = @volume.read(location)
-  slot = slots.decode(stored, location.shelf) else fail location.damaged()
+  (slot, found) = @read_slot(location)
   entry = @locate(slot.key) else fail location.damaged()
-  if entry.location != location { fail location.damaged() }
-  entry.check(stored)
+  entry.check(found)
   slot
 }
 
@@ -237,12 +234,18 @@ fn PageStore.read_page(self, key: Key, entry: Entry) -> Page {
     }
   }
 
-  location = entry.location
+  (slot, found) = @read_slot(entry.location)
+  if slot.key != key { fail entry.location.damaged() }
+  entry.check(found)
+  slot.page
+}
+
+// Returns what's in a slot if it's intact, and the entry that would list it. That has yet to be
+// checked against the directory's.
+fn PageStore.read_slot(self, location: Location) -> (Slot, Entry) {
   stored = @volume.read(location)
   slot = slots.decode(stored, location.shelf) else fail location.damaged()
-  if slot.key != key { fail location.damaged() }
-  entry.check(stored)
-  slot.page
+  (slot, Entry.of_slot(location, stored))
 }
 
 fn PageStore.locate(edit self, key: Key) -> Entry? {
@@ -327,7 +330,7 @@ pub fn PageStore.space(self) -> Space {
 
 // Fails unless the slots are just the pages that the directory lists, each intact and not all
 // zeros, and with no detail past the end of the series.
-pub fn PageStore.verify(edit self, length: Second = haar.max_length) {
+pub fn PageStore.verify(edit self, length: Second) {
   if @count_intact_pages(top_key, length) != @space().pages { fail Damage.stray_slots }
   @check_leftovers(length)
 }

@@ -77,7 +77,7 @@ test "pages read back, and only those that aren't zeros take space" (steps: List
         store = open_store()
         expect bytes_on_shelves() == bytes_needed(model)
         expect store.space().bytes == bytes_needed(model)
-        store.verify()
+        store.verify(haar.max_length)
       }
     }
 
@@ -115,8 +115,12 @@ test "a page that's in another's slot is reported" {
 test "a slot that the directory doesn't list is reported" {
   volume.create("park")
   var store = open_store()
-  _ = store.volume.push(:bits8, slots.encode(Slot { key: 1, page: page_with(1) }, :bits8))
-  expect store.verify() fails Damage.stray_slots
+  _ = volume.push(
+    edit store.volume,
+    :bits8,
+    slots.encode(Slot { key: 1, page: page_with(1) }, :bits8),
+  )
+  expect store.verify(haar.max_length) fails Damage.stray_slots
 }
 
 // Puts a page in the slot that the directory has for its key, with the right checksum and
@@ -136,7 +140,9 @@ test "a stored page of zeros is reported, even if it's a directory" {
   page = each(SomeKey.all)
   store.put(page.key, page_with(1))
   location = store.plant(page.key >> each(0, 8, 16, 24), zero_page)
-  expect store.verify() fails Damage.bad_slot(location.shelf.file_name, location.slot)
+  expect store.verify(haar.max_length) fails Damage.bad_slot(
+    location.shelf.file_name, location.slot,
+  )
 }
 
 test "a directory entry that names no slot is reported" {
@@ -145,7 +151,7 @@ test "a directory entry that names no slot is reported" {
   store.put(0x02_00 + 200, page_with(1))
   _ = store.plant(0x02, page_with(-1))
   expect store.get(0x02_00 + 200) fails Damage.bad_directory(0x02)
-  expect store.verify() fails Damage.bad_directory(0x02)
+  expect store.verify(haar.max_length) fails Damage.bad_directory(0x02)
 }
 
 test "a top directory that lists itself is reported" {
@@ -156,7 +162,7 @@ test "a top directory that lists itself is reported" {
   var top = copy store.directories[top_key]
   top[0] = number_for(store.locate(top_key) else panic("a page was stored"))
   _ = store.plant(top_key, top)
-  expect store.verify() fails Damage.bad_directory(top_key)
+  expect store.verify(haar.max_length) fails Damage.bad_directory(top_key)
 }
 
 test "a directory that goes deeper than any key is reported" {
@@ -164,7 +170,7 @@ test "a directory that goes deeper than any key is reported" {
   var store = open_store()
   store.store(0x05_00_00_00, page_with(1), directory_shelf)
   store.flush()
-  expect store.verify() fails Damage.bad_directory(0x05_00_00_00)
+  expect store.verify(haar.max_length) fails Damage.bad_directory(0x05_00_00_00)
 }
 
 // Fills the narrowest shelf's first three slots with the pages `first`, `neighbor` and `cousin`.
@@ -227,7 +233,7 @@ fn Volume.push_unprotected(edit self, key: Key, page: Page, shelf: Shelf) -> Int
   var stored = slots.encode(Slot { key, page }, shelf)
   stored.store_le32(0, key)
   stored.truncate(stored.size - 4)
-  1 + Int(@push(shelf, slots.with_checksum(stored)).slot) * 4 + Int(shelf)
+  1 + Int(volume.push(edit self, shelf, slots.with_checksum(stored)).slot) * 4 + Int(shelf)
 }
 
 // Stores a page, or a directory and all below it, in the first release's format.
@@ -269,7 +275,7 @@ test "the first release's pages survive changes, and each that's written is prot
   expect (store.volume.commit() is :in_journal(_)) == stays_in_journal
   _ = take store
   store = open_store()
-  store.verify()
+  store.verify(haar.max_length)
 
   for (changed, now) in changes {
     before = Shelf.all.map(shelf => io.read("park/{shelf.file_name}"))
@@ -280,7 +286,7 @@ test "the first release's pages survive changes, and each that's written is prot
     _ = take store
     store = open_store()
 
-    store.verify()
+    store.verify(haar.max_length)
     for page in SomeKey.all {
       expect store.get(page.key) == page_with(model.get(page.key) else 0)
     }

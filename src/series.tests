@@ -297,7 +297,7 @@ test "a check finds a slot that no query would read" {
   append([1, 2, 3])
   var series = open("park", :to_write)
   shelf = each(Shelf.all)
-  _ = series.tiles.store.volume.push(shelf, List.filled(shelf.slot_size(), u8(0)))
+  _ = volume.push(edit series.tiles.store.volume, shelf, List.filled(shelf.slot_size(), u8(0)))
   expect series.verify() fails Damage.stray_slots
 }
 
@@ -376,7 +376,7 @@ test "every zoom agrees with a plain map, after corrections where upper pages me
       == sparse_total(model, from.second - shift, Seam.last_days.second + 1)
   }
 
-  series.tiles.store.verify()
+  series.tiles.store.verify(haar.max_length)
   _ = take series
 
   // Once it's all silent again, every page of every tier has been released.

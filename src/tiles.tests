@@ -70,7 +70,7 @@ test "differences read back, in whatever order their pages are opened" (steps: L
     expect tiles.get(layer_at(pick), span_at(pick)) == difference
   }
 
-  tiles.store.verify()
+  tiles.store.verify(haar.max_length)
 }
 
 test "detail is found under any span, whether its page is open, put back or stored" {

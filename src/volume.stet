@@ -82,12 +82,10 @@ pub fn Volume.write(edit self, location: Location, take stored: List<u8>) {
   @head.journal[location] = stored
 }
 
-// Adds a slot at the end of a shelf.
-pub fn Volume.push(edit self, shelf: Shelf, take stored: List<u8>) -> Location {
-  location = Location { shelf, slot: @slot_count(shelf) }
+// Adds a slot at the end of a shelf. It has to be written before the commit.
+pub fn Volume.add_slot(edit self, shelf: Shelf) -> Location {
   @head.slot_counts[Int(shelf)] += 1
-  @write(location, stored)
-  location
+  @last_slot(shelf)
 }
 
 pub fn Volume.last_slot(self, shelf: Shelf) -> Location {

@@ -6,6 +6,13 @@ with Fs, Disk, FileInfo, FileControl, Rewind = FakeDisk.new()
 
 fn slot_of(byte: u8) -> List<u8> { List.filled(Shelf.bits8.slot_size(), byte) }
 
+// Puts these bytes in a new slot at the end of a shelf.
+pub fn push(edit volume: Volume, shelf: Shelf, take stored: List<u8>) -> Location {
+  location = volume.add_slot(shelf)
+  volume.write(location, stored)
+  location
+}
+
 // Makes the narrowest shelf hold one slot for each mark, and notes their number in the header.
 fn commit_marks(marks: [u8]) -> Committed {
   var volume = open("park", :to_write)
@@ -14,7 +21,7 @@ fn commit_marks(marks: [u8]) -> Committed {
     if slot < volume.slot_count(:bits8) {
       volume.write(Location { shelf: :bits8, slot: u32(slot) }, slot_of(mark))
     } else {
-      _ = volume.push(:bits8, slot_of(mark))
+      _ = push(edit volume, :bits8, slot_of(mark))
     }
   }
 
@@ -78,7 +85,7 @@ test "whichever files are lost, opening and creating agree on whether there's a 
   create("park")
   var volume = open("park", :to_write)
   shelf = each(Shelf.all)
-  _ = volume.push(shelf, List.filled(shelf.slot_size(), u8(1)))
+  _ = push(edit volume, shelf, List.filled(shelf.slot_size(), u8(1)))
   expect volume.commit() == :on_shelves
   _ = take volume
 
@@ -168,7 +175,7 @@ fn Edit.applied_to(self, marks: [u8]) -> List<u8> {
 fn Edit.commit(self) -> Committed {
   var volume = open("park", :to_write)
   while volume.slot_count(:bits8) > @size { volume.drop_last_slot(:bits8) }
-  while volume.slot_count(:bits8) < @size { _ = volume.push(:bits8, slot_of(@mark)) }
+  while volume.slot_count(:bits8) < @size { _ = push(edit volume, :bits8, slot_of(@mark)) }
   volume.write(Location { shelf: :bits8, slot: @slot }, slot_of(@mark))
   volume.header().summary.length = @size
   volume.commit()

@@ -6,11 +6,12 @@ import ./changes { Amount, OutOfRange, Recording }
 import ./damage { Damage }
 import ./folders { FolderProblem }
 import ./haar { Second }
-import ./page_store { PageStore, Traffic }
+import ./page_store { PageStore }
 import ./queries { Row, Width }
 import ./series { Refusal, Series, Target }
 import ./text { BadReading }
 import ./tiles { Tiles }
+import ./traffic { Traffic }
 import ./volume { Volume }
 
 // These have no other way in, so the claims on their callers cover every command.

@@ -15,6 +15,7 @@ import ./haar { Second }
 import ./heads { Location }
 import ./pages { Key, Page, page_size, zero_page }
 import ./slots { Fingerprint, Shelf, Slot }
+import ./traffic { Meter, Traffic }
 import ./volume { Volume }
 
 const top_key: Key = 0
@@ -43,37 +44,23 @@ fn Entry.check(self, found: Entry) {
   }
 }
 
-// How many pages of coefficients were touched. A page counts as moved only if that's all that
-// happened to it.
-pub data Traffic { read: Int = 0, written: Int = 0, released: Int = 0, moved: Int = 0 }
-
 pub type PageStore {
   pub volume: Volume,
-  read_count: Int = 0,
-  released_count: Int = 0,
-  written: Set<Key> = Set(),
-  moved: Set<Key> = Set(),
+  meter: Meter = Meter(),
   directories: Map<Key, Page> = Map(),  // These are the ones that have been looked at.
   changed_directories: Set<Key> = Set(),
 }
 
 pub fn PageStore.new(take volume: Volume) -> PageStore { PageStore { volume } }
 
-pub fn PageStore.traffic(self) -> Traffic {
-  Traffic {
-    read: @read_count,
-    written: @written.size,
-    released: @released_count,
-    moved: @moved.size,
-  }
-}
+pub fn PageStore.traffic(self) -> Traffic { @meter.traffic() }
 
 pub fn PageStore.get(edit self, key: Key) -> Page {
   require pages.is_coefficient_key(key)
   claim if succeeds { was_read_as_listed(key, result) }
 
   entry = @locate(key) else return zero_page
-  @read_count += 1
+  @meter.note(key, :read)
   @read_page(key, entry)
 }
 
@@ -109,8 +96,6 @@ pub fn PageStore.put(edit self, key: Key, page: Page) {
   require pages.is_coefficient_key(key)
   claim if succeeds { PageStore.store(key: key, page: page) returned _ }
 
-  _ = @moved.swap_remove(key)
-  if not is_all_zeros(page) { @written.add(key) }
   @store(key, page, slots.narrowest_shelf(page))
 }
 
@@ -151,7 +136,7 @@ fn PageStore.release(edit self, key: Key, page: Page) {
   entry = @locate(key) else return
   @vacate(entry.location)
   @set_entry(key, none)
-  if pages.is_coefficient_key(key) { @released_count += 1 }
+  @meter.note(key, :released)
 }
 
 // This is the only way that a page gets a slot.
@@ -160,6 +145,7 @@ fn PageStore.keep(edit self, slot: Slot, shelf: Shelf) {
 
   claim if succeeds { was_written(slot) }
 
+  @meter.note(slot.key, :written)
   if @locate(slot.key) is some(entry) {
     if entry.location.shelf == shelf { return @write_page(slot, entry.location) }
     @vacate(entry.location)
@@ -203,7 +189,7 @@ fn PageStore.vacate(edit self, location: Location) {
   moved = @read_listed(last)
   @volume.drop_last_slot(location.shelf)
   @write_page(moved, location)
-  if pages.is_coefficient_key(moved.key) and not @written.has(moved.key) { @moved.add(moved.key) }
+  @meter.note(moved.key, :moved)
 }
 
 // Reads whichever page is in a slot.

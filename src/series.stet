@@ -4,9 +4,10 @@ import ./damage { Damage }
 import ./folders { Access }
 import ./gaps
 import ./haar { Differences, Layer, Second, Span, Summary }
-import ./page_store { PageStore, Space, Traffic }
+import ./page_store { PageStore, Space }
 import ./queries { Row, Width }
 import ./tiles { Tiles }
+import ./traffic { Traffic }
 import ./volume { Committed, Volume }
 
 pub type Change =

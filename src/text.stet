@@ -3,8 +3,8 @@ import io
 import system
 import ./changes { Recording }
 import ./haar { Reading, Span }
-import ./page_store { Traffic }
 import ./queries { Row }
+import ./traffic { Traffic }
 
 pub data BadReading { line_number: Int, problem: LineProblem }
 pub type LineProblem = not_a_reading | no_ending

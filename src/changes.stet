@@ -299,6 +299,8 @@ pub proof fn opposite_restores(
   claim is_adjusted(now, was, start, end, -amount)
 }
 
+// An adjustment changes no count, and no total of seconds that are missing or outside its stretch.
+// So `Adjustment.apply` can pass over those spans.
 proof fn totals_once_adjusted(
   layer: Layer,
   was: [Reading?],

@@ -1,7 +1,10 @@
 // Changes to a series, in terms of writes to its two layers.
 //
 // In the claims, `was` and `now` are the series before and after a change.
-import ./haar { Differences, Layer, Reading, Second, Span, Summary, summarizes, total_of }
+import ./haar {
+  Differences, Layer, Reading, Second, Span, Summary, is_over, is_up_to_date, storage_held,
+  summarizes, total_of,
+}
 
 // Some seconds in a row, as the two layers hold them.
 pub type Recording { pub readonly readings: List<Reading> = [], marks: List<Reading> = [] }
@@ -175,23 +178,16 @@ fn Adjustment.apply(self, span: Span, total: Int, missing: Int) -> Int {
     layer == :readings and haar.is_halved_within(changed, span) and changed.overlaps(@stretch)
   }
 
-  claim every Differences.set(_, changed, _) returned _ { changed.end <= span.end }
+  claim haar.has_written_only(:readings, span)
   claim before Differences.get(_, opened) {
-    haar.is_halved_within(opened, span) and opened.overlaps(@stretch)
-  }
-
-  claim before Differences.get(_, opened) {
-    span.start <= opened.start
-      and every Differences.set(_, changed, _) returned _ { changed.end <= opened.start }
+    haar.is_still_to_come(opened, span) and opened.overlaps(@stretch)
   }
 
   claim Differences.may_have_detail never called
   claim every was: List<Reading?>, now: List<Reading?> {
     if is_adjusted(was, now, @stretch.start, @stretch.end, @amount)
         and @is_at(was, span, total, missing) {
-      succeeds
-        and result == total_of(:readings, now, span.start, span.end)
-        and haar.was_written_from(now)
+      succeeds and haar.has_become(:readings, now, span, result)
     }
   }
 
@@ -245,10 +241,8 @@ fn Adjustment.apply(self, span: Span, total: Int, missing: Int) -> Int {
 // The walk through `was` has got to this span, and the storage holds.
 spec fn Adjustment.is_at(self, was: [Reading?], span: Span, total: Int, missing: Int) -> Bool {
   @stretch.end <= was.size
-    and total == total_of(:readings, was, span.start, span.end)
+    and haar.is_at(:readings, was, span, total)
     and missing == total_of(:missing, was, span.start, span.end)
-    and haar.was_read_from(was)
-    and Differences.set never failed
 }
 
 spec fn is_recorded(was: [Reading?], now: [Reading?], start: Int, recording: Recording) -> Bool {
@@ -327,27 +321,7 @@ spec fn is_kept(was: [Reading?], now: [Reading?], second: Int) -> Bool {
   0 <= second < min(was.size, now.size) and now[second] == was[second]
 }
 
-// All that was read is the old series', and no write failed.
-spec fn storage_held(summary: Summary, was: [Reading?]) -> Bool {
-  summarizes(summary, was)
-    and haar.was_read_from(was)
-    and haar.was_told_of(was)
-    and Differences.set never failed
-}
-
 // Nothing is read back once it's written, so the storage does give the old series' differences.
 spec fn is_unwritten(layer: Layer, span: Span) -> Bool {
   every Differences.set(written, changed, _) returned _ { written != layer or changed != span }
-}
-
-// The span is one of the tree's, and has some of the seconds from `start` up to `end`.
-spec fn is_over(span: Span, start: Int, end: Int) -> Bool {
-  haar.is_halved_within(span, haar.all_time) and max(span.start, start) < min(span.end, end)
-}
-
-// If the span is one of the tree's, and the change alters its difference, that has been written.
-spec fn is_up_to_date(was: [Reading?], now: [Reading?], layer: Layer, span: Span) -> Bool {
-  not haar.is_halved_within(span, haar.all_time)
-    or haar.difference_of(layer, now, span) == haar.difference_of(layer, was, span)
-    or Differences.set(layer: layer, span: span) returned _
 }

@@ -2,6 +2,7 @@
 // second.
 part of haar
 
+// What a layer has for a second, which is 0 past the end of the series.
 pub spec fn value_at(layer: Layer, series: [Reading?], second: Int) -> Int {
   if second < 0 or second >= series.size { return 0 }
   match layer {
@@ -96,13 +97,56 @@ pub spec fn was_told_of(series: [Reading?]) -> Bool {
     }
 }
 
+// All that was read is the old series', and no write failed.
+pub spec fn storage_held(summary: Summary, was: [Reading?]) -> Bool {
+  summarizes(summary, was)
+    and was_read_from(was)
+    and was_told_of(was)
+    and Differences.set never failed
+}
+
+// A walk through `was` has got to this span, which has this total, and the storage hasn't failed
+// it.
+pub spec fn is_at(layer: Layer, was: [Reading?], span: Span, total: Int) -> Bool {
+  total == total_of(layer, was, span.start, span.end)
+    and was_read_from(was)
+    and Differences.may_have_detail never failed
+    and Differences.set never failed
+}
+
+// Each write was of a difference of `series`.
 pub spec fn was_written_from(series: [Reading?]) -> Bool {
   every Differences.set(layer, span, difference) returned _ {
     difference == difference_of(layer, series, span)
   }
 }
 
-// All that has been written so far lies before this span.
-spec fn is_unwritten(span: Span) -> Bool {
-  every Differences.set(_, changed, _) returned _ { changed.end <= span.start }
+// The span's new total, and every difference that was written, are those of `now`.
+pub spec fn has_become(layer: Layer, now: [Reading?], span: Span, total: Int) -> Bool {
+  total == total_of(layer, now, span.start, span.end) and was_written_from(now)
+}
+
+// Nothing has been written in another layer, or past the end of `whole`.
+pub spec fn has_written_only(layer: Layer, whole: Span) -> Bool {
+  every Differences.set(written, changed, _) returned _ {
+    written == layer and changed.end <= whole.end
+  }
+}
+
+// A walk through `whole` has yet to come to this span: all that it has written lies before it.
+pub spec fn is_still_to_come(span: Span, whole: Span) -> Bool {
+  is_halved_within(span, whole)
+    and every Differences.set(_, changed, _) returned _ { changed.end <= span.start }
+}
+
+// The span is one of the tree's, and has some of the seconds from `start` up to `end`.
+pub spec fn is_over(span: Span, start: Int, end: Int) -> Bool {
+  is_halved_within(span, all_time) and max(span.start, start) < min(span.end, end)
+}
+
+// If the span is one of the tree's, and the change alters its difference, that has been written.
+pub spec fn is_up_to_date(was: [Reading?], now: [Reading?], layer: Layer, span: Span) -> Bool {
+  not is_halved_within(span, all_time)
+    or difference_of(layer, now, span) == difference_of(layer, was, span)
+    or Differences.set(layer: layer, span: span) returned _
 }

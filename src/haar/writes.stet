@@ -1,4 +1,6 @@
-// Changes to a stretch of one layer.
+// Changes to a stretch of one layer. `write` gives each second a value of its own, and `fill` gives
+// them all the same one. They make the same promises, and so do their walks, `rewrite` and
+// `refill`. The one difference is that a fill passes over the spans that have no detail.
 part of haar
 
 // Puts `values` in a layer from `start` on, which may lengthen it, and returns its new total.
@@ -6,38 +8,26 @@ pub fn write(layer: Layer, summary: Summary, start: Second, values: [Reading]) -
   require start <= summary.length, start + values.size <= max_length
 
   // Only the differences above and within the stretch are written.
-  claim before Differences.set(_, span, _) { span.start < start + values.size and start < span.end }
-
-  // Only spans of the tree are used, so the storage can tell them apart by their middles.
-  claim before Differences.get(read, span) { read == layer and is_halved_within(span, all_time) }
   claim before Differences.set(written, span, _) {
-    written == layer and is_halved_within(span, all_time)
+    written == layer and is_over(span, start, start + values.size)
   }
 
-  claim every Differences.set(written, _, _) returned _ { written == layer }
+  claim has_written_only(layer, all_time)
 
   // Nothing is read back once it's written, so all that's read is the old series'.
-  claim before Differences.get(_, span) {
-    every Differences.set(_, changed, _) returned _ { changed != span }
-  }
+  claim before Differences.get(read, span) { read == layer and is_still_to_come(span, all_time) }
+  claim Differences.may_have_detail never called
 
-  // What's written is the corrected series' transform, and every difference that changes is
-  // written.
+  // What's written is the new series' transform, and every difference that changes is written.
   claim every was: List<Reading?>, now: List<Reading?> {
-    if is_corrected(layer, was, now, start, values)
-        and summarizes(summary, was)
-        and was_read_from(was)
-        and Differences.set never failed {
-      succeeds and result == total_of(layer, now, 0, max_length) and was_written_from(now)
+    if is_corrected(layer, was, now, start, values) and storage_held(summary, was) {
+      succeeds and has_become(layer, now, all_time, result)
     }
   }
 
   claim every was: List<Reading?>, now: List<Reading?>, span: Span {
-    if succeeds
-        and is_corrected(layer, was, now, start, values)
-        and is_halved_within(span, all_time) {
-      difference_of(layer, now, span) == difference_of(layer, was, span)
-        or Differences.set(layer: layer, span: span) returned _
+    if succeeds and is_corrected(layer, was, now, start, values) and was_told_of(was) {
+      is_up_to_date(was, now, layer, span)
     }
   }
 
@@ -49,36 +39,25 @@ pub fn write(layer: Layer, summary: Summary, start: Second, values: [Reading]) -
 // Gives every second of a stretch the same value in a layer, and returns its new total. The time
 // that it takes depends on the detail that's there, and not on the stretch's length.
 pub fn fill(layer: Layer, summary: Summary, stretch: Span, value: Reading) -> Int {
-  // These are the same promises as for `write`.
-  claim before Differences.set(_, span, _) { span.overlaps(stretch) }
-  claim before Differences.get(read, span) { read == layer and is_halved_within(span, all_time) }
   claim before Differences.set(written, span, _) {
-    written == layer and is_halved_within(span, all_time)
+    written == layer and is_over(span, stretch.start, stretch.end)
   }
 
-  claim before Differences.get(read, span) {
-    read == layer and every Differences.set(_, changed, _) returned _ { changed != span }
+  claim has_written_only(layer, all_time)
+  claim before Differences.get(read, span) { read == layer and is_still_to_come(span, all_time) }
+  claim before Differences.may_have_detail(read, span) {
+    read == layer and is_still_to_come(span, all_time)
   }
 
-  claim every Differences.set(written, _, _) returned _ { written == layer }
-  claim before Differences.may_have_detail(read, span) { read == layer and is_unwritten(span) }
   claim every was: List<Reading?>, now: List<Reading?> {
-    if is_filled(layer, was, now, stretch, value)
-        and summarizes(summary, was)
-        and was_read_from(was)
-        and was_told_of(was)
-        and Differences.set never failed {
-      succeeds and result == total_of(layer, now, 0, max_length) and was_written_from(now)
+    if is_filled(layer, was, now, stretch, value) and storage_held(summary, was) {
+      succeeds and has_become(layer, now, all_time, result)
     }
   }
 
   claim every was: List<Reading?>, now: List<Reading?>, span: Span {
-    if succeeds
-        and is_filled(layer, was, now, stretch, value)
-        and was_told_of(was)
-        and is_halved_within(span, all_time) {
-      difference_of(layer, now, span) == difference_of(layer, was, span)
-        or Differences.set(layer: layer, span: span) returned _
+    if succeeds and is_filled(layer, was, now, stretch, value) and was_told_of(was) {
+      is_up_to_date(was, now, layer, span)
     }
   } by {
     if is_halved_within(span, all_time) { halves_are_equal(span, all_time, 32) }
@@ -90,27 +69,16 @@ pub fn fill(layer: Layer, summary: Summary, stretch: Span, value: Reading) -> In
 // Puts `values` in the seconds of `stretch` that fall in the span, and returns its new total.
 fn rewrite(layer: Layer, span: Span, total: Int, stretch: Span, values: [Reading]) -> Int {
   proved require stretch.end == stretch.start + values.size
-  claim before Differences.get(read, opened) { read == layer and is_halved_within(opened, span) }
   claim before Differences.set(written, changed, _) {
-    written == layer and is_halved_within(changed, span)
+    written == layer and is_halved_within(changed, span) and changed.overlaps(stretch)
   }
 
-  claim before Differences.set(_, changed, _) { changed.overlaps(stretch) }
-  claim every Differences.set(written, changed, _) returned _ {
-    written == layer and changed.end <= span.end
-  }
-
-  claim before Differences.get(_, opened) {
-    span.start <= opened.start
-      and every Differences.set(_, changed, _) returned _ { changed.end <= opened.start }
-  }
-
+  claim has_written_only(layer, span)
+  claim before Differences.get(read, opened) { read == layer and is_still_to_come(opened, span) }
+  claim Differences.may_have_detail never called
   claim every was: List<Reading?>, now: List<Reading?> {
-    if is_corrected(layer, was, now, stretch.start, values)
-        and total == total_of(layer, was, span.start, span.end)
-        and was_read_from(was)
-        and Differences.set never failed {
-      succeeds and result == total_of(layer, now, span.start, span.end) and was_written_from(now)
+    if is_corrected(layer, was, now, stretch.start, values) and is_at(layer, was, span, total) {
+      succeeds and has_become(layer, now, span, result)
     }
   }
 
@@ -132,33 +100,24 @@ fn rewrite(layer: Layer, span: Span, total: Int, stretch: Span, values: [Reading
 
 // Puts `value` in the seconds of `stretch` that fall in the span, and returns its new total.
 fn refill(layer: Layer, span: Span, total: Int, stretch: Span, value: Reading) -> Int {
-  claim before Differences.get(read, opened) { read == layer and is_halved_within(opened, span) }
   claim before Differences.set(written, changed, _) {
-    written == layer and is_halved_within(changed, span)
+    written == layer and is_halved_within(changed, span) and changed.overlaps(stretch)
   }
 
-  claim before Differences.set(_, changed, _) { changed.overlaps(stretch) }
-  claim every Differences.set(written, changed, _) returned _ {
-    written == layer and changed.end <= span.end
-  }
-
-  claim before Differences.get(_, opened) { span.start <= opened.start and is_unwritten(opened) }
+  claim has_written_only(layer, span)
+  claim before Differences.get(read, opened) { read == layer and is_still_to_come(opened, span) }
   claim before Differences.may_have_detail(read, opened) {
-    read == layer and span.start <= opened.start and is_unwritten(opened)
+    read == layer and is_still_to_come(opened, span)
   }
 
   claim every was: List<Reading?>, now: List<Reading?> {
-    if is_filled(layer, was, now, stretch, value)
-        and total == total_of(layer, was, span.start, span.end)
-        and was_read_from(was)
-        and Differences.may_have_detail never failed
-        and Differences.set never failed {
-      succeeds and result == total_of(layer, now, span.start, span.end) and was_written_from(now)
+    if is_filled(layer, was, now, stretch, value) and is_at(layer, was, span, total) {
+      succeeds and has_become(layer, now, span, result)
     }
   }
 
   claim every part: Span, was: List<Reading?> {
-    if succeeds and was_told_of(was) and is_halved_within(part, span) and part.overlaps(stretch) {
+    if succeeds and is_halved_within(part, span) and part.overlaps(stretch) and was_told_of(was) {
       Differences.set(layer: layer, span: part) returned _
         or (stretch.covers(part) and difference_of(layer, was, part) == 0)
     }

@@ -8,12 +8,22 @@ import server/scenarios {
 }
 import ./pages
 import ./slots { Shelf }
+import ./volume { just_after_journal }
 
-// Runs a test's commands on a machine whose folder `park` has a series of these readings.
-fn with_series(readings: Str, scene: fn()) {
-  scenarios.run(main, autostart: false, () => {
-    expect run_command("park create") == CommandResult {}
-    expect run_command("park append", input: readings) == CommandResult {}
+fn on_new_machine(scene: fn()) { scenarios.run(main, autostart: false, scene) }
+
+// Makes a folder afresh, with a series of these readings, or with no series if that's none.
+fn set_up(folder: Str, readings: Str?) {
+  main_host().run_function(() => io.remove_tree("./{folder}"))
+  some(lines) = readings else return main_host().run_function(() => io.make_folders("./{folder}"))
+  expect run_command("{folder} create") == CommandResult {}
+  expect run_command("{folder} append", input: lines) == CommandResult {}
+}
+
+// Runs a test's commands on a machine whose folder `park` has been set up with these readings.
+fn with_series(readings: Str?, scene: fn()) {
+  on_new_machine(() => {
+    set_up("park", readings)
     scene()
   })
 }
@@ -37,10 +47,17 @@ test "appended readings read back" with scenarios {
 test "one bad line refuses the whole input" with scenarios {
   with_series("1\n", () => {
     line = each("", "loud", "41.2", "1 2", "2147483648", "-2147483649", "99999999999999999999")
-    expect run_command("park append", input: "2\n{line}\n3\n")
-      == refused("line 2: expected a whole number from -2147483648 to 2147483647, or NA")
+    expect run_command("park append", input: "2\n{line}\n3\n") == not_a_reading(2)
     expect run_command("park read") == prints("1\n")
   })
+}
+
+fn past_the_end(second: Int) -> CommandResult {
+  refused("that goes past the end of the series, which is at second {second}")
+}
+
+fn not_a_reading(line_number: Int) -> CommandResult {
+  refused("line {line_number}: expected a whole number from -2147483648 to 2147483647, or NA")
 }
 
 fn cut_short(line_number: Int) -> CommandResult {
@@ -54,8 +71,7 @@ test "a last line with no line ending is refused" with scenarios {
     write_file("fix.txt", "410\n41")
     expect run_command("park replace 1 fix.txt") == cut_short(2)
     expect run_command("park append", input: "408\r") == cut_short(1)
-    expect run_command("park append", input: "408\nwind\n41")
-      == refused("line 2: expected a whole number from -2147483648 to 2147483647, or NA")
+    expect run_command("park append", input: "408\nwind\n41") == not_a_reading(2)
     expect run_command("park append --at 3", input: "") == CommandResult {}
     expect run_command("park read") == prints("409\n415\n412\n")
   })
@@ -71,8 +87,7 @@ test "a line with no ending is called that, whatever is in it" with scenarios {
 test "a byte-order mark is dropped, but only before the first line" with scenarios {
   with_series("\u{feff}1\n", () => {
     expect run_command("park append", input: "\u{feff}") == cut_short(1)
-    expect run_command("park append", input: "2\n\u{feff}3\n")
-      == refused("line 2: expected a whole number from -2147483648 to 2147483647, or NA")
+    expect run_command("park append", input: "2\n\u{feff}3\n") == not_a_reading(2)
     expect run_command("park read") == prints("1\n")
   })
 }
@@ -122,12 +137,19 @@ test "wherever a recorder dies, only what it meant to write is stored" (lines: R
   })
 }
 
+test "a series can be created in a folder that's there already" with scenarios {
+  with_series(none, () => {
+    expect run_command("park create") == CommandResult {}
+    expect run_command("park append", input: seven) == CommandResult {}
+    expect run_command("park read") == prints(seven)
+  })
+}
+
 test "mistakes in a command" with scenarios {
   with_series("1\n2\n", () => {
     expect run_command("park create") == refused("that folder already has a series")
     expect run_command("prak append", input: "1\n") == refused("there's no series in that folder")
-    expect run_command("park read --to 3")
-      == refused("that goes past the end of the series, which is at second 2")
+    expect run_command("park read --to 3") == past_the_end(2)
     expect run_command("park read --from 2 --to 1") == refused("the range ends before it starts")
     expect run_command("park read --from -1").exit_code == 2
     expect run_command("park append gone")
@@ -137,7 +159,7 @@ test "mistakes in a command" with scenarios {
 
 test "a series that has lost its head isn't taken for an empty folder" with scenarios {
   with_series(seven, () => {
-    main_host().edit_disk((edit disk) => { _ = disk.files.swap_remove("park/head") })
+    scenarios.remove_file("park/head")
     expect run_command(each("park check", "park read", "park append"))
       == CommandResult { exit_code: 3, stderr: "levels: \"park/head\": no such file or folder\n" }
   })
@@ -182,8 +204,7 @@ test "a correction shows at every zoom" with scenarios {
 
 test "a correction can reach the end, but not pass it" with scenarios {
   with_series("1\n2\n", () => {
-    expect run_command("park replace 1", input: "5\n6\n")
-      == refused("that goes past the end of the series, which is at second 2")
+    expect run_command("park replace 1", input: "5\n6\n") == past_the_end(2)
     expect run_command("park replace 1", input: "5\n") == CommandResult {}
     expect run_command("park read") == prints("1\n5\n")
   })
@@ -192,8 +213,7 @@ test "a correction can reach the end, but not pass it" with scenarios {
 test "an append that says where it goes isn't made twice" with scenarios {
   with_series("1\n", () => {
     expect run_command("park append --at 1", input: "2\n") == CommandResult {}
-    expect run_command("park append --at 1", input: "2\n")
-      == refused("the series ends at second 2, not where it was expected to")
+    expect run_command("park append --at 1", input: "2\n") == ends_at(2)
     expect run_command("park read") == prints("1\n2\n")
   })
 }
@@ -202,7 +222,7 @@ test "zeros take no space" with scenarios {
   with_series(seven, () => {
     expect run_command("park status") == prints("readings 7\npages 11\nbytes 16472\n")
     expect run_command("park replace 0 --pages", input: "0\n".repeat(7))
-      == CommandResult { stderr: "levels: pages: 4 read, 0 written, 4 released\n" }
+      == touched("4 read, 0 written, 4 released")
     expect run_command("park status") == prints("readings 7\npages 0\nbytes 0\n")
     expect run_command("park read") == prints("0\n".repeat(7))
   })
@@ -210,15 +230,12 @@ test "zeros take no space" with scenarios {
 
 test "a changed byte is reported, and never gives a wrong number" (pick: u16) with scenarios {
   with_series(seven, () => {
-    path = "park/{each("head", "pages-16", "pages-64")}"
+    name = each("head", "pages-16", "pages-64")
     expect run_command("park check") == prints("ok\n")
-    var bytes = read_file_bytes(path) else panic("the file was just written")
-    bytes[Int(pick) % bytes.size] ^= 1
-    write_file(path, bytes)
+    flip_bit(name, Int(pick) % file(name).size)
     for command in ["park check", "park read", "park replace 0"] {
       outcome = run_command(command, input: "1\n")
-      expect outcome.exit_code == 4 and outcome.stdout == ""
-      expect outcome.stderr.starts_with("levels: the series is damaged: ")
+      expect is_damage_report(outcome) and outcome.stdout == ""
     }
   })
 }
@@ -233,7 +250,7 @@ table Change | command: Str {
   correct    | "park replace 250"
   release    | "park replace 0"
   narrow     | "park replace 512"
-  erase      | "park replace 0"
+  silence    | "park replace 0"
   extend     | "park append --at 912"
 }
 
@@ -242,27 +259,25 @@ fn Change.input(self) -> Text {
     :correct => "7\n".repeat(12)
     :release => "0\n".repeat(256)
     :narrow => "3\n4\n".repeat(128)
-    :erase => "0\n".repeat(912)
+    :silence => "0\n".repeat(912)
     :extend => loud(2000)
   }
 }
 
-const every_zoom: List<Text> = [
-  "park read", "park overview 256", "park total", "park status", "park check", "park gaps",
-]
+fn every_zoom(folder: Str = "park") -> List<Text> {
+  ["read", "overview 256", "total", "status", "check", "gaps"].map(query => "{folder} {query}")
+}
 
 test "whatever fails, every zoom shows the old series or the new one" with scenarios {
   set_time_limit(120s)
   change = each(Change.all)
   with_series(four_pages(), () => {
-    check_all_or_nothing(change.command, input: change.input(), reads: every_zoom)
+    check_all_or_nothing(change.command, input: change.input(), reads: every_zoom())
   })
 }
 
 test "whatever fails, a series is created or it isn't" with scenarios {
-  scenarios.run(main, autostart: false, () => {
-    check_all_or_nothing("park create", reads: ["park status"])
-  })
+  on_new_machine(() => { check_all_or_nothing("park create", reads: ["park status"]) })
 }
 
 table Concurrent | command: Str {
@@ -280,7 +295,7 @@ test "two commands at once act as if one ran after the other" with scenarios {
     () => check_concurrent(
       first.command,
       second.command,
-      reads: every_zoom,
+      reads: every_zoom(),
       first_input: "100000\n",
       second_input: "-5\n",
     ),
@@ -288,7 +303,7 @@ test "two commands at once act as if one ran after the other" with scenarios {
 }
 
 test "of two commands that create the same series, one does" with scenarios {
-  scenarios.run(main, autostart: false, () => {
+  on_new_machine(() => {
     check_concurrent(
       "park create",
       each("park create", "park append"),
@@ -319,7 +334,7 @@ fn ends_beside(first: Str, operation: Int, second: Str) -> Bool? {
 }
 
 test "no query waits for another, wherever that one has got to" with scenarios {
-  (first, second) = (each(every_zoom), each(every_zoom))
+  (first, second) = (each(every_zoom()), each(every_zoom()))
   with_series(seven, () => {
     var operation = 1
     while ends_beside(first, operation, second) is some(has_ended) {
@@ -354,23 +369,47 @@ fn run_on_failing_disk(command: Str, input: Str, changes_before: Int) -> Command
   outcome
 }
 
+// Makes a change that's saved in the journal, and gets no further.
+fn leave_in_journal(command: Str, input: Str = "") {
+  expect run_on_failing_disk(command, input, just_after_journal).stderr.starts_with(journal_warning)
+}
+
 const file_names: List<Text> = ["head", "pages-8", "pages-16", "pages-32", "pages-64"]
 
-fn files() -> List<List<u8>> {
-  file_names.map(name => read_file_bytes("park/{name}") else panic("a series has every file"))
+type Files = Map<Text, List<u8>>
+
+// Everything in a folder, by name.
+fn files(folder: Str = "park") -> Files {
+  main_host().run_function(() => {
+    Map.of(io.list_names("./{folder}"), name => (copy name, io.read("./{folder}/{name}")))
+  })
+}
+
+fn put_files(saved: Files) {
+  for name, bytes in saved { write_file("park/{name}", bytes) }
+}
+
+fn file(name: Str) -> List<u8> {
+  read_file_bytes("park/{name}") else panic("a series has every file")
 }
 
 // A head without a journal is smaller than any slot.
-fn has_journal() -> Bool { files()[0].size > 256 }
+fn has_journal() -> Bool { file("head").size > 256 }
 
-fn answers() -> List<CommandResult> { every_zoom.map(command => run_command(command)) }
+// The page files are just as long as `status` says.
+fn has_no_waste() -> Bool {
+  bytes = Shelf.all.sum(shelf => file(shelf.file_name).size)
+  run_command("park status").stdout.ends_with("bytes {bytes}\n")
+}
+
+fn answers(queries: [Text]) -> List<CommandResult> { queries.map(query => run_command(query)) }
 
 const journal_warning = "levels: the change is saved, but stays in the journal until the next one: "
 
 test "a change that doesn't fit on its shelves stands, with a warning" with scenarios {
   with_series("", () => {
     // There's room for the change's 16,472 bytes in the journal, but not for them twice over.
-    main_host().edit_disk((edit disk) => disk.free_bytes = 20_000)
+    set_free_bytes(20_000)
     outcome = run_command("park append", input: seven)
     expect outcome
       == CommandResult { stderr: "{journal_warning}\"park/pages-64\": the disk is full\n" }
@@ -388,14 +427,13 @@ test "a leftover journal gets a warning, and stays until the next change" with s
       expect outcome.stderr.starts_with(journal_warning)
     }
 
-    (left, answered) = (files(), answers())
+    (left, answered) = (files(), answers(every_zoom()))
     expect files() == left
     expect answered.all(answer => answer.exit_code == 0)
 
     expect run_command("park append") == CommandResult {}
-    expect not has_journal() and answers() == answered
-    expect run_command("park status").stdout
-      .ends_with("bytes {files()[1..].sum(file => file.size)}\n")
+    expect not has_journal() and answers(every_zoom()) == answered
+    expect has_no_waste()
   })
 }
 
@@ -404,15 +442,15 @@ test "whatever fails in a change that inherits a journal, the earlier one stays"
 
   // The disk's first failure leaves the shelves untouched, or partly written.
   (earlier, changes_before, later) = each(
-    (Change.narrow, 6, Change.release),
-    (Change.release, 10, Change.narrow),
-    (Change.correct, 14, Change.erase),
+    (Change.narrow, just_after_journal, Change.release),
+    (Change.release, just_after_journal + 4, Change.narrow),
+    (Change.correct, just_after_journal + 8, Change.silence),
   )
 
   with_series(four_pages(), () => {
     outcome = run_on_failing_disk(earlier.command, earlier.input(), changes_before)
     expect outcome.stderr.starts_with(journal_warning) and has_journal()
-    check_all_or_nothing(later.command, input: later.input(), reads: every_zoom)
+    check_all_or_nothing(later.command, input: later.input(), reads: every_zoom())
   })
 }
 
@@ -422,10 +460,9 @@ test "an append survives a power cut once a retry has made it or found it" with 
     input = each("2\n", "0\n")
     _ = simulate(only: [:crash, :error], () => run_command("park append --at 1", input: input))
     retry = run_command("park append --at 1", input: input)
-    expect retry == CommandResult {}
-      or retry == refused("the series ends at second 2, not where it was expected to")
+    expect retry == CommandResult {} or retry == ends_at(2)
 
-    main_host().edit_disk((edit disk) => disk.restart(0))
+    cut_power()
     expect run_command("park read") == prints("1\n{input}")
   })
 }
@@ -439,10 +476,10 @@ fn every_shelf() -> Text {
     + "2147483647\n-2147483648\n".repeat(128)
 }
 
-fn flip_bit(path: Str, at: Int, bit: Int = 0) {
-  var bytes = read_file_bytes(path) else panic("a series has every file")
+fn flip_bit(name: Str, at: Int, bit: Int = 0) {
+  var bytes = file(name)
   bytes[at] ^= u8(1 << bit)
-  write_file(path, bytes)
+  write_file("park/{name}", bytes)
 }
 
 fn is_damage_report(outcome: CommandResult) -> Bool {
@@ -459,16 +496,15 @@ fn stopped_early(outcome: CommandResult, right: Str) -> Bool {
 test "a changed byte in any slot of any shelf never gives a wrong number" (pick: u16, bit: u8)
     with scenarios {
   shelf = each(Shelf.all)
-  path = "park/{shelf.file_name}"
   with_series(every_shelf(), () => {
     queries = ["park overview 300", "park total --from 4700 --to 5500"]
     right = queries.map(query => run_command(query).stdout)
-    size = (read_file_bytes(path) else panic("a series has every file")).size
+    size = file(shelf.file_name).size
     expect size > 0
 
     for slot in 0..size / shelf.slot_size() {
       at = slot * shelf.slot_size() + Int(pick) % shelf.slot_size()
-      flip_bit(path, at, bit % 8)
+      flip_bit(shelf.file_name, at, bit % 8)
       expect is_damage_report(run_command("park check"))
       expect stopped_early(run_command("park read"), every_shelf())
       for i, query in queries {
@@ -476,14 +512,14 @@ test "a changed byte in any slot of any shelf never gives a wrong number" (pick:
         expect outcome == prints(right[i]) or stopped_early(outcome, right[i])
       }
 
-      flip_bit(path, at, bit % 8)
+      flip_bit(shelf.file_name, at, bit % 8)
     }
   })
 }
 
 test "a query prints the rows before the damage, and they're right" with scenarios {
   with_series(every_shelf(), () => {
-    flip_bit("park/pages-8", 100)
+    flip_bit("pages-8", 100)
     expect run_command("park read") == CommandResult {
       exit_code: 4,
       stdout: "5\n".repeat(4096),
@@ -495,7 +531,7 @@ test "a query prints the rows before the damage, and they're right" with scenari
 test "a correction doesn't build on a damaged page" with scenarios {
   shelf = each(Shelf.all)
   with_series(every_shelf(), () => {
-    flip_bit("park/{shelf.file_name}", 100)
+    flip_bit(shelf.file_name, 100)
     before = files()
     expect is_damage_report(run_command("park replace 4608", input: "0\n".repeat(1024)))
     expect files() == before
@@ -505,11 +541,11 @@ test "a correction doesn't build on a damaged page" with scenarios {
 test "a changed byte in the journal is reported by every command" (pick: u16, bit: u8)
     with scenarios {
   with_series(four_pages(), () => {
-    _ = run_on_failing_disk(Change.narrow.command, Change.narrow.input(), 6)
+    leave_in_journal(Change.narrow.command, Change.narrow.input())
     expect has_journal()
-    flip_bit("park/head", Int(pick) % files()[0].size, bit % 8)
+    flip_bit("head", Int(pick) % file("head").size, bit % 8)
     before = files()
-    for command in every_zoom + ["park append", "park replace 0"] {
+    for command in every_zoom() + ["park append", "park replace 0"] {
       outcome = run_command(command, input: "1\n")
       expect is_damage_report(outcome) and outcome.stdout == ""
     }
@@ -521,7 +557,7 @@ test "a changed byte in the journal is reported by every command" (pick: u16, bi
 // A copy that's made without the lock can have the head from before an append, and later pages.
 test "readings past the end are reported, even if they cancel out" with scenarios {
   with_series(seven + "400\n", () => {
-    earlier_head = files()[0]
+    earlier_head = file("head")
     expect run_command("park append", input: "5\n-5\n") == CommandResult {}
     write_file("park/head", earlier_head)
     expect is_damage_report(run_command("park check"))
@@ -533,11 +569,9 @@ test "readings past the end are reported, even if they cancel out" with scenario
   })
 }
 
-fn shelf_file(shelf: Shelf) -> List<u8> { files()[1 + Int(shelf)] }
-
 test "an old page among newer ones is reported" with scenarios {
   with_series("912\n" + "400\n".repeat(511), () => {
-    backup = shelf_file(:bits16)
+    backup = file("pages-16")
     expect run_command("park replace 0", input: "656\n") == CommandResult {}
     write_file("park/pages-16", backup)
     before = files()
@@ -556,10 +590,9 @@ test "a check reports a newer page beyond the slots that the head counts" with s
   with_series(readings, () => {
     backup = files()
     expect run_command("park append", input: "1\n2\n") == CommandResult {}
-    for i, name in file_names {
-      if name != "pages-8" { write_file("park/{name}", backup[i]) }
-    }
-
+    newer = file("pages-8")
+    put_files(backup)
+    write_file("park/pages-8", newer)
     expect is_damage_report(run_command("park check"))
     expect run_command("park read") == prints(readings)
   })
@@ -574,7 +607,7 @@ fn noise(edit rng: random.Rng, seconds: Size) -> Text {
 test "an overview doesn't use the pages from before a correction across the hour" with scenarios {
   var rng = random.new(u64(each(0..100)))
   with_series(noise(edit rng, 7200), () => {
-    backup = shelf_file(:bits16)
+    backup = file("pages-16")
     expect run_command("park replace 3540", input: noise(edit rng, 120)) == CommandResult {}
     right = run_command("park overview 3600").stdout
     write_file("park/pages-16", backup)
@@ -589,7 +622,7 @@ const first_release_series = embed "golden/"
 const first_release_journal: [u8] = embed "golden_journal/head"
 
 fn with_first_release_series(scene: fn()) {
-  scenarios.run(main, autostart: false, () => {
+  on_new_machine(() => {
     for (name, bytes) in first_release_series { write_file("park/{name}", bytes) }
     scene()
   })
@@ -628,8 +661,8 @@ test "a page that's written in a folder of the first release is protected" with 
 
     // The head and the directories are from one side of the change, and the page from the other.
     (most, other) = each((before, after), (after, before))
-    for i, name in file_names { write_file("park/{name}", most[i]) }
-    write_file("park/pages-16", other[1 + Int(Shelf.bits16)])
+    put_files(most)
+    write_file("park/pages-16", other["pages-16"])
     for command in ["park read", "park check", "park total --to 257", "park replace 256"] {
       expect run_command(command, input: "1\n")
         == CommandResult { exit_code: 4, stderr: wrong_page_report }
@@ -640,7 +673,7 @@ test "a page that's written in a folder of the first release is protected" with 
 test "the pages in a journal of the first release are protected once they're written"
     with scenarios {
   with_first_release_series(() => {
-    backup = shelf_file(:bits16)
+    backup = file("pages-16")
     write_file("park/head", first_release_journal)
     right = run_command("park read")
     expect run_command("park append") == CommandResult {}
@@ -656,7 +689,7 @@ test "whatever fails, a folder of the first release is changed whole or not at a
   has_leftover = each(false, true)
   with_first_release_series(() => {
     if has_leftover { write_file("park/head", first_release_journal) }
-    check_all_or_nothing("park replace 0", input: "0\n0\n0\n", reads: every_zoom)
+    check_all_or_nothing("park replace 0", input: "0\n0\n0\n", reads: every_zoom())
   })
 }
 
@@ -668,8 +701,9 @@ test "a copy of a first release's series has every page protected" with scenario
     expect run_command("new append", input: readings) == CommandResult {}
     expect run_command("new read") == prints(readings)
     for shelf in Shelf.all {
-      file = read_file_bytes("new/{shelf.file_name}") else panic("a series has every file")
-      for stored in file.chunks(shelf.slot_size()) { expect slots.is_protected(stored) }
+      for stored in files("new")[shelf.file_name].chunks(shelf.slot_size()) {
+        expect slots.is_protected(stored)
+      }
     }
   })
 }
@@ -688,8 +722,7 @@ test "a line of NA is a missing second, and a zero isn't" with scenarios {
 test "only a whole line of NA, in capitals, is a missing second" with scenarios {
   with_series("1\n", () => {
     line = each("na", "Na", "N A", "NAN", "N", "-NA", "NA 0", "\u{feff}NA")
-    expect run_command("park append", input: "NA\n{line}\n")
-      == refused("line 2: expected a whole number from -2147483648 to 2147483647, or NA")
+    expect run_command("park append", input: "NA\n{line}\n") == not_a_reading(2)
     expect run_command("park append", input: "NA\nNA{each("", "\r")}") == cut_short(2)
     expect run_command("park read") == prints("1\n")
   })
@@ -736,16 +769,14 @@ test "gaps lists each run of missing seconds, cut at the range" with scenarios {
     expect run_command("park gaps --from 3 --to 4") == prints("3 4\n")
     expect run_command("park gaps --from 4") == prints("4 5\n7 8\n")
     expect run_command("park gaps --from {each("5 --to 7", "3 --to 3", "8")}") == prints("")
-    expect run_command("park gaps --to 9")
-      == refused("that goes past the end of the series, which is at second 8")
+    expect run_command("park gaps --to 9") == past_the_end(8)
     expect run_command("park gaps --from 3 --to 2") == refused("the range ends before it starts")
   })
 }
 
 test "a series with nothing missing has no gaps, and reads no page to say so" with scenarios {
   with_series(each("", "0\n0\n", seven), () => {
-    expect run_command("park gaps --pages")
-      == CommandResult { stderr: "levels: pages: 0 read, 0 written, 0 released\n" }
+    expect run_command("park gaps --pages") == touched("0 read, 0 written, 0 released")
   })
 }
 
@@ -763,8 +794,7 @@ test "an erased stretch is missing at every zoom" with scenarios {
 test "an erasure that's refused, empty or already made changes nothing" with scenarios {
   with_series(seven + "NA\nNA\nNA\n", () => {
     before = files()
-    expect run_command("park erase {each("0 11", "11 11")}")
-      == refused("that goes past the end of the series, which is at second 10")
+    expect run_command("park erase {each("0 11", "11 11")}") == past_the_end(10)
     expect run_command("park erase 5 4") == refused("the range ends before it starts")
     expect run_command("park erase {each("2 2", "10 10", "7 10", "8 9")}") == CommandResult {}
     expect files() == before
@@ -868,11 +898,11 @@ test "whatever fails, readings, gaps and counts are all old or all new" with sce
 
 test "an erasure that stays in the journal stands, with a warning" with scenarios {
   with_series(four_pages(), () => {
-    expect run_on_failing_disk("park erase 200 800", "", 6).stderr.starts_with(journal_warning)
+    leave_in_journal("park erase 200 800")
     expect has_journal() and run_command("park gaps") == prints("200 800\n")
-    answered = every_count.map(command => run_command(command))
+    answered = answers(every_count)
     expect run_command("park erase 0 0") == CommandResult {}
-    expect not has_journal() and every_count.map(command => run_command(command)) == answered
+    expect not has_journal() and answers(every_count) == answered
   })
 }
 
@@ -883,7 +913,7 @@ test "a skip survives a power cut once a retry has made it or found it" with sce
     retry = run_command("park append --skip-to 3", input: input)
     expect retry == CommandResult {} or (input != "" and retry == ends_at(4))
 
-    main_host().edit_disk((edit disk) => disk.restart(0))
+    cut_power()
     expect run_command("park read") == prints("1\nNA\nNA\n{input}")
   })
 }
@@ -893,16 +923,16 @@ test "a changed byte never changes which seconds are missing" (pick: u16, bit: u
     queries = every_count.filter(command => command != "park check")
     right = queries.map(query => run_command(query).stdout)
     for shelf in Shelf.all {
-      for slot in 0..shelf_file(shelf).size / shelf.slot_size() {
+      for slot in 0..file(shelf.file_name).size / shelf.slot_size() {
         at = slot * shelf.slot_size() + Int(pick) % shelf.slot_size()
-        flip_bit("park/{shelf.file_name}", at, bit % 8)
+        flip_bit(shelf.file_name, at, bit % 8)
         expect is_damage_report(run_command("park check"))
         for i, query in queries {
           outcome = run_command(query)
           expect outcome == prints(right[i]) or stopped_early(outcome, right[i])
         }
 
-        flip_bit("park/{shelf.file_name}", at, bit % 8)
+        flip_bit(shelf.file_name, at, bit % 8)
       }
     }
   })
@@ -910,7 +940,7 @@ test "a changed byte never changes which seconds are missing" (pick: u16, bit: u
 
 test "a changed byte in the number of missing seconds is reported" with scenarios {
   with_series(with_gaps(), () => {
-    flip_bit("park/head", files()[0].size - each(5..=12))
+    flip_bit("head", file("head").size - each(5..=12))
     for command in every_count + ["park erase 0 1"] {
       outcome = run_command(command)
       expect is_damage_report(outcome) and outcome.stdout == ""
@@ -969,8 +999,7 @@ test "an adjustment shows at every zoom" with scenarios {
     expect run_command("park adjust 1 5 15") == CommandResult {}
     expect run_command("park read") == prints("412\n430\n424\n795\n810\n411\n408\n")
     expect run_command("park adjust 4 7 -500") == CommandResult {}
-    expect run_command("park adjust 5 8 3")
-      == refused("that goes past the end of the series, which is at second 7")
+    expect run_command("park adjust 5 8 3") == past_the_end(7)
     expect run_command("park adjust 0 7 1.5").exit_code == 2
     expect run_command("park overview 3")
       == prints("0 3 1266 422.00\n3 6 1016 338.67\n6 7 -92 -92.00\n")
@@ -981,7 +1010,7 @@ test "adjustments add up, read no input and say which pages they touched" with s
   with_series(seven, () => {
     expect run_command("park adjust 1 3 -10", input: "wind") == CommandResult {}
     expect run_command(each("park adjust 1 3 -10 --pages", "--pages park adjust 1 3 -10"))
-      == CommandResult { stderr: "levels: pages: 4 read, 4 written, 0 released\n" }
+      == touched("4 read, 4 written, 0 released")
     expect run_command("park read --to 4") == prints("412\n395\n389\n780\n")
   })
 }
@@ -1033,7 +1062,7 @@ test "a bad amount, or a second above 2^32, is a bad command line" with scenario
 test "an adjustment is refused whole if a reading wouldn't fit" with scenarios {
   with_series("0\nNA\n1\n-1\n-2\n", () => {
     (amount, second) = each((2_147_483_647, 2), (-2_147_483_647, 4))
-    (before, answered) = (files(), answers())
+    (before, answered) = (files(), answers(every_zoom()))
     expect run_command("park adjust 0 5 {amount}")
       == refused("the reading at second {second} wouldn't stay between -2147483648 and 2147483647")
     expect files() == before
@@ -1041,12 +1070,12 @@ test "an adjustment is refused whole if a reading wouldn't fit" with scenarios {
     expect run_command("park adjust 0 {second} {amount}") == CommandResult {}
     expect run_command("park read --to 1") == prints("{amount}\n")
     expect run_command("park adjust 0 {second} {-amount}") == CommandResult {}
-    expect answers() == answered
+    expect answers(every_zoom()) == answered
   })
 }
 
 test "--help lists adjust" with scenarios {
-  scenarios.run(main, autostart: false, () => {
+  on_new_machine(() => {
     expect run_command("--help").stdout.contains("adjust START END AMOUNT")
   })
 }
@@ -1066,7 +1095,7 @@ test "once an empty append succeeds, a total settles whether an adjustment was m
     expect run_command("park append") == CommandResult {}
     total = run_command("park total")
 
-    main_host().edit_disk((edit disk) => disk.restart(0))
+    cut_power()
     if total == prints("3\n") { expect run_command("park adjust 0 2 15") == CommandResult {} }
     expect run_command("park read") == prints("16\n17\n")
   })
@@ -1074,8 +1103,8 @@ test "once an empty append succeeds, a total settles whether an adjustment was m
 
 test "an adjustment that stays in the journal stands, and can be undone" with scenarios {
   with_series(with_gaps(), () => {
-    answered = answers()
-    expect run_on_failing_disk("park adjust 50 700 15", "", 6).stderr.starts_with(journal_warning)
+    answered = answers(every_zoom())
+    leave_in_journal("park adjust 50 700 15")
     expect has_journal() and run_command("park read --from 49 --to 51") == prints("100\n915\n")
 
     left = files()
@@ -1083,7 +1112,7 @@ test "an adjustment that stays in the journal stands, and can be undone" with sc
     expect files() == left
 
     expect run_command("park adjust 50 700 -15") == CommandResult {}
-    expect not has_journal() and answers() == answered
+    expect not has_journal() and answers(every_zoom()) == answered
   })
 }
 
@@ -1092,14 +1121,17 @@ test "an adjustment and any other command at once act as if one ran after the ot
     with scenarios {
   adjust = "park adjust 2 7 2000000000"
   other = each([adjust, "park adjust 0 4 -15"] + Concurrent.all.map(other => Text(other.command)))
-  with_series(seven, () => check_concurrent(adjust, other, reads: every_zoom, second_input: "-5\n"))
+  with_series(
+    seven,
+    () => check_concurrent(adjust, other, reads: every_zoom(), second_input: "-5\n"),
+  )
 }
 
 test "an adjustment doesn't pass over a damaged page, even one that it wouldn't write"
     with scenarios {
   shelf = each(Shelf.all)
   with_series(every_shelf(), () => {
-    flip_bit("park/{shelf.file_name}", 100)
+    flip_bit(shelf.file_name, 100)
     before = files()
     expect is_damage_report(run_command("park adjust 0 5632 15"))
     expect files() == before
@@ -1113,10 +1145,10 @@ test "a series that an earlier release wrote can be adjusted, and put back" with
     (second_release_series, false),
   )
 
-  scenarios.run(main, autostart: false, () => {
+  on_new_machine(() => {
     for (name, bytes) in folder { write_file("park/{name}", bytes) }
     if has_leftover { write_file("park/head", first_release_journal) }
-    answered = every_count.map(command => run_command(command))
+    answered = answers(every_count)
     readings = run_command("park read").stdout.lines().filter_map(line => line.to_int())
     end = min(readings.size, 600)
 
@@ -1126,24 +1158,14 @@ test "a series that an earlier release wrote can be adjusted, and put back" with
     expect run_command("park check") == prints("ok\n")
 
     expect run_command("park adjust 1 {end} 15") == CommandResult {}
-    expect every_count.map(command => run_command(command)) == answered
+    expect answers(every_count) == answered
   })
-}
-
-// What every query says of a folder, and whether it passes a check.
-fn answers_of(folder: Str) -> List<CommandResult> {
-  ["read", "total", "status", "check"].map(query => run_command("{folder} {query}"))
-}
-
-fn add_series(folder: Str, readings: Str) {
-  expect run_command("{folder} create") == CommandResult {}
-  expect run_command("{folder} append", input: readings) == CommandResult {}
 }
 
 test "a backup that takes the folder's name during an adjustment is left alone" with scenarios {
   with_series(four_pages(), () => {
-    add_series("backup", seven)
-    backed_up = answers_of("backup")
+    set_up("backup", seven)
+    backed_up = answers(every_zoom("backup"))
     (outcome, swap) = sim.pause_at_file_operation(
       25,
       1m,
@@ -1155,7 +1177,7 @@ test "a backup that takes the folder's name during an adjustment is left alone" 
     )
 
     expect swap is not none and outcome == CommandResult {}
-    expect answers_of("park") == backed_up
+    expect answers(every_zoom()) == backed_up
     expect run_command("old read --to 2") == prints("900\n115\n")
     expect run_command("old check") == prints("ok\n")
   })
@@ -1188,31 +1210,15 @@ fn Swap.path_of_second(self) -> Text {
   if self is :rename { "park" } else { "second" }
 }
 
-fn contents(folder: Str) -> List<(Text, List<u8>)> {
-  main_host().run_function(() => {
-    io.list_names("./{folder}").map(name => (copy name, io.read("./{folder}/{name}")))
-  })
-}
-
 const every_command: List<Text> = [
   "create", "append", "append --at 1", "replace 2", "erase 1 5", "adjust 0 6 15", "read", "total",
   "overview 2", "gaps", "status", "check",
 ]
 
-// Makes a folder that a command can work on, which is an empty one if there are no readings.
-fn add_folder(folder: Str, readings: Str?) {
-  main_host().run_function(() => {
-    io.remove_tree("./{folder}")
-    io.make_folders("./{folder}")
-  })
-
-  if readings is some(lines) { add_series(folder, lines) }
-}
-
 // What a command says and leaves when it has such a folder to itself.
-fn run_alone(command: Str, readings: Str?) -> (CommandResult, List<(Text, List<u8>)>) {
-  add_folder("alone", readings)
-  (run_command("alone {command}", input: "5\n"), contents("alone"))
+fn run_alone(command: Str, readings: Str?) -> (CommandResult, Files) {
+  set_up("alone", readings)
+  (run_command("alone {command}", input: "5\n"), files("alone"))
 }
 
 const other_readings = "1\nNA\n3\n70000\n5\n6\n"
@@ -1226,13 +1232,13 @@ test "whenever the name passes to another folder, a command works on just one" w
     (seven, other_readings)
   }
 
-  scenarios.run(main, autostart: false, () => {
+  on_new_machine(() => {
     (on_first, on_second) = (run_alone(command, first), run_alone(command, second))
     for operation in 1..Int.max_value() {
       main_host().run_function(() => io.remove_tree("park"))
-      add_folder("first", first)
-      add_folder("second", second)
-      before = (contents("first"), contents("second"))
+      set_up("first", first)
+      set_up("second", second)
+      before = (files("first"), files("second"))
       swap.name_first()
       (outcome, swapped) = sim.pause_at_file_operation(
         operation,
@@ -1246,7 +1252,7 @@ test "whenever the name passes to another folder, a command works on just one" w
         break
       }
 
-      after = (contents("first"), contents(swap.path_of_second()))
+      after = (files("first"), files(swap.path_of_second()))
       expect (outcome == on_first.0 and after == (on_first.1, before.1))
         or (outcome == on_second.0 and after == (before.0, on_second.1))
     }
@@ -1264,11 +1270,11 @@ test "a command whose folder loses its name while it waits has that folder's tur
     (seven, other_readings)
   }
 
-  scenarios.run(main, autostart: false, () => {
+  on_new_machine(() => {
     on_first = run_alone(command, first)
-    add_folder("first", first)
-    add_folder("second", second)
-    untouched = contents("second")
+    set_up("first", first)
+    set_up("second", second)
+    untouched = files("second")
     (first_turn, _second_turn) = (take_turn("first"), take_turn("second"))
     swap.name_first()
     process = start_command("park {command}", piped_input: "5\n".bytes)
@@ -1279,40 +1285,41 @@ test "a command whose folder loses its name while it waits has that folder's tur
     _ = take first_turn
     expect process.wait_for_exit(1s) == on_first.0.exit_code
     expect process.stdout() == on_first.0.stdout
-    expect contents("first") == on_first.1 and contents(swap.path_of_second()) == untouched
+    expect files("first") == on_first.1 and files(swap.path_of_second()) == untouched
   })
 }
 
 test "a command whose folder is removed while it waits leaves the next one alone" with scenarios {
   command = each(every_command)
-  scenarios.run(main, autostart: false, () => {
-    add_folder("park", if command == "create" { none } else { seven })
+  with_series(if command == "create" { none } else { seven }, () => {
     turn = take_turn("park")
     process = start_command("park {command}", piped_input: "5\n".bytes)
     expect process.wait_for_exit(1s) is none
 
-    add_folder("park", other_readings)
-    untouched = contents("park")
+    set_up("park", other_readings)
+    untouched = files()
     _ = take turn
     expect process.wait_for_exit(1s) == 3
-    expect process.stdout() == "" and contents("park") == untouched
+    expect process.stdout() == "" and files() == untouched
   })
 }
 
 test "a folder is the same one however its path is spelled" with scenarios {
   path = each("park/", "park/.", "./park/./")
-  scenarios.run(main, autostart: false, () => {
-    add_series(path, seven)
-    expect run_command("{path} read") == prints(seven) and answers_of(path) == answers_of("park")
+  on_new_machine(() => {
+    expect run_command("{path} create") == CommandResult {}
+    expect run_command("{path} append", input: seven) == CommandResult {}
+    expect run_command("{path} read") == prints(seven)
+      and answers(every_zoom(path)) == answers(every_zoom())
   })
 }
 
 test "an empty append doesn't wipe out the pages that an older head doesn't count" with scenarios {
   earlier = each(0, 1000)
   with_series(loud(earlier), () => {
-    older_head = files()[0]
+    older_head = file("head")
     expect run_command("park append", input: loud(100_000 - earlier)) == CommandResult {}
-    right_head = files()[0]
+    right_head = file("head")
     write_file("park/head", older_head)
     expect is_damage_report(run_command("park check"))
     expect is_damage_report(run_command("park append"))
@@ -1338,11 +1345,11 @@ const every_change: List<Text> = [
 ]
 
 fn expect_every_change_to_be_refused() {
-  before = contents("park")
+  before = files()
   expect is_damage_report(run_command("park check"))
   for command in every_change {
     expect is_damage_report(run_command("park {command}", input: "5\n"))
-    expect contents("park") == before
+    expect files() == before
   }
 }
 
@@ -1350,14 +1357,14 @@ test "a file that goes on past its last slot stops every change, and no query" w
   (readings, shelf) = (each("", seven, with_gaps()), each(Shelf.all))
   extra = List.filled(each(1, shelf.slot_size()), u8(7))
   with_series(readings, () => {
-    queries = every_zoom.filter(command => command != "park check")
-    answered = queries.map(query => run_command(query))
-    write_file("park/{shelf.file_name}", shelf_file(shelf) + extra)
+    queries = every_zoom().filter(command => command != "park check")
+    answered = answers(queries)
+    write_file("park/{shelf.file_name}", file(shelf.file_name) + extra)
     expect_every_change_to_be_refused()
-    expect queries.map(query => run_command(query)) == answered
+    expect answers(queries) == answered
 
     // README.md tells people to do this, if they have neither the right head nor a backup.
-    add_series("new", run_command("park read").stdout)
+    set_up("new", run_command("park read").stdout)
     expect run_command("new read") == prints(readings)
   })
 }
@@ -1379,12 +1386,13 @@ test "no head of any kind lets a change destroy the pages of later seconds" (see
   earlier = each(noise(edit rng, seconds), "0\n".repeat(seconds), "NA\n".repeat(seconds))
   is_interrupted = each(false, true)
   with_series("", () => {
-    outcome = run_on_failing_disk("park append", earlier, if is_interrupted { 6 } else { 1000 })
+    changes_before = if is_interrupted { just_after_journal } else { 1000 }
+    outcome = run_on_failing_disk("park append", earlier, changes_before)
     expect outcome.exit_code == 0 and outcome.stderr.starts_with(journal_warning) == is_interrupted
-    older_head = files()[0]
+    older_head = file("head")
     later = noise(edit rng, 3000)
     expect run_command("park append", input: later) == CommandResult {}
-    right_head = files()[0]
+    right_head = file("head")
 
     write_file("park/head", older_head)
     expect_every_change_to_be_refused()
@@ -1397,9 +1405,7 @@ test "no head of any kind lets a change destroy the pages of later seconds" (see
 // `simulate` would put that one after a later query, which may show a change that it then undoes.
 fn interrupt(command: Str, input: Str, fault: sim.FaultKind) {
   _ = simulate(only: [fault], () => run_command(command, input: input))
-  if fault != :power_loss and each(false, true) {
-    main_host().edit_disk((edit disk) => disk.restart(0))
-  }
+  if fault != :power_loss and each(false, true) { cut_power() }
 }
 
 test "whatever a kill or a power cut leaves, the next change clears it up" with scenarios {
@@ -1411,14 +1417,17 @@ test "whatever a kill or a power cut leaves, the next change clears it up" with 
 
   with_series(four_pages(), () => {
     interrupt(command, input, each(:crash, :power_loss))
-    answered = answers()
+    answered = answers(every_zoom())
     expect answered.all(answer => answer.exit_code == 0)
     expect run_command("park append") == CommandResult {}
-    expect answers() == answered and not has_journal() and contents("park").size == file_names.size
-    expect run_command("park status").stdout
-      .ends_with("bytes {files()[1..].sum(file => file.size)}\n")
+    expect answers(every_zoom()) == answered
+      and not has_journal()
+      and files().size == file_names.size
+    expect has_no_waste()
   })
 }
+
+fn cut_power() { main_host().edit_disk((edit disk) => disk.restart(0)) }
 
 fn set_free_bytes(free: Int) { main_host().edit_disk((edit disk) => disk.free_bytes = free) }
 
@@ -1435,14 +1444,14 @@ test "a disk that had room for an append has room to finish it" with scenarios {
 
 // The free disk that a change needs by itself: for its journal, and for what its shelves gain.
 fn room_for(command: Str, input: Str, readings: Str) -> Int {
-  add_folder("alone", readings)
-  before = contents("alone")
-  expect run_on_failing_disk("alone {command}", input, 6).stderr.starts_with(journal_warning)
-  journal = read_file_bytes("alone/head") else panic("a series has every file")
+  set_up("alone", readings)
+  before = files("alone")
+  leave_in_journal("alone {command}", input)
+  journal = files("alone")["head"]
   expect run_command("alone append") == CommandResult {}
 
   var room = journal.size
-  for i, file in contents("alone") { room += max(file.1.size - before[i].1.size, 0) }
+  for name, bytes in files("alone") { room += max(bytes.size - before[name].size, 0) }
   room
 }
 
@@ -1493,7 +1502,7 @@ test "--pages doesn't count a page as released if it was never stored" with scen
 fn stored_pages() -> Map<pages.Key, (pages.Page, Shelf, Int)> {
   var found = Map<pages.Key, (pages.Page, Shelf, Int)>()
   for shelf in Shelf.all {
-    for number, stored in shelf_file(shelf).chunks(shelf.slot_size()).list() {
+    for number, stored in file(shelf.file_name).chunks(shelf.slot_size()).list() {
       slot = slots.decode(stored, shelf) else panic("the series isn't damaged")
       if pages.is_coefficient_key(slot.key) { found[slot.key] = (slot.page, shelf, number) }
     }
@@ -1559,9 +1568,9 @@ test "a command that waits 10 seconds for its turn says so once, and keeps waiti
   command = each(every_command)
   readings: Str? = if command == "create" { none } else { seven }
   waiting = "levels: waiting for another command that is using this series\n"
-  scenarios.run(main, autostart: false, () => {
+  on_new_machine(() => {
     (alone, left) = run_alone(command, readings)
-    add_folder("park", readings)
+    set_up("park", readings)
     turn = take_turn("park")
     process = start_command("park {command}", piped_input: "5\n".bytes)
     expect process.wait_for_exit(9900ms) is none and process.stderr() == ""
@@ -1571,7 +1580,7 @@ test "a command that waits 10 seconds for its turn says so once, and keeps waiti
     _ = take turn
     expect process.wait_for_exit(1s) == alone.exit_code
     expect process.stdout() == alone.stdout and process.stderr() == waiting + alone.stderr
-    expect contents("park") == left
+    expect files() == left
   })
 }
 
@@ -1580,18 +1589,18 @@ test "a command that comes in the middle of a restore waits for the restored ser
     with scenarios {
   command = each(every_command)
   moved_out = each(1..=file_names.size)
-  scenarios.run(main, autostart: false, () => {
+  on_new_machine(() => {
     (alone, left) = run_alone(command, other_readings)
-    add_series("backup", other_readings)
-    add_series("park", seven)
+    set_up("backup", other_readings)
+    set_up("park", seven)
     turn = take_turn("park")
     for name in file_names[..moved_out] { scenarios.remove_file("park/{name}") }
     process = start_command("park {command}", piped_input: "5\n".bytes)
     expect process.wait_for_exit(1s) is none
 
-    for (name, bytes) in contents("backup") { write_file("park/{name}", bytes) }
+    put_files(files("backup"))
     _ = take turn
     expect process.wait_for_exit(1s) == alone.exit_code
-    expect process.stdout() == alone.stdout and contents("park") == left
+    expect process.stdout() == alone.stdout and files() == left
   })
 }

@@ -271,7 +271,7 @@ test "the first release's pages survive changes, and each that's written is prot
   var store = open_store()
   top = entry_of(store.volume.push_tree(top_key, model, is_reversed))
   store.volume.header().top_directory = top?.location
-  if stays_in_journal { Disk.failing_changes = [6] }
+  if stays_in_journal { Disk.failing_changes = [volume.just_after_journal] }
   expect (store.volume.commit() is :in_journal(_)) == stays_in_journal
   _ = take store
   store = open_store()

@@ -4,6 +4,10 @@ import ./folders { FolderProblem }
 
 with Fs, Disk, FileInfo, FileControl, Rewind = FakeDisk.new()
 
+// Saving a head takes this many changes to the disk. So a commit whose disk fails after this many
+// has just saved its journal, and has touched no shelf.
+pub const just_after_journal = 6
+
 fn slot_of(byte: u8) -> List<u8> { List.filled(Shelf.bits8.slot_size(), byte) }
 
 // Puts these bytes in a new slot at the end of a shelf.
@@ -154,7 +158,7 @@ test "a head with a journal is refused if any byte of it is changed or cut off" 
 test "damage to a slot that the journal replaces does no harm, and the next commit mends it" {
   create("park")
   _ = commit_marks([1, 2, 3])
-  Disk.failing_changes = [6]
+  Disk.failing_changes = [just_after_journal]
   expect commit_marks([4, 5, 6]) is :in_journal(_)
   io.save("park/pages-8", each(slot_of(9), slot_of(9) + slot_of(9) + slot_of(9)))
   expect read_marks() == [4, 5, 6]

@@ -86,6 +86,9 @@ fn recording(sound: Sound, seconds: Size) -> List<Reading?> {
   })
 }
 
+// Each sound lasts for one page of the finest tier.
+fn pages_of(sounds: [Sound]) -> List<Reading?> { sounds.flat_map(sound => recording(sound, 256)) }
+
 data Write { pick: u16, sound: Sound, seconds: u16 }
 
 // Makes a correction, and appends what doesn't fit. Most outages are made by erasing and skipping.
@@ -164,7 +167,7 @@ test "a series fills up to its last second, and no further" {
   volume.create("park")
   var series = open("park", :to_write)
   last = haar.max_length - 1
-  series.tiles.store.volume.header().summary.length = last
+  series.set_length(last)
   expect series.apply(:write(:the_end(last), recording_of([1, 2]))) fails Refusal.too_long
   expect series.apply(:write(:the_end(last), recording_of([-9]))) == :on_shelves
   _ = take series
@@ -198,16 +201,27 @@ test "a check finds a reading past the end of the series" {
   volume.create("park")
   append([1, 2, each(1, -1)])
   var series = open("park", :to_read)
-  series.tiles.store.volume.header().summary.length = 2
+  series.set_length(2)
   expect series.verify() fails Damage.levels_disagree(2)
 }
 
-// Stores the readings, and then says that the series ends after `length` of them.
+fn Series.set_length(edit self, length: Second) {
+  @tiles.store.volume.header().summary.length = length
+}
+
+// Overwrites one difference, and leaves the rest as they are.
+fn Series.plant(edit self, layer: Layer, span: Span, difference: Int) {
+  with Differences = edit @tiles { Differences.set(layer, span, difference) }
+  @tiles.flush()
+}
+
+// Stores the readings, and then says that the series ends at `length`. If that's further on, it's
+// just what appending zeros would leave, since they take no space.
 fn create_with_end(readings: [Reading?], length: Second) {
   volume.create("park")
   append(readings)
   var series = open("park", :to_write)
-  series.tiles.store.volume.header().summary.length = length
+  series.set_length(length)
   expect series.tiles.store.volume.commit() == :on_shelves
 }
 
@@ -232,10 +246,7 @@ test "a check finds a difference past the end at any level, however far away it 
   // This is a reading of 1 for each second of the span's left half, and -1 for its right.
   seconds = 1 << each(1..=31)
   start = each(length.round_up(seconds), haar.max_length - seconds)
-  span = haar.Span { start, end: start + seconds }
-  with Differences = edit series.tiles { Differences.set(:readings, span, seconds) }
-  series.tiles.flush()
-
+  series.plant(:readings, Span { start, end: start + seconds }, seconds)
   expect series.verify() fails Damage.levels_disagree(_)
 }
 
@@ -269,7 +280,7 @@ test "a check finds a page whose only number is in no span's place" {
     page,
   )
   series.tiles.flush()
-  series.tiles.store.volume.header().summary.length = 1000
+  series.set_length(1000)
   expect series.verify() fails Damage.levels_disagree(_)
 }
 
@@ -282,13 +293,9 @@ test "a check finds one wrong difference at any level, wherever it is" {
   // A difference that's out by one can't go with its span's total, since one of them is now odd.
   seconds = 1 << each(1..=10)
   start = each(0, 512 / seconds * seconds, 1024 - seconds)
-  span = haar.Span { start, end: start + seconds }
-  with Differences = edit series.tiles {
-    Differences.set(:readings, span, Differences.get(:readings, span) + 1)
-  }
-
-  series.tiles.flush()
-
+  span = Span { start, end: start + seconds }
+  right = with Differences = edit series.tiles { Differences.get(:readings, span) }
+  series.plant(:readings, span, right + 1)
   expect series.verify() fails Damage.levels_disagree(span.middle())
 }
 
@@ -309,14 +316,6 @@ table Seam      | second: Int {
   later_days    | 2 << 24
   halfway       | 1 << 31
   last_days     | 255 << 24
-}
-
-// Zeros take no space, so this is just what appending that many would leave.
-fn create_silent(length: Second) {
-  volume.create("park")
-  var series = open("park", :to_write)
-  series.tiles.store.volume.header().summary.length = length
-  expect series.tiles.store.volume.commit() == :on_shelves
 }
 
 // A plain version of a long series, in which any second that isn't listed is zero.
@@ -352,7 +351,7 @@ test "every zoom agrees with a plain map, after corrections where upper pages me
   writes: SeamWrites,
   shift: u8,
 ) {
-  create_silent(haar.max_length)
+  create_with_end([], haar.max_length)
   var model = Map<Int, Reading?>()
   for change in writes {
     start = change.seam.second - change.before
@@ -390,7 +389,7 @@ test "every zoom agrees with a plain map, after corrections where upper pages me
 test "appends carry on across a second where upper pages meet" {
   seam = each(Seam.all).second
   start = seam - 300
-  create_silent(start)
+  create_with_end([], start)
   readings = recording(each(Sound.birds, Sound.extremes), 600)
   cut = each(299, 300, 301)
   append(readings[..cut])
@@ -406,7 +405,7 @@ test "appends carry on across a second where upper pages meet" {
 }
 
 test "a correction where upper pages meet touches one page on each side, in each such tier" {
-  create_silent(haar.max_length)
+  create_with_end([], haar.max_length)
   (seam, pages) = each((Seam.minutes, 6), (Seam.days, 7), (Seam.halfway, 7))
   expect write(:stretch(seam.second - 1), [1, 2]) == Traffic { written: pages }
   expect write(:stretch(seam.second - 1), [3, 5]) == Traffic { read: pages, written: pages }
@@ -430,7 +429,7 @@ fn Backup.restore(self) {
 fn history(writes: [Write]) -> List<Backup> {
   io.remove_tree("park")
   volume.create("park")
-  first = [Sound.birds, :gale, :hum].flat_map(sound => recording(sound, 256))
+  first = pages_of([:birds, :gale, :hum])
   append(first)
   var backups: List<Backup> = [back_up(first)]
   for change in writes {
@@ -441,6 +440,21 @@ fn history(writes: [Write]) -> List<Backup> {
     pair = Int(change.pick) % (readings.size / 2) * 2
     readings.swap(pair, pair + 1)
     _ = write(:stretch(pair), readings[pair..pair + 2])
+    backups.push(back_up(readings))
+  }
+
+  backups
+}
+
+// Makes a series of these readings and backs it up. Each round then swaps some pairs of seconds, in
+// one change, and backs it up again.
+fn history_of_swaps(first: [Reading?], rounds: [List<(Int, Int)>]) -> List<Backup> {
+  volume.create("park")
+  append(first)
+  var readings = copy first, backups: List<Backup> = [back_up(first)]
+  for pairs in rounds {
+    for (a, b) in pairs { readings.swap(a, b) }
+    _ = write(:stretch(0), readings)
     backups.push(back_up(readings))
   }
 
@@ -459,6 +473,16 @@ fn Backup.mix_in(edit self, other: Backup, shelf: Shelf, slot: Size?) {
   } else {
     ours = theirs
   }
+}
+
+// The test runs once for each slot, and each file, that can be taken from the other backup.
+fn Backup.with_one_part_of(self, other: Backup) -> Backup {
+  shelf = each(Shelf.all)
+  slot_count = @shelves[Int(shelf)].size / shelf.slot_size()
+  slot = each(0..=slot_count)
+  var mixed = copy self
+  mixed.mix_in(other, shelf, if slot < slot_count { slot } else { none })
+  mixed
 }
 
 fn is_damaged<E>(query: fn(edit Series) fails E | Damage) -> Bool {
@@ -587,46 +611,21 @@ test "however backups are mixed, each number is the one that the head's series h
 // The moments differ only in which seconds are missing and which are zeros, so nothing but a
 // fingerprint tells their pages apart. The change releases one of those pages, which moves another.
 test "any one slot or file with other missing seconds is noticed" {
-  volume.create("park")
-  var readings =
-    [Sound.silence, :birds, :dropouts, :silence, :outage].flat_map(s => recording(s, 256))
+  var readings = pages_of([:silence, :birds, :dropouts, :silence, :outage])
   readings[2] = none
-  append(readings)
-  var backups: List<Backup> = [back_up(readings)]
-  for (a, b) in [(2, 3), (800, 1100)] {
-    readings.swap(a, b)
-    _ = write(:stretch(0), readings)
-    backups.push(back_up(readings))
-  }
-
+  backups = history_of_swaps(readings, [[(2, 3)], [(800, 1100)]])
   (whole, other) = (backups[each(0..3)], backups[each(0..3)])
-  shelf = each(Shelf.all)
-  slot = each(0..=whole.shelves[Int(shelf)].size / shelf.slot_size())
-  var mixed = copy whole
-  is_in_file = slot * shelf.slot_size() < whole.shelves[Int(shelf)].size
-  mixed.mix_in(other, shelf, if is_in_file { slot } else { none })
+  mixed = whole.with_one_part_of(other)
   expect_mixture_is_noticed(whole, mixed, 0, each(Sound.silence, Sound.outage))
 }
 
 // Every page and directory has older and newer copies here. Some of them swap two readings, so the
 // zoom levels still fit together. The change releases or widens a page, which moves another.
 test "any one slot or file from another moment is noticed" {
-  volume.create("park")
-  var readings = [Sound.birds, :gale, :birds, :extremes, :gale].flat_map(s => recording(s, 256))
-  append(readings)
-  var backups: List<Backup> = [back_up(readings)]
-  for (a, b) in [(512, 1100), (600, 640)] {
-    readings.swap(a, b)
-    _ = write(:stretch(0), readings)
-    backups.push(back_up(readings))
-  }
-
+  readings = pages_of([:birds, :gale, :birds, :extremes, :gale])
+  backups = history_of_swaps(readings, [[(512, 1100)], [(600, 640)]])
   (whole, other) = (backups[each(0..3)], backups[each(0..3)])
-  shelf = each(Shelf.all)
-  slot = each(0..=whole.shelves[Int(shelf)].size / shelf.slot_size())
-  var mixed = copy whole
-  is_in_file = slot * shelf.slot_size() < whole.shelves[Int(shelf)].size
-  mixed.mix_in(other, shelf, if is_in_file { slot } else { none })
+  mixed = whole.with_one_part_of(other)
   expect_mixture_is_noticed(whole, mixed, each(0, 1, 4), each(Sound.silence, Sound.extremes))
 }
 
@@ -641,7 +640,7 @@ test "erasing gives back the pages inside the stretch, and takes some only for i
 }
 
 test "erasing finds detail under pages of zeros" {
-  create_silent(haar.max_length)
+  create_with_end([], haar.max_length)
   _ = write(:stretch(each(Seam.all).second + 512), [5, -5])
   expect erase(0, haar.max_length) == Traffic { read: 1, released: 1 }
   expect open("park", :to_read).space() == Space { pages: 0, bytes: 0 }
@@ -688,12 +687,7 @@ test "a check finds a wrong difference in either layer, even deep inside a gap" 
     (century - 2, 2),
   )
 
-  layer = each(Layer.all)
-  with Differences = edit series.tiles {
-    Differences.set(layer, Span { start, end: start + seconds }, seconds)
-  }
-
-  series.tiles.flush()
+  series.plant(each(Layer.all), Span { start, end: start + seconds }, seconds)
   expect series.verify() fails Damage.levels_disagree(_)
 }
 
@@ -701,11 +695,7 @@ test "a check finds a difference in the count of a span that's all recorded, or 
   create_with_outage()
   var series = open("park", :to_write)
   (start, seconds) = (each(0, century, century + 1024, 255 << 24), each(2, 512))
-  with Differences = edit series.tiles {
-    Differences.set(:missing, Span { start, end: start + seconds }, 2)
-  }
-
-  series.tiles.flush()
+  series.plant(:missing, Span { start, end: start + seconds }, 2)
   expect series.verify() fails Damage.levels_disagree(_)
 }
 
@@ -774,7 +764,7 @@ test "every zoom agrees with plain runs, after erasing years at a time" (
     volume.create("park")
     _ = write(:skip_to(0, haar.max_length), [])
   } else {
-    create_silent(haar.max_length)
+    create_with_end([], haar.max_length)
   }
 
   for change in long_changes {
@@ -904,7 +894,7 @@ test "an adjustment across a missing century touches only the pages at its edges
 }
 
 test "an adjustment carries on where upper pages meet, and up to the last second" {
-  create_silent(haar.max_length)
+  create_with_end([], haar.max_length)
   end = each(Seam.all.map(seam => seam.second + 300) + [haar.max_length])
   _ = erase(end - 310, end - 305)
   space = open("park", :to_read).space()
@@ -930,28 +920,19 @@ test "an adjustment of the last second doesn't build on a total past the end" {
 
 // The moments differ in which zeros are missing, or in the order of two readings.
 test "an adjustment builds on no slot or file from another moment" {
-  volume.create("park")
-  var readings = [Sound.silence, :birds, :dropouts, :gale].flat_map(s => recording(s, 256))
-  readings[2] = none
-  append(readings)
-  other = back_up(readings)
-  for pair in [2, 300, 800] { readings.swap(pair, pair + 1) }
-  _ = write(:stretch(0), readings)
-  whole = back_up(readings)
-
-  shelf = each(Shelf.all)
-  slot = each(0..=whole.shelves[Int(shelf)].size / shelf.slot_size())
-  var mixed = copy whole
-  is_in_file = slot * shelf.slot_size() < whole.shelves[Int(shelf)].size
-  mixed.mix_in(other, shelf, if is_in_file { slot } else { none })
+  var first = pages_of([:silence, :birds, :dropouts, :gale])
+  first[2] = none
+  backups = history_of_swaps(first, [[(2, 3), (300, 301), (800, 801)]])
+  (other, whole) = (backups[0], backups[1])
+  mixed = whole.with_one_part_of(other)
   mixed.restore()
 
   (start, end) = each((0, 1024), (3, 301), (600, 700))
   _ = adjust(start, end, 1000) catch Damage(_) {
-    expect mixed != whole and back_up(readings) == mixed
+    expect mixed != whole and back_up(whole.readings) == mixed
     return
   }
 
-  expect_only_true_numbers(plain_adjusted(readings, start, end, 1000), mixed != whole)
+  expect_only_true_numbers(plain_adjusted(whole.readings, start, end, 1000), mixed != whole)
   expect fails_check() == (mixed != whole)
 }

@@ -9,7 +9,7 @@
 5. A correction changes only the coefficients above and within its stretch.
 6. An adjustment changes no second outside its stretch, and the series ends where it did. One that's
    refused changes nothing. After one succeeds, the opposite one restores every answer, though in a
-   first release's folder it needn't restore the `bytes` of `status`.
+   format 1 folder it needn't restore the `bytes` of `status`.
 7. A page is released only when all its coefficients are zero, and a page of zeros takes no space.
 8. Readings, totals, gaps, counts and means agree at every zoom, even after a kill or a power cut. A
    change is there whole or not at all, and it's there for good once the command has succeeded. No
@@ -74,10 +74,9 @@
 - A file that goes on past its last slot makes a change exit with 4 even if it would be refused for
   another reason, such as `--at`. Bad input is still reported first.
 - A page belongs if it has the right contents in the right slot, whichever backup it came from.
-- A first release's page is taken as it's found when a change builds on it or moves it, since nothing
-  says which copy belongs. So are the pages in that release's journal, which the next change protects.
-  That's part of its own work, and takes its own room. If it fails, they may stay unprotected.
-- An earlier release refuses a folder by saying that its head isn't valid, with exit 4.
+- A format 1 page is taken as it's found when a change builds on it or moves it, since nothing says
+  which copy belongs. So are the pages in a format 1 journal, which the next change protects. That's
+  part of its own work, and takes its own room. If it fails, they may stay unprotected.
 - A series that has lost a file exits with 3 and names the file, and `create` refuses it. The
   exception is a series with no pages, such as one of all zeros, that loses its head. Nothing is left
   of it, so it's taken for no series, with exit 1, and `create` starts another.

@@ -96,9 +96,6 @@ their pages. Other pages move into those slots as part of the commit, so erase d
 at a time. Input that has any `NA` takes about 5 more bytes of memory a line, so use `--skip-to`
 for a long outage.
 
-A folder from an earlier release opens with every second recorded. **Earlier releases refuse a
-folder that has missing seconds,** and call it damaged. One with none is stored as it was before.
-
 ## A microphone that read high or low
 A calibration check shows that a microphone has read 1.5 dB too low since it was swapped at second
 2. The readings are in tenths of a decibel, so each one from there to the end needs 15 more.
@@ -222,10 +219,21 @@ pages. So after a restore that stopped halfway, restore again before you change 
 A page is known by a fingerprint of its bytes, from XXH64. **The chance that a wrong page passes is
 about 1 in 68 billion.** That's against accidents, and not against someone who forges a page.
 
-A folder that the first release wrote still opens, gives the same answers and can be changed, though
-that release can't open it afterward. Each page that's written or moved is protected from then on.
-The others have no fingerprint, so one of that release's copies can still pass for another. To
-protect them all, stop the recorder and copy the series:
+## Formats
+A folder has one of three formats, and this program reads and changes them all.
+
+| Format | What's in it | When this program writes it |
+|-|-|-|
+| 1 | Readings, in pages that have no fingerprint | Never |
+| 2 | Readings, in pages that are *protected* by a fingerprint | While no second is missing |
+| 3 | The same as format 2, and which seconds are missing | While any second is missing |
+
+**A program that was built before a format existed refuses a folder in it.** It exits with 4 and says
+that the head isn't valid, though nothing is damaged.
+
+When a format 1 folder is changed, each page that's written or moved is protected from then on. The
+others stay format 1 pages, so a wrong copy of one can still pass for the right one. To protect them
+all, stop the recorder and copy the series:
 
     levels park check
     levels new create
@@ -310,8 +318,8 @@ The page store and the files:
   cleared. That nothing else is released on the way is only tested.
 - A page or directory that's read or moved is intact, and has the slot and the fingerprint that are
   listed for it, in the directory above or the head. A page that isn't listed reads as zeros. That
-  this tells one moment's pages from another's, and accepts the right ones, is only tested. The
-  first release's pages have no fingerprint, so a wrong copy of one can pass.
+  this tells one moment's pages from another's, and accepts the right ones, is only tested. A
+  format 1 page has no fingerprint, so a wrong copy of one can pass.
 - A commit writes none of its change to a page file until it has saved a head that reads back with
   the whole change in its journal. It writes only the journal's slots, each in its place, and cuts
   off no other slot that the head counts. It lets the journal go only after writing them all and
@@ -338,7 +346,7 @@ with the rest below.
 - That the disk which a change needed is enough to finish it, whatever interrupted it.
 - That a retried append lasts, and that a change which stays in the journal gets its warning.
 - That an empty append settles whether an adjustment was made, and that the opposite adjustment
-  gives back the space too. In a first release's folder it doesn't, since the new fingerprints stay.
+  gives back the space too. In a format 1 folder it doesn't, since the new fingerprints stay.
 - That queries run side by side and change no file, that a change waits until none is running, and
   that a long wait is reported once.
 - That each command works on just one series, in that one's turn, if a rename or a link gives the
@@ -352,10 +360,10 @@ with the rest below.
   cut leaves doesn't.
 - The steps to back up and to restore, as printed. test/backups.sh stops them at each program that
   they run, but cuts no power.
-- Reading and printing text. Reading, changing and protecting folders that the first release wrote
-  (src/golden/), also with a change in the journal (src/golden_journal/).
-- That a series with nothing missing has the second release's bytes (src/golden_second/), and that
-  the earlier releases' way of reading a head refuses one that has missing seconds.
+- Reading and printing text.
+- Reading, changing and protecting a format 1 folder, also with a change in its journal. That a
+  series with nothing missing is in format 2, byte for byte, and that format 2's way of reading a
+  head refuses format 3. The samples are in src/golden/.
 - The pages and time that a long gap takes, and that `--pages` agrees with what changed in the files.
 - Real sizes: a year in test/year.sh, a missing century and a year of dropouts in test/outages.sh,
   and all 2^32 seconds in slow/longest.sh.

@@ -1,8 +1,8 @@
 // The head file, which has a series' summary, its numbers of slots and its journal.
 //
-// The file is a `StoredHead`, then the number of missing seconds unless that's 0, then a checksum.
-// Earlier releases refuse a head that has anything after it, so they refuse just the folders that
-// they would misread.
+// The file is a `StoredHead` and a checksum. Format 3 has the number of missing seconds between
+// them, and is used only if that isn't 0. Formats 1 and 2 allow nothing there, so their programs
+// refuse just the folders that they would misread. README.md describes the formats.
 import bytes { Bytes }
 import io
 import ./damage { Damage }

@@ -10,23 +10,21 @@ fn commit_summary(summary: Summary) {
   expect opened.commit() == :on_shelves
 }
 
-// This is how the earlier releases read a head.
-fn is_read_by_earlier_releases() -> Bool {
+// This is how a program that knows only formats 1 and 2 reads a head.
+fn is_read_as_format_2() -> Bool {
   stored = io.read("park/head")
   slots.without_checksum(stored) is some(encoded)
     and bytes.try_decode<StoredHead>(encoded) is not none
 }
 
-test "a summary reads back, and earlier releases refuse it if seconds are missing" (
-  summary: Summary,
-) {
+test "a summary reads back, and can't pass for format 2 if seconds are missing" (summary: Summary) {
   volume.create("park")
   commit_summary(summary)
   expect volume.open("park", :to_read).summary() == summary
-  expect is_read_by_earlier_releases() == (summary.missing == 0)
+  expect is_read_as_format_2() == (summary.missing == 0)
 }
 
-test "once nothing is missing, the head is byte for byte what the last release wrote" {
+test "once nothing is missing, the head is in format 2, byte for byte" {
   volume.create("park")
   commit_summary(Summary { length: 9, missing: 9 })
   commit_summary(Summary {})

@@ -6,8 +6,8 @@
 // Directories are changed in memory, and stored by `flush`, which has to come before a commit.
 //
 // An entry also has its page's fingerprint, and the head has the top's. So the head settles every
-// page's contents, and a copy from another moment or series is refused. A page that the first
-// release wrote is listed without one, until it's next written or moved.
+// page's contents, and a copy from another moment or series is refused. A format 1 page is
+// listed without one, until it's next written or moved.
 //
 // A shelf never has a gap. When a slot is vacated, the shelf's last page moves into it.
 import ./damage { Damage }
@@ -20,13 +20,13 @@ import ./volume { Volume }
 
 const top_key: Key = 0
 
-// The first release's directories are on a narrower shelf, and come here when they're changed.
+// Format 1 directories are on a narrower shelf, and come here when they're changed.
 const directory_shelf = Shelf.bits64
 
 // A shelf can't have this many slots, since there are fewer pages, directories included.
 const slot_limit = 1 << 26
 
-// Earlier releases never had more slots than this, and their entries have no room for more.
+// Formats 1 and 2 never have more slots than this, and their entries have no room for more.
 const low_slots = 1 << 25
 
 // What a directory says of a page: where it is, and which copy of it belongs there.
@@ -282,7 +282,7 @@ fn PageStore.set_entry(edit self, key: Key, entry: Entry?) {
 pub fn PageStore.flush(edit self) {
   claim if succeeds { @changed_directories.is_empty() }
 
-  // The commit will also write whatever the first release left in the journal, so protect it.
+  // The commit will also write any format 1 page that's in the journal, so protect it.
   for location in @volume.unprotected_in_journal() { @write_page(@read_listed(location), location) }
 
   while not @changed_directories.is_empty() {
@@ -360,7 +360,7 @@ fn PageStore.count_intact_pages(edit self, key: Key, length: Second) -> Int {
   count
 }
 
-// The fingerprint is above the location, so the first release's entries read as unprotected. That
+// The fingerprint is above the location, so format 1 entries read as unprotected. That
 // leaves just the sign for the slot's top bit.
 fn number_for(entry: Entry) -> Int {
   require entry.location.slot < slot_limit

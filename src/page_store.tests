@@ -204,7 +204,7 @@ test "a damaged page isn't moved" {
   expect store.put(SomeKey.first.key, zero_page) fails Damage.bad_slot("pages-8", 2)
 }
 
-// Folders that were written earlier depend on this.
+// Every format depends on this.
 test "an entry's number" {
   location = Location { shelf: :bits16, slot: 5 }
   expect entry_of(22) == Entry { location, fingerprint: slots.unprotected }
@@ -228,7 +228,7 @@ test "a page that's intact, but isn't the copy that's listed, is neither read no
   expect store.put(SomeKey.first.key, page) fails Damage.wrong_page("pages-8", 2)
 }
 
-// Adds a slot as the first release did, and returns the number for its entry.
+// Adds a slot in format 1, and returns the number for its entry.
 fn Volume.push_unprotected(edit self, key: Key, page: Page, shelf: Shelf) -> Int {
   var stored = slots.encode(Slot { key, page }, shelf)
   stored.store_le32(0, key)
@@ -236,7 +236,7 @@ fn Volume.push_unprotected(edit self, key: Key, page: Page, shelf: Shelf) -> Int
   1 + Int(volume.push(edit self, shelf, slots.with_checksum(stored)).slot) * 4 + Int(shelf)
 }
 
-// Stores a page, or a directory and all below it, in the first release's format.
+// Stores a page, or a directory and all below it, in format 1.
 fn Volume.push_tree(edit self, key: Key, numbers: Map<Key, Int>, is_reversed: Bool) -> Int {
   if numbers.get(key) is some(number) {
     return @push_unprotected(key, page_with(number), slots.narrowest_shelf(page_with(number)))
@@ -256,7 +256,7 @@ fn Volume.push_tree(edit self, key: Key, numbers: Map<Key, Int>, is_reversed: Bo
 }
 
 // A directory that changes leaves its shelf, which moves another page, which changes its directory.
-test "the first release's pages survive changes, and each that's written is protected" (
+test "format 1 pages survive changes, and each that's written is protected" (
   contents: [Contents; 7],
   is_reversed: Bool,
   stays_in_journal: Bool,

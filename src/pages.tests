@@ -28,7 +28,7 @@ test "no page of coefficients has the key of a directory above another" (
   expect not is_coefficient_key(key >> each(8, 16, 24))
 }
 
-// Folders that have missing seconds depend on this.
+// Format 3 depends on this.
 test "the missing seconds have pages of their own" {
   keys = [513, 256, 3 << 16, 1 << 31].map(middle => place_of(:missing, middle).key)
   expect keys == [0x14_00_00_02, 0x13_00_00, 0x12_00, 0x11]

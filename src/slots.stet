@@ -4,8 +4,8 @@
 // width has a file of its own, a shelf, in which all the slots are the same size.
 //
 // The checksum shows that a slot is intact, and its fingerprint shows which copy of a page it is.
-// The first release kept no fingerprints. The top bit of the key is set in every slot that has been
-// written since, so that none can pass for one of those.
+// Format 1 has no fingerprints. The later formats set the top bit of the key in every slot, so that
+// none can pass for one of those.
 import crc
 import xxh
 import ./pages { Key, Page, Position, page_size }
@@ -26,7 +26,7 @@ const fingerprint_count = 68_000_000_000
 
 pub type Fingerprint = Int where 0 <= it <= fingerprint_count
 
-// This stands for any slot that the first release wrote.
+// This stands for any format 1 slot.
 pub const unprotected: Fingerprint = 0
 
 pub fn Shelf.slot_size(self) -> Int { key_size + page_size * @width + checksum_size }

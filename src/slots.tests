@@ -23,7 +23,7 @@ test "a page goes on the narrowest shelf that holds it, and reads back" {
   expect decode(encode(slot, shelf), shelf) == slot
 }
 
-// Stores that were written earlier depend on this.
+// Formats 2 and 3 depend on this.
 test "the stored layout" {
   bytes = encode(Slot { key: 0x0201, page: page_with(0x0403) }, :bits16)
   expect bytes.size == 520

@@ -118,7 +118,7 @@ pub fn Volume.each_leftover<E>(self, shelf: Shelf, visit: fn([u8]) fails E) {
   }
 }
 
-// The slots that the first release left in the journal, and that haven't been written or dropped.
+// The format 1 slots in an unfinished commit's journal that haven't been written or dropped.
 pub fn Volume.unprotected_in_journal(self) -> List<Location> {
   some(earlier) = @unfinished else return []
   earlier.journal.filter_map((location, stored) => {

@@ -14,7 +14,7 @@ test "$("$PROGRAM" park overview 86400 | cut -d ' ' -f 3 | uniq -c | sed "s, *,,
 test "$("$PROGRAM" park overview $((200 * 86400)) | cut -d ' ' -f 1-3 | paste -s -d ' ' -)" = \
   "0 17280000 $((200 * day_total)) 17280000 31536000 $((165 * day_total))"
 
-# Fingerprints may add 2% to the bytes that the first release took.
+# Fingerprints may add 2% to the bytes that format 1 took.
 bytes() { "$PROGRAM" park status | sed -n 's/^bytes //p'; }
 test "$(bytes)" -le $((64598040 * 102 / 100))
 

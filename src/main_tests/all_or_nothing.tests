@@ -4,7 +4,7 @@ import server/scenarios { CommandResult, check_all_or_nothing, main_host, run_co
 import ../main { on_new_machine }
 import ../slots { Shelf }
 import ../volume { just_after_journal }
-import ./formats { first_release_journal, with_first_release_series }
+import ./formats { with_format_1 }
 import ./helpers {
   answers, ends_at, every_count, every_zoom, file, file_names, files, four_pages, has_journal,
   journal_warning, leave_in_journal, loud, prints, run_on_failing_disk, set_up, seven, with_gaps,
@@ -93,11 +93,9 @@ test "whatever fails, an adjustment is made in full or not at all" with scenario
   with_series(readings, () => check_all_or_nothing("park adjust {operands}", reads: every_count))
 }
 
-test "whatever fails, a folder of the first release is changed whole or not at all" with scenarios {
+test "whatever fails, a format 1 folder is changed whole or not at all" with scenarios {
   set_time_limit(120s)
-  has_leftover = each(false, true)
-  with_first_release_series(() => {
-    if has_leftover { write_file("park/head", first_release_journal) }
+  with_format_1(has_journal: each(false, true), () => {
     check_all_or_nothing("park replace 0", input: "0\n0\n0\n", reads: every_zoom())
   })
 }

@@ -1,5 +1,5 @@
 // What each kind of change does to a series, and when it's refused.
-import server/scenarios { CommandResult, run_command }
+import server/scenarios { CommandResult, run_command, write_file }
 import ./helpers {
   answers, ends_at, every_zoom, files, past_the_end, prints, refused, seven, touched, with_gaps,
   with_series,
@@ -191,5 +191,22 @@ test "an adjustment is refused whole if a reading wouldn't fit" with scenarios {
     expect run_command("park read --to 1") == prints("{amount}\n")
     expect run_command("park adjust 0 {second} {-amount}") == CommandResult {}
     expect answers(every_zoom()) == answered
+  })
+}
+
+test "after a refused append and a refused adjustment, one that fits is made" with scenarios {
+  with_series("", () => {
+    zeros = "0\n".repeat(7)
+    write_file("day.txt", "\u{feff}1\n{zeros}3\n{zeros}NA\n2147483640\n")
+    expect run_command("park append day.txt") == CommandResult {}
+    expect run_command("park overview 8 --count")
+      == prints("0 8 1 0.12 8\n8 16 3 0.38 8\n16 18 2147483640 2147483640.00 1\n")
+
+    expect run_command("park append --at 17", input: "5\n") == ends_at(18)
+    expect run_command("park adjust 0 18 8")
+      == refused("the reading at second 17 wouldn't stay between -2147483648 and 2147483647")
+    expect run_command("park adjust 15 18 7") == CommandResult {}
+    expect run_command("park total --from 8 --count") == prints("2147483657 9\n")
+    expect run_command("park status") == prints("readings 18\npages 21\nbytes 36008\n")
   })
 }

@@ -3,7 +3,7 @@ import server/scenarios { CommandResult, run_command, write_file }
 import ../slots { Shelf }
 import ./helpers {
   every_count, every_zoom, file, files, four_pages, has_journal, is_damage_report, leave_in_journal,
-  loud, prints, seven, stopped_early, with_gaps, with_series,
+  loud, prints, refused, seven, stopped_early, with_gaps, with_series,
 }
 
 // A steady sound that's long enough for a query to print some rows, and then a page for each shelf.
@@ -26,6 +26,14 @@ test "a series that has lost its head isn't taken for an empty folder" with scen
     scenarios.remove_file("park/head")
     expect run_command(each("park check", "park read", "park append"))
       == CommandResult { exit_code: 3, stderr: "levels: \"park/head\": no such file or folder\n" }
+  })
+}
+
+test "a series with no pages that has lost its head is taken for no series" with scenarios {
+  with_series("0\n".repeat(1000), () => {
+    scenarios.remove_file("park/head")
+    expect run_command("park status") == refused("there's no series in that folder")
+    expect run_command("park create") == CommandResult {}
   })
 }
 

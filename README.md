@@ -1,18 +1,38 @@
 # levels
 
-A store for a loudness reading every second, for years. It keeps only the readings' Haar transform,
-their totals and left-right differences at finer and finer scales, tiled into pages. An overview
-reads just the coarse pages, a correction rewrites just the pages above and within its stretch, and
-a page of zeros takes no space.
+`levels` is a command that stores a loudness reading for every second, for years on end. It's for
+park recordists, who want to see a season at a glance, zoom in to a minute, and now and then replace
+a stretch that the wind spoiled. Every reading and every total comes back exactly, and each change
+is made whole or not at all, even if the power fails.
 
-Build it with `stet release -o out/levels`, and put out/ on your PATH.
+It doesn't keep the readings themselves. It keeps their Haar transform, which is their total and
+their left-right differences at finer and finer scales, tiled into pages. So an overview reads just
+the coarse pages, a correction rewrites just the pages above and within its stretch, and a page of
+zeros takes no space. [The last section](#whats-proved-and-whats-tested) says what's proved of all
+this, and what's only tested.
+
+## Getting started
+Build the program, and put it on your PATH:
+
+    stet release -o out/levels
+    export PATH="$PWD/out:$PATH"
+
+A series lives in a folder of its own, which is `park` here. Start one, and add seven seconds of
+readings. They're whole numbers in any unit that you like, such as tenths of a decibel.
 
     $ levels park create
     $ printf '%s\n' 412 415 409 780 795 411 408 | levels park append
+
+An overview has a row for every few seconds, with its start, its end, its total and its mean. Time
+is counted in seconds since the series began, and there's no calendar.
+
     $ levels park overview 3
     0 3 1236 412.00
     3 6 1986 662.00
     6 7 408 408.00
+
+A gust spoiled seconds 3 and 4, so replace them. Every zoom then shows the correction.
+
     $ printf '%s\n' 410 413 | levels park replace 3 --pages
     levels: pages: 4 read, 4 written, 0 released
     $ levels park read --from 2 --to 5
@@ -21,6 +41,8 @@ Build it with `stet release -o out/levels`, and put out/ on your PATH.
     413
     $ levels park total
     2878
+
+## Commands
 
 | `levels FOLDER …` | What it does |
 |-|-|
@@ -90,6 +112,15 @@ is a reading like any other. Runs that touch are one gap, whose end is the secon
 `--skip-to` and its input are one change, and with no input the series ends at that second. It's
 refused if the series ends further on, so it's safe to repeat. `--at` checks the end before the skip.
 
+**A mistyped `--skip-to` can't be undone,** since nothing shortens a series. The only way back is to
+copy the seconds that you want into a new one, with `levels new create` and then
+`levels marsh read --to SECOND | levels new append`.
+
+**To fill gaps from a script, save their list first.** A change waits for every running query, and a
+query waits for its output to be read. So `levels marsh gaps | while read …; do … replace …; done`
+waits forever once the list overfills the pipe, and it holds up the recorder too. Write
+`levels marsh gaps > list`, and have the loop read that file.
+
 A long gap takes pages only at its edges, so skipping a century takes milliseconds, and so does
 erasing, listing or checking it. Erasing a year of readings takes about a second, and gives back
 their pages. Other pages move into those slots as part of the commit, so erase decades a few years
@@ -126,8 +157,9 @@ and says `levels: the reading at second 4 wouldn't stay between -2147483648 and 
 
 Adjusting a year takes about a second, and a minute takes milliseconds. It reads the stretch's
 pages, but writes only those above its edges and the edges of its gaps. A year with dropouts all
-through it has every page written, in about two seconds and 150 MB of memory, or up to 500 MB for a
-huge AMOUNT, so adjust decades of those a few years at a time.
+through it has every page written, in about two seconds and 150 MB of memory. A huge AMOUNT takes
+more, which was about 650 MB for a year with one second in 20 missing. So adjust decades of those a
+few years at a time.
 
 ## Backing up and restoring
 Run these steps in the folder that has `park`. They need `flock` and GNU coreutils, as on Linux. The
@@ -198,6 +230,9 @@ You can also give another folder the name `park`, by a rename or a link. A comma
 already opened the old one stays with it, even if it's still waiting, and makes its change there.
 
 ## Backups that get mixed
+A folder has four page files, in which each page has a *slot*, and a file called `head`. The head
+has the series' length and total, and the *journal* of a change that's under way.
+
 The head says which moment of the series a folder holds, so a whole folder from an earlier day is a
 good series. A page from another moment or another series is damage, as after a restore that stopped
 halfway. A query that needs it exits with 4 after only right rows, a change that would build on it
@@ -207,8 +242,8 @@ A page file that goes on past the last slot that the head counts is damage too, 
 is put among newer pages. `check` reports it, and every change exits with 4 and touches no file,
 since those pages may be the only copies. Queries answer as far as the head's own pages are there.
 To get going again, put back the right head, or restore a whole backup. If you have neither, and
-`read` succeeds, copy the series as shown below, without the `check`. The copy has only the seconds
-that the head counts.
+`read` succeeds, copy the series as shown under [Formats](#formats), without the `check`. The copy has
+only the seconds that the head counts.
 
 **Two kinds of head can hide such a mixture,** because an interrupted change leaves extra slots
 behind them too: one that still has a journal, and one of a series that has seconds but no pages,
@@ -228,8 +263,8 @@ A folder has one of three formats, and this program reads and changes them all.
 | 2 | Readings, in pages that are *protected* by a fingerprint | While no second is missing |
 | 3 | The same as format 2, and which seconds are missing | While any second is missing |
 
-**A program that was built before a format existed refuses a folder in it.** It exits with 4 and says
-that the head isn't valid, though nothing is damaged.
+**A program that was built before a format existed refuses a folder in it.** It exits with 4 and
+says that the head isn't valid, though nothing is damaged.
 
 When a format 1 folder is changed, each page that's written or moved is protected from then on. The
 others stay format 1 pages, so a wrong copy of one can still pass for the right one. To protect them
@@ -249,23 +284,47 @@ Each module in src/ begins with its design. From the top down:
 
 | Module | Its job |
 |-|-|
-| series | The engine's front: what's refused, writes and checks |
+| main, text | The command line, reading input and wording the answers |
+| series | The engine's front: what's refused, the one path of every change, and checks |
 | queries | A range's total, and cutting a range into rows |
 | gaps | Finding the runs of missing seconds |
 | changes | Recording, erasing and adjusting, in terms of two layers: the readings, and which seconds are missing |
-| haar | Each layer's transform: queries and corrections, in terms of differences |
+| haar | Each layer's transform. Its parts in src/haar/ have the totals, the checks, the writes, and the spec functions and lemmas for their claims |
 | tiles, pages | Which page has each difference. Four tiers of pages cover a layer's 32 levels |
 | page_store | The directory of pages and their fingerprints, releasing them, and keeping the files free of gaps |
+| traffic | The counts for `--pages` |
 | slots | A page's bytes, in 8, 16, 32 or 64 bits a number, with a checksum and a fingerprint |
-| volume | The files, the lock and the journaled commit |
+| volume | The page files, and the journaled commit |
+| heads | The head's bytes |
+| folders | Finding a series' folder, and waiting for a turn |
+
+A module's tests are beside it. The command and the engine have more, with a file for each rule, in
+src/main_tests/ and src/series_tests/. The scripts in test/ and slow/ run the built program.
+`stet prove --thorough` proves the claims, and `stet test --thorough --scripts` runs all but slow/.
 
 ## What's proved, and what's tested
-Here a *span* is a stretch that comes of halving all time again and again, and its *difference* is
-its left half's total minus its right half's. A page is kept in a *slot* of a page file, or *shelf*.
-The *head* is the file that has the series' length, its total and the journal.
+**The arithmetic is proved,** for every series, given that the storage gives back what was put in
+it. Totals, readings and gaps are exact. A query reads no detail finer than its answer needs. A
+correction, an erasure or an adjustment changes just its own seconds, and writes only the
+coefficients above and within them.
 
-**Proved.** Each part below is proved given that the parts under it work. The proofs don't rule out
-a crash or a hang.
+**The storage's main steps are proved, one at a time.** A page reads back as it was encoded, and is
+used only if its checksum and fingerprint are right. A page that's stored with any number in it gets
+a slot, and a page of zeros gives its slot up. A commit saves its whole journal before it writes any
+of that change to a page file.
+
+**That the parts work together is only tested,** against plain models and at real sizes. So is what
+follows from it: that a change survives a kill, a power cut or a failing disk whole or not at all,
+that commands take turns, and that damage and mixed backups never give a wrong answer. The command
+line, the means and the printing are only tested too.
+
+The rest of this section gives the details. In it, a *span* is a stretch that comes of halving all
+time again and again, and its *difference* is its left half's total minus its right half's. A page
+file is also called a *shelf*.
+
+### Proved
+Each part below is proved given that the parts under it work. The proofs don't rule out a crash or a
+hang.
 
 Queries, given that the storage gives the series' true differences:
 - The total and the number of missing seconds are exact, for a range, for each row of an overview
@@ -330,12 +389,10 @@ The page store and the files:
   for a change. `create` saves a head only if it then finds no series. Holding the lock to the end,
   and what counts as a series, are only tested.
 
-**Where the proofs stop.** It isn't proved that these parts work together, that the page store gives
-back what it was given, or that the command line is read and the answers are printed rightly. Nor is
-it that `append`, `replace` and `erase` pass on the seconds that they were given. Those are tested,
-with the rest below.
-
-**Only tested:**
+### Only tested
+It isn't proved that these parts work together, that the page store gives back what it was given, or
+that the command line is read and the answers are printed rightly. Nor is it proved that `append`,
+`replace` and `erase` pass on the seconds that they were given. Tests cover those, and also these:
 - The whole engine against plain models, including where the upper tiers' pages meet, up to second
   2^32. The page store's directory, its moves and the exact space that it takes have a model too.
 - That a change is all or nothing. Tests try a kill, a power cut and a failing disk at each file
@@ -360,7 +417,7 @@ with the rest below.
   cut leaves doesn't.
 - The steps to back up and to restore, as printed. test/backups.sh stops them at each program that
   they run, but cuts no power.
-- Reading and printing text.
+- Reading and printing text, and the examples on this page, which test/examples.sh runs as shown.
 - Reading, changing and protecting a format 1 folder, also with a change in its journal. That a
   series with nothing missing is in format 2, byte for byte, and that format 2's way of reading a
   head refuses format 3. The samples are in src/golden/.
@@ -368,6 +425,7 @@ with the rest below.
 - Real sizes: a year in test/year.sh, a missing century and a year of dropouts in test/outages.sh,
   and all 2^32 seconds in slow/longest.sh.
 
-**Checked as it runs:** each page's checksum, key and fingerprint, and that each total and difference
+### Checked as it runs
+The program checks each page's checksum, key and fingerprint, and that each total and difference
 split into two totals, or counts, that a series could have. A change that writes the last second
 also checks that no total of readings lies past the end.

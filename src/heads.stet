@@ -133,20 +133,27 @@ fn decode_missing(rest: [u8]) -> Second? {
   Second.of(rest.load_le64(0))
 }
 
+// These are the head's bytes, short of the checksum. It shares no helper with `encode`, so that one
+// slip can't change both.
 spec fn spells(encoded: [u8], head: Head) -> Bool {
+  Header { summary, top_directory, top_fingerprint } = head.header
   stored = StoredHead {
-    header: StoredHeader.of(head.header),
+    header: StoredHeader {
+      summary: StoredSummary { length: summary.length, total: summary.total },
+      top_directory,
+      top_fingerprint,
+    },
     slot_counts: head.slot_counts,
     journal: head.journal,
   }
 
   end = encoded.size - count_size
-  if head.header.summary.missing == 0 {
+  if summary.missing == 0 {
     bytes.spells(encoded, stored)
   } else {
     end >= 0
       and bytes.spells(encoded[..end], stored)
       and encoded.le64(end) is some(count)
-      and count == head.header.summary.missing
+      and count == summary.missing
   }
 }

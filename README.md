@@ -242,8 +242,8 @@ A page file that goes on past the last slot that the head counts is damage too, 
 is put among newer pages. `check` reports it, and every change exits with 4 and touches no file,
 since those pages may be the only copies. Queries answer as far as the head's own pages are there.
 To get going again, put back the right head, or restore a whole backup. If you have neither, and
-`read` succeeds, copy the series as shown under [Formats](#formats), without the `check`. The copy has
-only the seconds that the head counts.
+`read` succeeds, copy the series as shown under [Formats](#formats), without the `check`. The copy
+has only the seconds that the head counts.
 
 **Two kinds of head can hide such a mixture,** because an interrupted change leaves extra slots
 behind them too: one that still has a journal, and one of a series that has seconds but no pages,
@@ -309,9 +309,9 @@ correction, an erasure or an adjustment changes just its own seconds, and writes
 coefficients above and within them.
 
 **The storage's main steps are proved, one at a time.** A page reads back as it was encoded, and is
-used only if its checksum and fingerprint are right. A page that's stored with any number in it gets
-a slot, and a page of zeros gives its slot up. A commit saves its whole journal before it writes any
-of that change to a page file.
+used only if its checksum, and its fingerprint if it has one, are right. A page that's stored with
+any number in it gets a slot, and a page of zeros gives its slot up. A commit saves its whole journal
+before it writes any of that change to a page file.
 
 **That the parts work together is only tested,** against plain models and at real sizes. So is what
 follows from it: that a change survives a kill, a power cut or a failing disk whole or not at all,
